@@ -1,0 +1,27 @@
+# Notes
+
+## Open questions about the spec
+- **What if a maneuver starts inside a span that has begun?** That span can't be rewritten, yet it
+  will be wrong. Its curve is kept as it is, and it's unavailable from the maneuver's start to its own
+  end. Nothing can replace that part.
+- **Which spans does a maneuver affect?** A burn changes the orbit for good, so every span from its
+  start on, unless the officer gives an end to the affected period.
+- **When is a draft refused?** At release. One that's out of tolerance can still be uploaded, so that
+  the officer can see its errors.
+- **What is the tolerance?** An officer sets three for each satellite: a position's error, and the
+  jumps in position and in velocity at a join.
+- **May a draft leave a gap beside the released spans?** Yes, as around a burn. A gap isn't a join, so
+  no jump is measured across it. The preview lists it, and it's unavailable.
+- **How much notice do subscribers need?** None is enforced. A span can be replaced until it begins.
+- **Who may subscribe?** Anyone who can reach the service. Only staff sign in.
+- **Which frame and time scale?** Meters in any one Cartesian frame, and UTC with every day 86,400
+  seconds long. Nothing is converted, and leap seconds aren't allowed for.
+
+## Rules that must always hold
+1. I'm never given two spans of one satellite for the same moment.
+2. Once a span has begun, its times and coefficients never change.
+3. No draft is released if a curve misses a position that I supplied by more than the tolerance.
+4. No release makes my receiver jump by more than the tolerance as it goes from one span to the next.
+5. A withdrawn period is reported as unavailable until a replacement for it is released.
+6. A prediction from before a maneuver was announced never brings back the time after it.
+7. Only a duty officer changes what subscribers get.
