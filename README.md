@@ -1,0 +1,3 @@
+# Satellite Predictions Without Jumps
+
+An HTTP service that publishes predicted satellite positions as short fitted curves.

@@ -1,0 +1,25 @@
+// The routes that register satellites and set their tolerances.
+import json { Json }
+import server/http { Request, Response }
+import server/verbs { Verbs }
+import ./access { Officer }
+import ./state { database, Satellite, SatelliteName }
+import ./tolerance { Tolerance }
+
+pub fn add_routes(edit router: http.Router<Text>) { router.write("PUT /satellites/:name", put) }
+
+data SatelliteSettings is Json { tolerance: Tolerance }
+data SatelliteView is Json { name: Text, tolerance: Tolerance }
+
+fn put(
+  officer: Officer,
+  request: Request,
+  name: SatelliteName,
+  given: SatelliteSettings,
+) -> Response {
+  database.write(request, officer.caller, (state, _) => {
+    status: u16 = if state.satellites.has(name) { 200 } else { 201 }
+    state.satellites.put(name, Satellite { tolerance: given.tolerance })
+    http.json_of(status, SatelliteView { name, tolerance: given.tolerance })
+  })
+}
