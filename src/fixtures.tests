@@ -1,6 +1,8 @@
-// Times and curves that many tests use.
+// Times, curves and orbits that many tests use.
+import math { tau }
 import ./period { Period }
 import ./span { Span, Vector }
+import ./tolerance { Sample }
 
 // Hours are counted from 2027-03-01T00:00:00Z. A scene starts just after hour 9.
 pub fn hour(count: Int) -> Moment { Moment.from_seconds(1_803_859_200) + 1h * count }
@@ -11,4 +13,26 @@ pub fn on_x(x: F64) -> Vector { Vector { x, y: 0.0, z: 0.0 } }
 
 pub fn span_on_x(period: Period, coefficients: [F64]) -> Span {
   Span { period, coefficients: coefficients.map(x => on_x(x)) }
+}
+
+// A slightly eccentric orbit like a GPS satellite's, as seen from the turning Earth.
+pub fn orbit(time: Moment) -> Vector {
+  seconds = (time - hour(0)).float_seconds()
+  (mean_anomaly, earth_angle, tilt) = (tau * seconds / 43_082.0, tau * seconds / 86_164.0, 0.96)
+  angle = mean_anomaly + 0.02 * mean_anomaly.sin()
+  radius = 26_560_000.0 * (1.0 - 0.01 * mean_anomaly.cos())
+  (x, y) = (radius * angle.cos(), radius * angle.sin() * tilt.cos())
+  Vector {
+    x: x * earth_angle.cos() + y * earth_angle.sin(),
+    y: y * earth_angle.cos() - x * earth_angle.sin(),
+    z: radius * angle.sin() * tilt.sin(),
+  }
+}
+
+// The orbit every five minutes, including the period's end, moved along x by `shift_m`.
+pub fn orbit_samples(period: Period, shift_m: F64 = 0.0) -> List<Sample> {
+  List.filled_by(period.length() / 5m + 1, step => {
+    time = period.start + 5m * step
+    Sample { time, position: orbit(time) + on_x(shift_m) }
+  })
 }
