@@ -1,0 +1,46 @@
+// Cuts a prediction into the stretches that each get a curve.
+import ./least_squares { Degree }
+import ./period { Period }
+import ./tolerance { Sample }
+
+// Its samples include one at each end of its period, so that no curve is extrapolated.
+pub data Stretch { period: Period, samples: List<Sample> }
+
+pub type Unfittable = too_few | out_of_order(Moment) | too_sparse(Period)
+
+// Each stretch ends at the last sample within `span_length` of its start. If what's left at the end
+// is too short for a curve, it's added to the stretch before it.
+pub fn cut(samples: [Sample], span_length: Duration, degree: Degree) -> List<Stretch> {
+  if samples.size < degree + 2 { fail Unfittable.too_few }
+  for i in 1..samples.size {
+    if samples[i].time <= samples[i - 1].time { fail Unfittable.out_of_order(samples[i].time) }
+  }
+
+  var stretches = List<Stretch>(), first = 0
+  while first < samples.size - 1 {
+    rest = samples[first..]
+    own = rest[..next_size(rest, span_length, degree)]
+    period = Period { start: own[0].time, end: own[own.size - 1].time }
+    if not is_dense(own, degree) { fail Unfittable.too_sparse(period) }
+    stretches.push(Stretch { period, samples: own })
+    first += own.size - 1
+  }
+
+  stretches
+}
+
+fn next_size(rest: [Sample], span_length: Duration, degree: Degree) -> Int {
+  size = 2 + rest[2..].partition_point(sample => sample.time - rest[0].time <= span_length)
+  left_over = rest[size - 1..]
+  is_stub = duration_of(left_over) < span_length and not is_dense(left_over, degree)
+  if is_stub { rest.size } else { size }
+}
+
+// With fewer samples, or with a hole among them, a curve could match them all and still be far off
+// in between. Its errors would then tell the officer nothing.
+fn is_dense(samples: [Sample], degree: Degree) -> Bool {
+  longest_step = duration_of(samples) / (degree + 1)
+  every i in 1..samples.size { samples[i].time - samples[i - 1].time <= longest_step }
+}
+
+fn duration_of(samples: [Sample]) -> Duration { samples[samples.size - 1].time - samples[0].time }
