@@ -1,0 +1,49 @@
+// A prediction's curves, kept with the positions that they have to match.
+import json { Json }
+import ./period { Period }
+import ./span { Span }
+import ./tolerance { Sample, Tolerance }
+
+pub data Fit { spans: List<Span>, samples: List<Sample> }
+  where spans.size >= 1
+    and (every i in 1..spans.size { spans[i - 1].period.end == spans[i].period.start })
+    and (every i in 1..samples.size { samples[i - 1].time < samples[i].time })
+    and (every sample in samples {
+      spans[0].period.start <= sample.time <= spans[spans.size - 1].period.end
+    })
+
+pub fn Fit.period(self) -> Period {
+  Period { start: @spans[0].period.start, end: @spans[@spans.size - 1].period.end }
+}
+
+// A sample that falls on a join belongs to the spans on both sides of it.
+fn Fit.samples_of(self, span: Span) -> [Sample] {
+  first = @samples.partition_point(sample => sample.time < span.period.start)
+  end = @samples.partition_point(sample => sample.time <= span.period.end)
+  @samples[first..end]
+}
+
+// The time of the first sample that's out of tolerance.
+pub fn Fit.first_miss(self, tolerance: Tolerance) -> Moment? {
+  for span in @spans {
+    for sample in @samples_of(span) {
+      if not tolerance.allows_error(sample.error_m(span)) { return sample.time }
+    }
+  }
+
+  none
+}
+
+pub data Errors is Json { positions: Int, rms_m: F64, max_m: F64, max_at: Moment }
+
+pub fn Fit.errors_of(self, span: Span) -> Errors {
+  samples = @samples_of(span)
+  errors = samples.map(sample => sample.error_m(span))
+  worst = errors.find_max_by(error_m => error_m) else panic("a span has a sample at each end")
+  Errors {
+    positions: samples.size,
+    rms_m: (errors.sum(error_m => error_m * error_m) / F64(errors.size)).sqrt(),
+    max_m: errors[worst],
+    max_at: samples[worst].time,
+  }
+}

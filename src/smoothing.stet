@@ -1,0 +1,53 @@
+// Proposes the curves for a prediction. Nothing here is trusted, since a release measures every
+// error and join for itself.
+import ./cutting
+import ./fit { Fit }
+import ./least_squares { Degree }
+import ./span { Motion, Span }
+import ./tolerance { Sample, Tolerance }
+
+pub data Prediction { samples: List<Sample>, span_length: Duration, degree: Degree }
+
+// The released spans that a prediction's two ends have to meet.
+pub data Neighbors { before: Span? = none, after: Span? = none }
+
+// Pins the curves so that they meet each other and the neighbors in both position and velocity. If
+// that pulls them too far from a sample, each is fitted alone, and the joins then show the jumps.
+pub fn propose(prediction: Prediction, neighbors: Neighbors, tolerance: Tolerance) -> Fit {
+  Prediction { samples, span_length, degree } = prediction
+  stretches = cutting.cut(samples, span_length, degree)
+  free = stretches.map(stretch => least_squares.fit_free(stretch.period, stretch.samples, degree))
+  pins = meeting_points(free, neighbors)
+  pinned = List.filled_by(stretches.size, i => {
+    least_squares.fit_pinned(
+      stretches[i].period,
+      stretches[i].samples,
+      degree,
+      pins[i],
+      pins[i + 1],
+    )
+  })
+
+  smooth = Fit { spans: pinned, samples }
+  if smooth.first_miss(tolerance) is none { smooth } else { Fit { spans: free, samples } }
+}
+
+// The motion at the start of each span, and at the end of the last.
+fn meeting_points(free: [Span], neighbors: Neighbors) -> List<Motion> {
+  (first, last) = (free[0], free[free.size - 1])
+  var points: List<Motion> = [(neighbors.before else first).motion_at(first.period.start)]
+  for i in 1..free.size {
+    time = free[i].period.start
+    points.push(halfway(free[i - 1].motion_at(time), free[i].motion_at(time)))
+  }
+
+  points.push((neighbors.after else last).motion_at(last.period.end))
+  points
+}
+
+fn halfway(one: Motion, other: Motion) -> Motion {
+  Motion {
+    position: one.position.mix(other.position, 0.5),
+    velocity: one.velocity.mix(other.velocity, 0.5),
+  }
+}

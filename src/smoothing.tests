@@ -1,0 +1,34 @@
+import ./fixtures { hours, orbit_samples }
+import ./period { Period }
+import ./tolerance { Join }
+
+const limits = Tolerance { position_m: 0.05, join_position_m: 1e-6, join_velocity_m_per_s: 1e-9 }
+
+fn fit_orbit(period: Period, shift_m: F64, neighbors: Neighbors = Neighbors {}) -> Fit {
+  prediction = Prediction { samples: orbit_samples(period, shift_m), span_length: 2h, degree: 9 }
+  propose(prediction, neighbors, limits)
+}
+
+test "a day's curves meet each other to a micrometer" {
+  fit = fit_orbit(hours(0, 24), 0.0)
+  expect fit.spans.size == 12 and fit.first_miss(limits) is none
+  for i in 1..12 {
+    expect limits.allows_join(Join.between(fit.spans[i - 1], fit.spans[i]))
+  }
+}
+
+// Replaces the middle one of three spans, and returns its two joins.
+fn joins_of_replacement(shift_m: F64) -> [Join; 2] {
+  released = fit_orbit(hours(0, 6), 0.0).spans
+  fit = fit_orbit(hours(2, 4), shift_m, Neighbors { before: released[0], after: released[2] })
+  expect fit.first_miss(limits) is none
+  [Join.between(released[0], fit.spans[0]), Join.between(fit.spans[0], released[2])]
+}
+
+test "a small correction is blended in with no jump" {
+  for join in joins_of_replacement(0.03) { expect limits.allows_join(join) }
+}
+
+test "a correction that's too large to blend in shows as a jump of its own size" {
+  for join in joins_of_replacement(3.0) { expect (join.position_m - 3.0).abs() < 0.01 }
+}
