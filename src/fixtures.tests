@@ -1,5 +1,6 @@
 // Times, curves and orbits that many tests use.
 import math { tau }
+import ./fit { Fit }
 import ./period { Period }
 import ./span { Span, Vector }
 import ./tolerance { Sample }
@@ -35,4 +36,18 @@ pub fn orbit_samples(period: Period, shift_m: F64 = 0.0) -> List<Sample> {
     time = period.start + 5m * step
     Sample { time, position: orbit(time) + on_x(shift_m) }
   })
+}
+
+// A perfect fit, in two-hour spans, for a satellite that stands still at x.
+pub fn resting(start: Int, end: Int, x: F64) -> Fit {
+  Fit {
+    spans: List.filled_by(
+      (end - start) / 2,
+      i => span_on_x(hours(start + 2 * i, start + 2 * i + 2), [x]),
+    ),
+    samples: List.filled_by(end - start + 1, i => Sample {
+      time: hour(start + i),
+      position: on_x(x),
+    }),
+  }
 }

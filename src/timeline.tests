@@ -1,0 +1,63 @@
+import ./fixtures { hour, hours, resting }
+
+const limits = Tolerance { position_m: 5.0, join_position_m: 1.0, join_velocity_m_per_s: 1.0 }
+
+// Four spans, from hour 10 to hour 18, all at 0.
+fn released() -> Timeline {
+  var timeline = Timeline()
+  timeline.release(resting(10, 18, 0.0), limits, hour(9))
+  timeline
+}
+
+fn Timeline.heights(self) -> List<F64> { @spans.map(span => span.coefficients[0].x) }
+
+fn expect_refusal(fit: Fit, now: Moment, kind: ProblemKind, at_hour: Int) {
+  var timeline = released()
+  expect timeline.release(fit, limits, now) fails e and e == Problem { kind, time: hour(at_hour) }
+  expect timeline == released()
+}
+
+test "a release replaces just the spans in its period, and may run past them" {
+  var timeline = released()
+  timeline.release(resting(12, 14, 1.0), limits, hour(12) - 1us)
+  expect timeline.heights() == [0.0, 1.0, 0.0, 0.0]
+  timeline.release(resting(16, 20, -1.0), limits, hour(13))
+  expect timeline.heights() == [0.0, 1.0, 0.0, -1.0, -1.0]
+}
+
+test "a span can't be replaced from the moment that it begins" {
+  expect_refusal(resting(12, 16, 0.0), hour(each(12, 13, 30)), :already_begun, 12)
+}
+
+test "a span can't be replaced in part" {
+  expect_refusal(resting(17, 19, 0.0), hour(0), :splits_span, 17)
+  expect_refusal(resting(11, 13, 0.0), hour(0), :splits_span, 11)
+  var short = resting(12, 14, 0.0).spans[0]
+  short.period = hours(12, 13)
+  expect_refusal(Fit { spans: [short], samples: [] }, hour(0), :splits_span, 13)
+}
+
+test "a stray position is refused" {
+  fit = Fit { spans: resting(12, 14, 0.0).spans, samples: resting(12, 14, 5.1).samples }
+  expect_refusal(fit, hour(9), :position_out_of_tolerance, 12)
+}
+
+test "a jump is refused at a draft's start, at its end or inside it" {
+  expect_refusal(resting(18, 20, 1.1), hour(9), :join_out_of_tolerance, 18)
+  expect_refusal(resting(10, 12, 1.1), hour(9), :join_out_of_tolerance, 12)
+  broken = Fit { spans: resting(20, 22, 0.0).spans + resting(22, 24, 1.1).spans, samples: [] }
+  expect_refusal(broken, hour(9), :join_out_of_tolerance, 22)
+}
+
+test "there's no join across a gap" { expect released().joins(resting(20, 22, 500.0)).is_empty() }
+
+test "ended spans are handed over, and setting the clock back doesn't reopen their time" {
+  var timeline = released()
+  timeline.release(resting(18, 20, 0.0), limits, hour(14))
+  expect timeline.take_ended() == resting(10, 14, 0.0).spans
+  expect timeline.spans == resting(14, 20, 0.0).spans
+  expect timeline.release(resting(10, 12, 0.0), limits, hour(9)) fails Problem {
+    kind: :already_begun,
+    ..,
+  }
+}
