@@ -1,4 +1,5 @@
 // Who is calling. Staff send a bearer token, and subscribers send nothing.
+import error
 import settings
 import server/auth
 import server/config
@@ -30,3 +31,14 @@ pub fn Roster.sign_in(self, request: http.SignInRequest) -> auth.SignIn<Text> {
 }
 
 pub type Officer = verbs.HasRole<Text, officer_role>
+
+pub check Analyst { pub caller: SignedIn<Text> }
+
+pub Analyst is verbs.Caller<Text> {
+  checks = ["analyst"]
+
+  fn admit(take by: SignedIn<Text>, _given: (), edit _tx: verbs.NoDatabase) -> Analyst {
+    if by.role != analyst_role { fail error.forbidden("only an analyst can do that") }
+    Analyst { caller: by }
+  }
+}

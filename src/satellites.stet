@@ -4,6 +4,7 @@ import server/http { Request, Response }
 import server/verbs { Verbs }
 import ./access { Officer }
 import ./state { database, Satellite, SatelliteName }
+import ./timeline { Timeline }
 import ./tolerance { Tolerance }
 
 pub fn add_routes(edit router: http.Router<Text>) { router.write("PUT /satellites/:name", put) }
@@ -18,8 +19,16 @@ fn put(
   given: SatelliteSettings,
 ) -> Response {
   database.write(request, officer.caller, (state, _) => {
-    status: u16 = if state.satellites.has(name) { 200 } else { 201 }
-    state.satellites.put(name, Satellite { tolerance: given.tolerance })
-    http.json_of(status, SatelliteView { name, tolerance: given.tolerance })
+    tolerance = given.tolerance
+    was_known = state.satellites.update(name, satellite => {
+      satellite.tolerance = tolerance
+      satellite.revision += 1
+    })
+
+    if not was_known {
+      state.satellites.insert(name, Satellite { tolerance, timeline: Timeline(), revision: 1 })
+    }
+
+    http.json_of(if was_known { 200 } else { 201 }, SatelliteView { name, tolerance })
   })
 }

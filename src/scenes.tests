@@ -1,6 +1,9 @@
 // Helpers for the tests that run the real server on a simulated network, disk and clock.
+import json
 import server/scenarios { Reply, TestClient, as_user }
+import ./fixtures { hours, orbit_samples }
 import ./main
+import ./tolerance { Sample }
 
 pub fn with_server(scene: fn()) {
   scenarios.run(
@@ -23,3 +26,32 @@ pub const usual_settings =
   `{"tolerance":{"position_m":0.05,"join_position_m":0.001,"join_velocity_m_per_s":0.0001}}`
 
 pub fn register(name: Str) -> Reply { officer().put("/satellites/{name}", usual_settings) }
+
+// A server that knows the satellite G07.
+pub fn with_satellite(scene: fn()) {
+  with_server(() => {
+    expect register("G07").status() == 201
+    scene()
+  })
+}
+
+// `options` is more fields of the upload, each with a comma after it.
+pub fn upload_body(samples: [Sample], options: Str = "") -> Text {
+  positions = samples.map(sample => {
+    at = sample.position
+    json.object().put("time", sample.time).put("x", at.x).put("y", at.y).put("z", at.z).finish()
+  })
+
+  "\{{options}\"positions\":[{positions.join(",")}]}"
+}
+
+pub fn post_draft(body: Str) -> Reply { analyst().post("/satellites/G07/drafts", body) }
+
+// Uploads the orbit between two hours, and returns the draft's path.
+pub fn upload_orbit(start: Int, end: Int, shift_m: F64 = 0.0) -> Text {
+  path_of(post_draft(upload_body(orbit_samples(hours(start, end), shift_m))))
+}
+
+pub fn path_of(uploaded: Reply) -> Text { "/satellites/G07/drafts/{uploaded.text_at("id")}" }
+
+pub fn refusal_of(reply: Reply) -> Text { "{reply.status()} {reply.text_at("error")}" }

@@ -3,6 +3,7 @@
 import ./cutting
 import ./fit { Fit }
 import ./least_squares { Degree }
+import ./period { Period }
 import ./span { Motion, Span }
 import ./tolerance { Sample, Tolerance }
 
@@ -13,11 +14,16 @@ pub data Neighbors { before: Span? = none, after: Span? = none }
 
 // Pins the curves so that they meet each other and the neighbors in both position and velocity. If
 // that pulls them too far from a sample, each is fitted alone, and the joins then show the jumps.
-pub fn propose(prediction: Prediction, neighbors: Neighbors, tolerance: Tolerance) -> Fit {
+pub fn propose(
+  prediction: Prediction,
+  tolerance: Tolerance,
+  neighbors_of: fn(Period) -> Neighbors,
+) -> Fit {
   Prediction { samples, span_length, degree } = prediction
   stretches = cutting.cut(samples, span_length, degree)
-  free = stretches.map(stretch => least_squares.fit_free(stretch.period, stretch.samples, degree))
-  pins = meeting_points(free, neighbors)
+  alone = stretches.map(stretch => least_squares.fit_free(stretch.period, stretch.samples, degree))
+  free = Fit { spans: alone, samples }
+  pins = meeting_points(free.spans, neighbors_of(free.period()))
   pinned = List.filled_by(stretches.size, i => {
     least_squares.fit_pinned(
       stretches[i].period,
@@ -29,7 +35,7 @@ pub fn propose(prediction: Prediction, neighbors: Neighbors, tolerance: Toleranc
   })
 
   smooth = Fit { spans: pinned, samples }
-  if smooth.first_miss(tolerance) is none { smooth } else { Fit { spans: free, samples } }
+  if smooth.first_miss(tolerance) is none { smooth } else { free }
 }
 
 // The motion at the start of each span, and at the end of the last.

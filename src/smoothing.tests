@@ -1,12 +1,11 @@
 import ./fixtures { hours, orbit_samples }
-import ./period { Period }
 import ./tolerance { Join }
 
 const limits = Tolerance { position_m: 0.05, join_position_m: 1e-6, join_velocity_m_per_s: 1e-9 }
 
 fn fit_orbit(period: Period, shift_m: F64, neighbors: Neighbors = Neighbors {}) -> Fit {
   prediction = Prediction { samples: orbit_samples(period, shift_m), span_length: 2h, degree: 9 }
-  propose(prediction, neighbors, limits)
+  propose(prediction, limits, _ => neighbors)
 }
 
 test "a day's curves meet each other to a micrometer" {

@@ -1,0 +1,135 @@
+// The routes by which analysts upload predictions, and staff keep track of the drafts.
+import error
+import json { Json }
+import server/http { Created, Request, Response, SignedIn }
+import server/verbs { Verbs }
+import ./access { Analyst }
+import ./cutting { Unfittable }
+import ./least_squares { Degree }
+import ./period { Period }
+import ./smoothing { Prediction }
+import ./span { Vector }
+import ./state { database, Draft, DraftStatus, Satellite, SatelliteName, Stamp }
+import ./tolerance { Sample }
+
+const max_positions = 50_000
+const max_open_drafts = 50
+
+pub fn add_routes(edit router: http.Router<Text>) {
+  router.with(http.Options { max_body: 16 << 20, cpu: 5s }, group => {
+    group.write("POST /satellites/:name/drafts", upload)
+  })
+
+  router.read("GET /satellites/:name/drafts", list)
+  router.read("GET /satellites/:name/drafts/:id", show)
+  router.write("DELETE /satellites/:name/drafts/:id", discard)
+}
+
+// In meters. The limit is far beyond the Moon, and keeps a fit's arithmetic finite.
+type Coordinate = F64 where -1e10 <= it <= 1e10
+type SpanSeconds = Int where it >= 1
+
+data Position { time: Moment, x: Coordinate, y: Coordinate, z: Coordinate }
+type Positions = List<Position> where it.size <= max_positions
+data Upload is Json { positions: Positions, span_seconds: SpanSeconds = 7200, degree: Degree = 10 }
+
+fn Upload.prediction(self) -> Prediction {
+  Prediction {
+    samples: @positions.map(at => Sample {
+      time: at.time,
+      position: Vector { x: at.x, y: at.y, z: at.z },
+    }),
+    span_length: Duration.from_seconds(@span_seconds),
+    degree: @degree,
+  }
+}
+
+pub data DraftView is Json {
+  id: Text,
+  status: DraftStatus,
+  period: Period,
+  uploaded: Stamp,
+  closed: Stamp?,
+}
+
+pub fn view(id: Str, draft: Draft) -> DraftView {
+  Draft { status, period, uploaded, closed } = draft
+  DraftView { id, status, period, uploaded, closed }
+}
+
+fn upload(analyst: Analyst, request: Request, name: SatelliteName, given: Upload) -> Response {
+  Satellite { tolerance, timeline, revision } =
+    database.read(request, state => state.satellite(name))
+  fit = request.compute(() => {
+    smoothing.propose(given.prediction(), tolerance, period => timeline.neighbors(period)) catch e {
+      fail refusal(e, given.degree)
+    }
+  })
+
+  database.write(request, analyst.caller, (state, tx) => {
+    // Without this, a maneuver that was announced during the fit wouldn't void the draft.
+    if state.satellite(name).revision != revision {
+      fail error.conflict(
+        "the satellite changed during the upload, so send it again",
+        code: "satellite_changed",
+      )
+    }
+
+    if state.open_fits.count_under(name) >= max_open_drafts {
+      fail error.conflict(
+        "a satellite can have {max_open_drafts} open drafts",
+        code: "too_many_drafts",
+      )
+    }
+
+    id = tx.new_id()
+    draft = Draft { period: fit.period(), uploaded: Stamp.of(tx) }
+    state.drafts.insert((name, id), draft)
+    state.open_fits.insert((name, id), fit)
+    Created(view(id, draft)).respond()
+  })
+}
+
+fn refusal(reason: Unfittable, degree: Degree) -> error.Error {
+  match reason {
+    :too_few => error.new(
+      422,
+      "degree {degree} needs at least {degree + 2} positions",
+      code: "too_few_positions",
+    )
+    :out_of_order(time) => error.new(
+      422,
+      "the position at {time} isn't later than the one before it",
+      code: "out_of_order",
+    )
+    :too_sparse(period) => error.new(
+      422,
+      "the span from {period.start} to {period.end} needs positions at most 1/{degree + 1} of its length apart",
+      code: "too_sparse",
+    )
+  }
+}
+
+data Paging is http.Query { cursor: Text = "" }
+data DraftPage is Json { drafts: List<DraftView>, next: Text? }
+
+fn list(_: SignedIn<Text>, request: Request, name: SatelliteName, paging: Paging) -> DraftPage {
+  database.read(request, state => {
+    if not state.satellites.has(name) { fail error.not_found() }
+    newest_first = state.drafts.all().under(name).reversed()
+    page = newest_first.page(paging.cursor, 100, ((_, id), draft) => some(view(id, draft)))
+    DraftPage { drafts: page.items, next: page.next }
+  })
+}
+
+fn show(_: SignedIn<Text>, request: Request, name: SatelliteName, id: Str) -> DraftView {
+  view(id, error.found(database.read(request, state => state.drafts.get((name, id)))))
+}
+
+fn discard(staff: SignedIn<Text>, request: Request, name: SatelliteName, id: Str) -> Response {
+  database.write(request, staff, (state, tx) => {
+    tx.allow_when_full()
+    _ = state.close_draft(name, id, :discarded, Stamp.of(tx))
+    http.empty(204)
+  })
+}

@@ -1,0 +1,71 @@
+import server/scenarios { anonymous }
+import ./fixtures { hours, orbit_samples }
+import ./scenes {
+  analyst, officer, post_draft, refusal_of, register, upload_body, upload_orbit, with_satellite,
+}
+
+with scenarios
+
+test "an upload becomes an open draft, until it's discarded" {
+  with_satellite(() => {
+    path = upload_orbit(10, 14)
+    draft = officer().get(path)
+    expect draft.text_at("status") == "open" and draft.text_at("uploaded.by") == "ann"
+    expect draft.json_at("period") == json.encode(hours(10, 14))
+
+    expect analyst().delete(path).status() == 204
+    expect analyst().delete(path).text_at("message") == "the draft was discarded"
+    _ = upload_orbit(14, 16)
+    listed = officer().get("/satellites/G07/drafts")
+    expect listed.text_at("drafts.0.status") == "open"
+    expect listed.text_at("drafts.1.status") == "discarded"
+  })
+}
+
+test "only an analyst uploads, and only staff see drafts" {
+  with_satellite(() => {
+    body = upload_body(orbit_samples(hours(10, 12)))
+    expect anonymous().post("/satellites/G07/drafts", body).status() == 401
+    expect officer().post("/satellites/G07/drafts", body).status() == 403
+    path = upload_orbit(10, 12)
+    expect anonymous().get("/satellites/G07/drafts").status() == 401
+    expect anonymous().get(path).status() == 401 and anonymous().delete(path).status() == 401
+  })
+}
+
+test "a draft belongs to one registered satellite" {
+  with_satellite(() => {
+    body = upload_body(orbit_samples(hours(10, 12)))
+    expect analyst().post("/satellites/G0/drafts", body).status() == 404
+    expect analyst().get("/satellites/G0/drafts").status() == 404
+    _ = register("G0")
+    expect analyst().get(upload_orbit(10, 12).replace("G07", "G0")).status() == 404
+    expect analyst().get("/satellites/G0/drafts").int_at("drafts.size") == 0
+  })
+}
+
+test "positions that can't be fitted are refused, and nothing is saved" {
+  with_satellite(() => {
+    var samples = orbit_samples(hours(10, 12))
+    expect refusal_of(post_draft(upload_body([]))) == "422 too_few_positions"
+    expect refusal_of(post_draft(upload_body(samples.reversed()))) == "422 out_of_order"
+    expect refusal_of(post_draft(upload_body(samples, `"span_seconds":600,`))) == "422 too_sparse"
+    for options in [`"degree":2,`, `"degree":21,`, `"span_seconds":0,`] {
+      expect post_draft(upload_body(samples, options)).status() == 400
+    }
+
+    samples[3].position.y = 1e300
+    expect post_draft(upload_body(samples)).text_at("field") == "positions[3].y"
+    expect analyst().get("/satellites/G07/drafts").int_at("drafts.size") == 0
+  })
+}
+
+test "a satellite has room for fifty open drafts" {
+  with_satellite(() => {
+    paths = List.filled_by(50, _ => upload_orbit(10, 11))
+    body = upload_body(orbit_samples(hours(10, 11)))
+    expect refusal_of(post_draft(body)) == "409 too_many_drafts"
+    _ = officer().delete(paths[0])
+    expect post_draft(body).status() == 201
+  })
+}

@@ -1,0 +1,39 @@
+// These break each rule in `State.rules` on purpose, since no route does.
+import ./fixtures { hour, hours }
+
+const limits = Tolerance { position_m: 5.0, join_position_m: 1.0, join_velocity_m_per_s: 1.0 }
+
+fn starting_state() -> State {
+  var state = State {}
+  state.satellites.insert("G07", Satellite { tolerance: limits, timeline: Timeline(), revision: 1 })
+  uploaded = Stamp { by: "ann", at: hour(9) }
+  state.drafts.insert(("G07", "a"), Draft { period: hours(10, 12), uploaded, status: :discarded })
+  state
+}
+
+// The name of the rule that refuses an edit at hour 14, or "" if they all allow it.
+fn broken_rule(role: Int = access.officer_role, make_edit: fn(edit State)) -> Text {
+  before = starting_state()
+  var after = copy before, tx = saved_state.fake_tx("someone", hour(14), role)
+  make_edit(edit after)
+  saved_state.run_rules(before, after, edit tx)
+  if tx.broken_rule is some(rule) { "{rule}" } else { "" }
+}
+
+fn State.edit_satellite(edit self, change: fn(edit Satellite)) {
+  expect @satellites.update("G07", change)
+}
+
+test "only a duty officer changes a satellite" {
+  role = each(access.analyst_role, access.officer_role)
+  broken = broken_rule(role, state => state.edit_satellite(satellite => satellite.revision += 1))
+  expect broken.contains("only a duty officer") == (role == access.analyst_role)
+}
+
+test "a closed draft isn't opened again" {
+  broken = broken_rule(state => {
+    _ = state.drafts.update(("G07", "a"), draft => { draft.status = :open })
+  })
+
+  expect broken.contains("a closed draft")
+}
