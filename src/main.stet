@@ -9,12 +9,14 @@ import server/http
 import server/saved_state
 import ./access
 import ./drafts
+import ./releases
 import ./satellites
 import ./state { database }
 
 fn add_routes(edit router: http.Router<Text>) {
   satellites.add_routes(edit router)
   drafts.add_routes(edit router)
+  releases.add_routes(edit router)
   router.health("/healthz", () => true)
 }
 

@@ -20,15 +20,10 @@ fn put(
 ) -> Response {
   database.write(request, officer.caller, (state, _) => {
     tolerance = given.tolerance
-    was_known = state.satellites.update(name, satellite => {
-      satellite.tolerance = tolerance
-      satellite.revision += 1
-    })
-
-    if not was_known {
-      state.satellites.insert(name, Satellite { tolerance, timeline: Timeline(), revision: 1 })
-    }
-
-    http.json_of(if was_known { 200 } else { 201 }, SatelliteView { name, tolerance })
+    status: u16 = if state.satellites.has(name) { 200 } else { 201 }
+    known = state.satellites.get(name)
+      else Satellite { tolerance, timeline: Timeline(), revision: 0 }
+    state.save_satellite(name, Satellite { ..known, tolerance })
+    http.json_of(status, SatelliteView { name, tolerance })
   })
 }

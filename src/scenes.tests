@@ -55,3 +55,10 @@ pub fn upload_orbit(start: Int, end: Int, shift_m: F64 = 0.0) -> Text {
 pub fn path_of(uploaded: Reply) -> Text { "/satellites/G07/drafts/{uploaded.text_at("id")}" }
 
 pub fn refusal_of(reply: Reply) -> Text { "{reply.status()} {reply.text_at("error")}" }
+
+// Previews a draft, and returns the body that releases it.
+pub fn approval_of(draft: Str) -> Text {
+  json.object().put("revision", officer().get("{draft}/preview").int_at("revision")).finish()
+}
+
+pub fn approve(draft: Str) -> Reply { officer().post("{draft}/release", approval_of(draft)) }

@@ -6,6 +6,7 @@ import server/store
 import ./access
 import ./fit { Fit }
 import ./period { Period }
+import ./span { Span }
 import ./timeline { Timeline }
 import ./tolerance { Tolerance }
 
@@ -33,6 +34,7 @@ pub data Draft {
 // Every key begins with a satellite's name.
 pub type State {
   pub satellites: store.Table<Text, Satellite> = store.Table(),
+  pub ended_spans: store.Table<(Text, Moment), Span> = store.Table(),  // by when each ended
   pub drafts: store.Table<(Text, Text), Draft> = store.Table(),
   pub open_fits: store.Table<(Text, Text), Fit> = store.Table(),  // kept until its draft is closed
 }
@@ -43,13 +45,24 @@ pub const database = saved_state.Database<State>.new()
 
 pub fn State.satellite(self, name: Str) -> Satellite { error.found(@satellites.get(name)) }
 
-pub fn State.open_draft(self, name: Str, id: Str) -> Draft {
+pub fn State.save_satellite(edit self, name: Str, take satellite: Satellite) {
+  for span in satellite.timeline.take_ended() { @ended_spans.insert((name, span.period.end), span) }
+  satellite.revision += 1
+  @satellites.put(name, satellite)
+}
+
+fn State.open_draft(self, name: Str, id: Str) -> Draft {
   draft = error.found(@drafts.get((name, id)))
   if draft.status is not :open {
     fail error.conflict("the draft was {draft.status}", code: "draft_closed")
   }
 
   draft
+}
+
+pub fn State.open_fit(self, name: Str, id: Str) -> Fit {
+  _ = @open_draft(name, id)
+  @open_fits.get((name, id)) else panic("an open draft has its fit")
 }
 
 pub fn State.close_draft(
@@ -65,13 +78,28 @@ pub fn State.close_draft(
   draft
 }
 
+fn State.has_span(self, name: Str, span: Span) -> Bool {
+  @ended_spans.get((name, span.period.end)) == span
+    or @satellites.read(name, satellite => satellite.timeline.spans.has(span)) == true
+}
+
 pub State is saved_state.Stored {
   fn rules(before: State, after: State, edit tx: Tx) {
-    State { satellites, drafts, open_fits: _ } = after
+    State { satellites, ended_spans, drafts, open_fits: _ } = after
 
     by_officer =
       satellites.all_changes(before.satellites, (_, _, _) => tx.role == access.officer_role)
     tx.guard_rule("only a duty officer changes what subscribers get", by_officer)
+
+    begun_kept = satellites.all_changes(before.satellites, (name, was, _) => {
+      timeline = (was else return true).timeline
+      timeline.spans.all(span => span.period.start > tx.now or after.has_span(name, span))
+    })
+
+    tx.guard_rule("a span that has begun is never rewritten", begun_kept)
+
+    ended_kept = ended_spans.all_old_rows(before.ended_spans, _ => false)
+    tx.guard_rule("an archived span never changes", ended_kept)
 
     was_open = drafts.all_old_rows(before.drafts, draft => draft.status is :open)
     tx.guard_rule("a closed draft never changes", was_open)

@@ -1,11 +1,23 @@
 // These break each rule in `State.rules` on purpose, since no route does.
-import ./fixtures { hour, hours }
+import ./fixtures { hour, hours, resting }
 
 const limits = Tolerance { position_m: 5.0, join_position_m: 1.0, join_velocity_m_per_s: 1.0 }
 
+fn timeline_of(start: Int, end: Int, x: F64 = 0.0) -> Timeline {
+  var timeline = Timeline()
+  timeline.release(resting(start, end, x), limits, hour(9))
+  timeline
+}
+
 fn starting_state() -> State {
   var state = State {}
-  state.satellites.insert("G07", Satellite { tolerance: limits, timeline: Timeline(), revision: 1 })
+  state.save_satellite("G07", Satellite {
+    tolerance: limits,
+    timeline: timeline_of(12, 18),
+    revision: 0,
+  })
+
+  state.ended_spans.insert(("G07", hour(2)), resting(0, 2, 0.0).spans[0])
   uploaded = Stamp { by: "ann", at: hour(9) }
   state.drafts.insert(("G07", "a"), Draft { period: hours(10, 12), uploaded, status: :discarded })
   state
@@ -36,4 +48,20 @@ test "a closed draft isn't opened again" {
   })
 
   expect broken.contains("a closed draft")
+}
+
+fn rule_against(timeline: Timeline) -> Text {
+  broken_rule(state => state.edit_satellite(satellite => { satellite.timeline = timeline }))
+}
+
+test "a span that has begun isn't dropped or changed, even by swapping the whole timeline" {
+  expect rule_against(timeline_of(12, 16)) == ""
+  expect rule_against(timeline_of(12, 14)).contains("has begun")
+  expect rule_against(timeline_of(14, 18)).contains("has begun")
+  expect rule_against(timeline_of(12, 18, 0.5)).contains("has begun")
+  expect broken_rule(state => state.satellites.remove("G07")).contains("has begun")
+}
+
+test "an archived span isn't removed" {
+  expect broken_rule(state => state.ended_spans.remove(("G07", hour(2)))).contains("archived")
 }

@@ -7,6 +7,9 @@ import ./smoothing { Neighbors }
 import ./span { Span }
 import ./tolerance { Join, Tolerance }
 
+// A timeline is saved whole at each change, so it needs a quota. This is years of two-hour spans.
+const max_live_spans = 20_000
+
 pub type Timeline {
   pub readonly spans: List<Span> = [],  // in order of time
 
@@ -25,6 +28,7 @@ pub type ProblemKind =
   | splits_span
   | position_out_of_tolerance
   | join_out_of_tolerance
+  | too_many_spans
 
 // A reason to refuse a release, and the first time at which it applies.
 pub data Problem is Json { kind: ProblemKind, time: Moment }
@@ -53,6 +57,22 @@ pub fn Timeline.joins(self, fit: Fit) -> List<Join> {
   joins
 }
 
+// The time that would be left empty between a period and the nearest span on each side.
+pub fn Timeline.gaps_around(self, period: Period) -> List<Period> {
+  var gaps = List<Period>()
+  earlier = @spans.last_where(span => span.period.start < period.start)
+  if earlier is some(span) and span.period.end < period.start {
+    gaps.push(Period { start: span.period.end, end: period.start })
+  }
+
+  later = @spans.first_where(span => span.period.end > period.end)
+  if later is some(span) and period.end < span.period.start {
+    gaps.push(Period { start: period.end, end: span.period.start })
+  }
+
+  gaps
+}
+
 pub fn Timeline.problems(self, fit: Fit, tolerance: Tolerance, now: Moment) -> List<Problem> {
   period = fit.period()
   var problems = List<Problem>()
@@ -72,6 +92,11 @@ pub fn Timeline.problems(self, fit: Fit, tolerance: Tolerance, now: Moment) -> L
 
   if @joins(fit).first_where(join => not tolerance.allows_join(join)) is some(jump) {
     problems.push(Problem { kind: :join_out_of_tolerance, time: jump.time })
+  }
+
+  kept = @spans.count(span => span.period.end > now and not span.period.overlaps(period))
+  if kept + fit.spans.size > max_live_spans {
+    problems.push(Problem { kind: :too_many_spans, time: period.start })
   }
 
   problems

@@ -1,0 +1,79 @@
+import server/scenarios { anonymous, move_clock }
+import ./fixtures { hour, hours, orbit_samples }
+import ./scenes {
+  analyst, approval_of, approve, officer, path_of, post_draft, refusal_of, upload_body,
+  upload_orbit, usual_settings, with_satellite,
+}
+
+with scenarios
+
+test "a preview shows the errors, the joins and what would be replaced" {
+  with_satellite(() => {
+    expect approve(upload_orbit(10, 16)).text_at("status") == "released"
+    draft = upload_orbit(12, 14, 0.03)
+    seen = officer().get("{draft}/preview")
+    shown = json.decode<Preview>(seen.body)
+    expect shown.problems.is_empty() and shown.gaps.is_empty() and shown.replaces == [hours(12, 14)]
+    expect shown.spans[0].errors.positions == 25 and 0.029 < shown.spans[0].errors.max_m < 0.031
+    expect shown.joins.map(join => join.time) == [hour(12), hour(14)]
+    expect shown.joins.all(join => join.position_m < 1e-6 and join.velocity_m_per_s < 1e-9)
+    expect approve(draft).text_at("closed.by") == "otto"
+  })
+}
+
+test "a draft with one stray position can be previewed, but not released" {
+  with_satellite(() => {
+    var samples = orbit_samples(hours(10, 14))
+    samples[36].position.z += 0.1
+    draft = path_of(post_draft(upload_body(samples)))
+    expect officer().get("{draft}/preview").text_at("problems.0.time") == "{hour(13)}"
+    expect refusal_of(approve(draft)) == "409 position_out_of_tolerance"
+    expect officer().get(draft).text_at("status") == "open"
+  })
+}
+
+test "a draft that jumps, splits a span or has begun is refused" {
+  with_satellite(() => {
+    expect approve(upload_orbit(10, 16)).status() == 200
+    expect refusal_of(approve(upload_orbit(16, 18, 3.0))) == "409 join_out_of_tolerance"
+    expect refusal_of(approve(upload_orbit(13, 16))) == "409 splits_span"
+
+    late = upload_orbit(12, 14)
+    approval = approval_of(late)
+    move_clock(3h)
+    expect refusal_of(officer().post("{late}/release", approval)) == "409 already_begun"
+  })
+}
+
+test "joins are measured against what's released now, and not at the upload" {
+  with_satellite(() => {
+    (first, second) = (upload_orbit(10, 12), upload_orbit(12, 14, 0.03))
+    old_approval = approval_of(second)
+    expect approve(first).status() == 200
+    expect refusal_of(officer().post("{second}/release", old_approval)) == "409 satellite_changed"
+    expect refusal_of(approve(second)) == "409 join_out_of_tolerance"
+    expect approve(upload_orbit(12, 14, 0.03)).status() == 200
+  })
+}
+
+test "a tightened tolerance applies to drafts that are already open" {
+  with_satellite(() => {
+    draft = upload_orbit(10, 12)
+    old_approval = approval_of(draft)
+    _ = officer().put("/satellites/G07", usual_settings.replace("0.05", "1e-9"))
+    expect refusal_of(officer().post("{draft}/release", old_approval)) == "409 satellite_changed"
+    expect refusal_of(approve(draft)) == "409 position_out_of_tolerance"
+  })
+}
+
+test "only an officer releases a draft, and only once" {
+  with_satellite(() => {
+    draft = upload_orbit(10, 12)
+    approval = approval_of(draft)
+    expect anonymous().get("{draft}/preview").status() == 401
+    expect anonymous().post("{draft}/release", approval).status() == 401
+    expect analyst().post("{draft}/release", approval).status() == 403
+    expect officer().post("{draft}/release", approval).status() == 200
+    expect refusal_of(officer().post("{draft}/release", approval)) == "409 draft_closed"
+  })
+}
