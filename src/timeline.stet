@@ -10,8 +10,15 @@ import ./tolerance { Join, Tolerance }
 // A timeline is saved whole at each change, so it needs a quota. This is years of two-hour spans.
 const max_live_spans = 20_000
 
+// A period that's unavailable, and the id of the maneuver that made it so.
+pub data Withdrawal is Json { period: Period, maneuver: Text }
+
 pub type Timeline {
   pub readonly spans: List<Span> = [],  // in order of time
+
+  // Those of different maneuvers may overlap. One may also lie over the end of a span that had
+  // begun, since that span has to stay.
+  pub readonly withdrawals: List<Withdrawal> = [],
 
   // The latest time that it was changed at. A span that had begun by then still counts as begun if
   // the machine's clock is set back.
@@ -38,8 +45,10 @@ pub fn Timeline.has_begun(self, period: Period, now: Moment) -> Bool {
 }
 
 pub fn Timeline.neighbors(self, period: Period) -> Neighbors {
+  // Nobody follows a span to its end if that end is withdrawn, so there's nothing to meet there.
+  follows_withdrawal = @withdrawals.any(gone => gone.period.start < period.start <= gone.period.end)
   Neighbors {
-    before: @spans.first_where(span => span.period.end == period.start),
+    before: @spans.first_where(span => span.period.end == period.start and not follows_withdrawal),
     after: @spans.first_where(span => span.period.start == period.end),
   }
 }
@@ -110,7 +119,49 @@ pub fn Timeline.release(edit self, fit: Fit, tolerance: Tolerance, now: Moment) 
   earlier = @spans.filter(span => span.period.end <= period.start)
   later = @spans.filter(span => span.period.start >= period.end)
   @spans = earlier + fit.spans + later
+  @withdrawals = left_outside(@withdrawals, period)
   @changed_at = max(now, @changed_at)
+}
+
+fn left_outside(withdrawals: [Withdrawal], replaced: Period) -> List<Withdrawal> {
+  var left = List<Withdrawal>()
+  for gone in withdrawals {
+    Period { start, end } = gone.period
+    if start < replaced.start {
+      left.push(Withdrawal { ..gone, period: Period { start, end: min(end, replaced.start) } })
+    }
+
+    if end > replaced.end {
+      left.push(Withdrawal { ..gone, period: Period { start: max(start, replaced.end), end } })
+    }
+  }
+
+  left
+}
+
+// Withdraws the affected period, and the whole of each future span that overlaps it. A span that
+// has begun stays, and is withdrawn from the period's start to its own end. Returns all that time.
+pub fn Timeline.withdraw(edit self, affected: Period, maneuver: Str, now: Moment) -> Period {
+  var period = affected
+  for span in @spans {
+    if not span.period.overlaps(affected) { continue }
+    start = if @has_begun(span.period, now) {
+      period.start
+    } else {
+      min(period.start, span.period.start)
+    }
+
+    period = Period { start, end: max(period.end, span.period.end) }
+  }
+
+  @spans = @spans.filter(span => @has_begun(span.period, now) or not span.period.overlaps(affected))
+  @withdrawals.push(Withdrawal { period, maneuver })
+  @changed_at = max(now, @changed_at)
+  period
+}
+
+pub fn Timeline.withdrawal_at(self, time: Moment) -> Withdrawal? {
+  @withdrawals.last_where(gone => gone.period.has(time))
 }
 
 // Takes out the spans that have ended, for the archive, so that a timeline stays small.

@@ -76,3 +76,43 @@ test "only spans that haven't ended count against the quota" {
   timeline.release(resting(12, 14, 0.0), limits, hour(11))
   timeline.release(one_more, limits, hour(12))
 }
+
+fn Timeline.withdrawn_hours(self) -> List<Int> {
+  List.filled_by(24, i => i).filter(i => @withdrawal_at(hour(i)) is not none)
+}
+
+test "a maneuver withdraws the whole of each future span that it overlaps" {
+  var timeline = released()
+  expect timeline.withdraw(each(hours(13, 15), hours(12, 16)), "burn", hour(9)) == hours(12, 16)
+  expect timeline.spans.map(span => span.period) == [hours(10, 12), hours(16, 18)]
+  expect timeline.withdrawn_hours() == [12, 13, 14, 15]
+}
+
+test "a replacement brings back only its own period, and has to meet the spans that stayed" {
+  var timeline = released()
+  _ = timeline.withdraw(hours(12, 20), "first", hour(9))
+  _ = timeline.withdraw(hours(15, 17), "second", hour(9))
+  timeline.release(resting(14, 16, 500.0), limits, hour(9))
+  expect timeline.withdrawn_hours() == [12, 13, 16, 17, 18, 19]
+  expect timeline.problems(resting(12, 14, 500.0), limits, hour(9))
+    == [Problem { kind: :join_out_of_tolerance, time: hour(12) }]
+}
+
+test "a span that has begun stays, and the next needn't meet its withdrawn end" {
+  var timeline = released()
+  expect timeline.withdraw(hours(11, 18), "burn", hour(10)) == hours(11, 18)
+  expect timeline.spans == resting(10, 12, 0.0).spans
+  expect timeline.release(resting(11, 13, 0.0), limits, hour(10)) fails Problem {
+    kind: :splits_span,
+    ..,
+  }
+
+  timeline.release(resting(12, 18, 500.0), limits, hour(10))
+  expect timeline.withdrawn_hours() == [11]
+}
+
+test "a short maneuver withdraws the rest of a span that has begun" {
+  var timeline = released()
+  burn = Period { start: hour(11), end: hour(11) + 5m }
+  expect timeline.withdraw(burn, "burn", hour(10)) == hours(11, 12)
+}
