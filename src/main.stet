@@ -9,6 +9,7 @@ import server/http
 import server/saved_state
 import ./access
 import ./drafts
+import ./feed
 import ./releases
 import ./satellites
 import ./state { database }
@@ -17,6 +18,7 @@ fn add_routes(edit router: http.Router<Text>) {
   satellites.add_routes(edit router)
   drafts.add_routes(edit router)
   releases.add_routes(edit router)
+  feed.add_routes(edit router)
   router.health("/healthz", () => true)
 }
 

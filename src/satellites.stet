@@ -1,16 +1,30 @@
-// The routes that register satellites and set their tolerances.
+// The routes that list and register satellites, and set their tolerances.
 import json { Json }
-import server/http { Request, Response }
+import server/http { Anyone, Request, Response }
 import server/verbs { Verbs }
 import ./access { Officer }
 import ./state { database, Satellite, SatelliteName }
 import ./timeline { Timeline }
 import ./tolerance { Tolerance }
 
-pub fn add_routes(edit router: http.Router<Text>) { router.write("PUT /satellites/:name", put) }
+pub fn add_routes(edit router: http.Router<Text>) {
+  router.read("GET /satellites", list)
+  router.write("PUT /satellites/:name", put)
+}
 
 data SatelliteSettings is Json { tolerance: Tolerance }
 data SatelliteView is Json { name: Text, tolerance: Tolerance }
+
+data Constellation is Json { satellites: List<SatelliteView> }
+
+fn list(_: Anyone, request: Request) -> Constellation {
+  satellites = database.read(request, state => {
+    state.satellites.all()
+      .map(row => SatelliteView { name: row.key(), tolerance: row.value().tolerance })
+  })
+
+  Constellation { satellites }
+}
 
 fn put(
   officer: Officer,

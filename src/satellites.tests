@@ -9,6 +9,8 @@ test "a satellite is registered once, and survives a crash" {
     kill()
     start([])
     expect register("G07").status() == 200
+    listed = anonymous().get("/satellites")
+    expect listed.int_at("satellites.size") == 1 and listed.text_at("satellites.0.name") == "G07"
   })
 }
 

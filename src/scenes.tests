@@ -1,7 +1,7 @@
 // Helpers for the tests that run the real server on a simulated network, disk and clock.
 import json
-import server/scenarios { Reply, TestClient, as_user }
-import ./fixtures { hours, orbit_samples }
+import server/scenarios { Reply, TestClient, anonymous, as_user }
+import ./fixtures { hour, hours, orbit_samples }
 import ./main
 import ./tolerance { Sample }
 
@@ -62,3 +62,24 @@ pub fn approval_of(draft: Str) -> Text {
 }
 
 pub fn approve(draft: Str) -> Reply { officer().post("{draft}/release", approval_of(draft)) }
+
+pub fn fetch_spans(query: Str = "") -> Reply { anonymous().get("/satellites/G07/spans?{query}") }
+
+pub fn position_at(time: Moment) -> Reply { anonymous().get("/satellites/G07/position?at={time}") }
+
+// What a subscriber is told on each hour: # for a position, w for withdrawn and . for not released.
+pub fn availability(first_hour: Int, end_hour: Int) -> Text {
+  var chart = ""
+  for count in first_hour..end_hour {
+    reply = position_at(hour(count))
+    if reply.text_at("status") == "available" {
+      chart.add("#")
+      continue
+    }
+
+    expect reply.text_at("status") == "unavailable" and not reply.body.contains("position")
+    chart.add(if reply.text_at("reason") == "withdrawn" { "w" } else { "." })
+  }
+
+  chart
+}

@@ -164,6 +164,16 @@ pub fn Timeline.withdrawal_at(self, time: Moment) -> Withdrawal? {
   @withdrawals.last_where(gone => gone.period.has(time))
 }
 
+// The period's first withdrawn moment, or else its end.
+pub fn Timeline.usable_until(self, period: Period) -> Moment {
+  var until = period.end
+  for gone in @withdrawals {
+    if gone.period.overlaps(period) { until = min(until, max(gone.period.start, period.start)) }
+  }
+
+  until
+}
+
 // Takes out the spans that have ended, for the archive, so that a timeline stays small.
 pub fn Timeline.take_ended(edit self) -> List<Span> {
   ended = @spans.filter(span => span.period.end <= @changed_at)

@@ -1,0 +1,92 @@
+// The routes that subscribers read.
+import error
+import json { Json }
+import server/http { Anyone, Request }
+import server/verbs { Verbs }
+import ./period { Period }
+import ./span { Motion, Span }
+import ./state { database, SatelliteName, State }
+import ./timeline { Timeline, Withdrawal }
+
+pub fn add_routes(edit router: http.Router<Text>) {
+  router.read("GET /satellites/:name/spans", list_spans)
+  router.read("GET /satellites/:name/position", show_position)
+}
+
+// The first `limit` spans that end after `from`, whether or not they've been archived.
+fn spans_from(
+  state: State,
+  name: Str,
+  timeline: Timeline,
+  from: Moment,
+  limit: Size,
+) -> List<Span> {
+  var spans = state.ended_spans.all().under(name).after((name, from)).limit(limit).values()
+  first = timeline.spans.partition_point(span => span.period.end <= from)
+  spans.extend(timeline.spans[first..].first_items(limit - spans.size))
+  spans
+}
+
+// `usable_until` is the period's end, unless a maneuver cut the span short after it had begun.
+data SpanView { period: Period, usable_until: Moment, x: List<F64>, y: List<F64>, z: List<F64> }
+
+fn view(span: Span, timeline: Timeline) -> SpanView {
+  SpanView {
+    period: span.period,
+    usable_until: timeline.usable_until(span.period),
+    x: span.coefficients.map(term => term.x),
+    y: span.coefficients.map(term => term.y),
+    z: span.coefficients.map(term => term.z),
+  }
+}
+
+type PageSize = Int where 1 <= it <= 1000
+data Window is http.Query { from: Moment?, limit: PageSize = 100 }
+
+data Feed is Json {
+  revision: Int,
+  spans: List<SpanView>,
+  unavailable: List<Withdrawal>,
+  next: Moment?,
+}
+
+fn list_spans(_: Anyone, request: Request, name: SatelliteName, window: Window) -> Feed {
+  from = window.from else Clock.now()
+  error.found(database.read(request, state => state.satellites.read(name, satellite => {
+    timeline = satellite.timeline
+    found = spans_from(state, name, timeline, from, window.limit + 1)
+    page = found.first_items(window.limit).map(span => view(span, timeline))
+    Feed {
+      revision: satellite.revision,
+      spans: page.filter(span => span.usable_until > from),
+      unavailable: timeline.withdrawals.filter(gone => gone.period.end > from),
+      next: if found.size > window.limit { found[window.limit - 1].period.end } else { none },
+    }
+  })))
+}
+
+type Whereabouts = available(Motion) | unavailable(Absence)
+Whereabouts is Json { tag = :member("status") }
+
+type AbsenceReason = withdrawn | not_released
+data Absence { reason: AbsenceReason, withdrawal: Withdrawal? = none }
+
+fn whereabouts(state: State, name: Str, timeline: Timeline, time: Moment) -> Whereabouts {
+  if timeline.withdrawal_at(time) is some(withdrawal) {
+    return :unavailable(Absence { reason: :withdrawn, withdrawal })
+  }
+
+  match spans_from(state, name, timeline, time, 1) {
+    [span] if span.period.has(time) => :available(span.motion_at(time))
+    else => :unavailable(Absence { reason: :not_released })
+  }
+}
+
+data When is http.Query { at: Moment? }
+
+fn show_position(_: Anyone, request: Request, name: SatelliteName, when: When) -> Whereabouts {
+  time = when.at else Clock.now()
+  error.found(database.read(request, state => {
+    state.satellites.read(name, satellite => whereabouts(state, name, satellite.timeline, time))
+  }))
+}

@@ -1,0 +1,71 @@
+import server/scenarios { anonymous, move_clock, power_loss, start }
+import ./fixtures { hour, orbit }
+import ./scenes {
+  approve, availability, fetch_spans, position_at, register, upload_orbit, with_satellite,
+}
+
+with scenarios
+
+test "subscribers get a satellite's positions once they're released" {
+  with_satellite(() => {
+    draft = upload_orbit(10, 14)
+    expect availability(9, 15) == "......" and fetch_spans().int_at("spans.size") == 0
+    expect approve(draft).status() == 200
+    expect availability(9, 15) == ".####."
+
+    time = hour(11) + 1234.5s
+    :available(motion) =
+      json.decode<Whereabouts>(position_at(time).body) else panic("it's released")
+    expect (motion.position - orbit(time)).length() < 0.005
+    expect (motion.velocity - (orbit(time + 0.5s) - orbit(time - 0.5s))).length() < 0.0001
+  })
+}
+
+test "spans that have begun read the same after a replacement and a power loss" {
+  with_satellite(() => {
+    expect approve(upload_orbit(10, 18)).status() == 200
+    original = fetch_spans()
+    move_clock(4h)
+    expect approve(upload_orbit(14, 18, 0.03)).status() == 200
+    power_loss()
+    start([])
+
+    history = fetch_spans("from={hour(0)}")
+    for i in 0..4 {
+      expect (history.json_at("spans.{i}") == original.json_at("spans.{i}")) == (i < 2)
+    }
+
+    expect fetch_spans().json_at("spans.0") == original.json_at("spans.1")
+    expect availability(9, 19) == ".########."
+
+    _ = register("G0")
+    expect anonymous().get("/satellites/G0/spans?from={hour(0)}").int_at("spans.size") == 0
+  })
+}
+
+test "pages run from the archive into the future, with each span once" {
+  with_satellite(() => {
+    expect approve(upload_orbit(10, 18)).status() == 200
+    move_clock(8h)
+    expect approve(upload_orbit(18, 22)).status() == 200
+
+    limit = each(1, 2, 3, 6, 7)
+    var starts = List<Moment>(), from = hour(0)
+    loop {
+      page = json.decode<Feed>(fetch_spans("from={from}&limit={limit}").body)
+      expect 1 <= page.spans.size <= limit
+      starts += page.spans.map(span => span.period.start)
+      from = page.next else break
+    }
+
+    expect starts == [10, 12, 14, 16, 18, 20].map(count => hour(count))
+  })
+}
+
+test "an unknown satellite or a bad time is refused" {
+  with_satellite(() => {
+    expect anonymous().get("/satellites/G08/spans").status() == 404
+    expect anonymous().get("/satellites/G08/position").status() == 404
+    expect anonymous().get("/satellites/G07/position?at=noon").status() == 400
+  })
+}
