@@ -110,7 +110,7 @@ fn refusal(reason: Unfittable, degree: Degree) -> error.Error {
   }
 }
 
-data Paging is http.Query { cursor: Text = "" }
+pub data Paging is http.Query { cursor: Text = "" }
 data DraftPage is Json { drafts: List<DraftView>, next: Text? }
 
 fn list(_: SignedIn<Text>, request: Request, name: SatelliteName, paging: Paging) -> DraftPage {

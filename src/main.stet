@@ -10,6 +10,7 @@ import server/saved_state
 import ./access
 import ./drafts
 import ./feed
+import ./maneuvers
 import ./releases
 import ./satellites
 import ./state { database }
@@ -18,6 +19,7 @@ fn add_routes(edit router: http.Router<Text>) {
   satellites.add_routes(edit router)
   drafts.add_routes(edit router)
   releases.add_routes(edit router)
+  maneuvers.add_routes(edit router)
   feed.add_routes(edit router)
   router.health("/healthz", () => true)
 }

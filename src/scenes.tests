@@ -83,3 +83,8 @@ pub fn availability(first_hour: Int, end_hour: Int) -> Text {
 
   chart
 }
+
+pub fn post_maneuver(start: Moment, end: Moment? = none) -> Reply {
+  officer()
+    .post("/satellites/G07/maneuvers", json.object().put("start", start).put("end", end).finish())
+}

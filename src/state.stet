@@ -22,7 +22,7 @@ pub data Stamp is Json { by: Text, at: Moment }
 
 pub fn Stamp.of(tx: Tx) -> Stamp { Stamp { by: tx.user_id, at: tx.now } }
 
-pub type DraftStatus = open | released | discarded
+pub type DraftStatus = open | released | discarded | voided
 
 pub data Draft {
   period: Period,
@@ -31,12 +31,19 @@ pub data Draft {
   closed: Stamp? = none,
 }
 
+// `end` is when the released spans can be trusted again. Most maneuvers have none.
+pub data Plan is Json { start: Moment, end: Moment? = none, note: Text? = none }
+  where end is not some(time) or start < time, "must end after it starts"
+
+pub data Maneuver { plan: Plan, announced: Stamp, withdrawn: Period? = none }
+
 // Every key begins with a satellite's name.
 pub type State {
   pub satellites: store.Table<Text, Satellite> = store.Table(),
   pub ended_spans: store.Table<(Text, Moment), Span> = store.Table(),  // by when each ended
   pub drafts: store.Table<(Text, Text), Draft> = store.Table(),
   pub open_fits: store.Table<(Text, Text), Fit> = store.Table(),  // kept until its draft is closed
+  pub maneuvers: store.Table<(Text, Text), Maneuver> = store.Table(),
 }
 
 pub State is store.Tables
@@ -51,7 +58,7 @@ pub fn State.save_satellite(edit self, name: Str, take satellite: Satellite) {
   @satellites.put(name, satellite)
 }
 
-fn State.open_draft(self, name: Str, id: Str) -> Draft {
+pub fn State.open_draft(self, name: Str, id: Str) -> Draft {
   draft = error.found(@drafts.get((name, id)))
   if draft.status is not :open {
     fail error.conflict("the draft was {draft.status}", code: "draft_closed")
@@ -85,7 +92,7 @@ fn State.has_span(self, name: Str, span: Span) -> Bool {
 
 pub State is saved_state.Stored {
   fn rules(before: State, after: State, edit tx: Tx) {
-    State { satellites, ended_spans, drafts, open_fits: _ } = after
+    State { satellites, ended_spans, drafts, open_fits: _, maneuvers: _ } = after
 
     by_officer =
       satellites.all_changes(before.satellites, (_, _, _) => tx.role == access.officer_role)
