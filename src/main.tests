@@ -1,4 +1,12 @@
-import server/scenarios { run_command }
+import tasks
+import server/access_test { Customer }
+import server/request_search
+import server/scenarios { Reply, run_command }
+import ./fixtures { hour, hours, orbit_samples }
+import ./scenes {
+  analyst, approval_of, approve, availability, fetch_spans, officer, path_of, post_draft,
+  post_maneuver, refusal_of, upload_body, upload_orbit, with_satellite,
+}
 
 with scenarios
 
@@ -8,4 +16,75 @@ test "the server doesn't start if one person has both roles" {
     ended = run_command("ANALYST_TOKENS=ann:ann-token-0123456789 OFFICER_TOKENS={officers}")
     expect ended.exit_code == 2
   })
+}
+
+test "of two overlapping drafts that are released at once, only one goes out" {
+  with_satellite(() => {
+    rivals = [upload_orbit(10, 14), upload_orbit(11, 15)]
+    approval = approval_of(rivals[0])
+    statuses = simulate(only: [], () => {
+      tasks.map_index(2, i => officer().post("{rivals[i]}/release", approval).status())
+    })
+
+    expect statuses.sorted() == [200, 409]
+    expect availability(10, 15) == if statuses[0] == 200 { "####." } else { ".####" }
+  })
+}
+
+test "a release that races a maneuver never brings back the withdrawn time" {
+  with_satellite(() => {
+    expect approve(upload_orbit(10, 14)).status() == 200
+    draft = upload_orbit(12, 14)
+    approval = approval_of(draft)
+    _ = simulate(only: [], () => {
+      tasks.all(() => officer().post("{draft}/release", approval), () => post_maneuver(hour(13)))
+    })
+
+    expect availability(10, 14) == "##ww"
+  })
+}
+
+fn post_once(path: Str, body: Str) -> Reply {
+  officer().with_header("idempotency-key", path).post(path, body)
+}
+
+test "whatever fails, a release is all or nothing, and a retry doesn't repeat it" {
+  set_time_limit(120s)
+  with_satellite(() => {
+    expect post_maneuver(hour(10), hour(14)).status() == 201
+    draft = upload_orbit(10, 14)
+    approval = approval_of(draft)
+    reply = simulate(() => post_once("{draft}/release", approval))
+
+    is_released = officer().get(draft).text_at("status") == "released"
+    expect is_released or reply.end is not :status(200)
+    expect availability(10, 14) == if is_released { "####" } else { "wwww" }
+    expect post_once("{draft}/release", approval).status() == 200
+    expect fetch_spans().int_at("revision") == 3
+  })
+}
+
+test "a maneuver that can't be saved is refused, and can be sent again" {
+  with_satellite(() => {
+    expect approve(upload_orbit(10, 14)).status() == 200
+    scenarios.set_disk_fault(:full)
+    expect post_maneuver(hour(12)).status() == 507
+    expect availability(10, 14) == "####"
+    scenarios.set_disk_fault(:ok)
+    scenarios.wait(1s)  // as the reply's Retry-After says
+    expect post_maneuver(hour(12)).status() == 201
+    expect availability(10, 14) == "##ww"
+  })
+}
+
+// Leaves released spans, a withdrawn period and an open draft for the search to start from.
+fn set_up_staff(_name: Str) -> Customer {
+  expect approve(upload_orbit(10, 14)).status() == 200
+  expect post_maneuver(hour(13)).status() == 201
+  _ = upload_orbit(12, 14)
+  Customer { people: [officer(), analyst()] }
+}
+
+test "no sequence of requests breaks a rule" (seed: request_search.Seed) {
+  request_search.run(with_satellite, seed, set_up_staff)
 }

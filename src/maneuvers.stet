@@ -23,7 +23,7 @@ fn view(id: Str, maneuver: Maneuver) -> ManeuverView {
 
 fn announce(officer: Officer, request: Request, name: SatelliteName, plan: Plan) -> Response {
   database.write(request, officer.caller, (state, tx) => {
-    tx.allow_when_full()  // A full disk mustn't leave wrong positions on offer.
+    tx.allow_when_full()  // Withdrawing wrong positions is worth the store's reserve.
     var satellite = state.satellite(name)
     if plan.start < tx.now {
       fail error.conflict("a maneuver can't start in the past", code: "already_begun")

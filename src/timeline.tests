@@ -116,3 +116,63 @@ test "a short maneuver withdraws the rest of a span that has begun" {
   burn = Period { start: hour(11), end: hour(11) + 5m }
   expect timeline.withdraw(burn, "burn", hour(10)) == hours(11, 12)
 }
+
+type Offset = Int where 0 <= it <= 9
+type Length = Int where 1 <= it <= 3
+type Step = hour_passes | upload(Offset, Length) | maneuver(Offset, Length)
+
+// A plain model, hour by hour: when that hour's span starts, and whether the hour is withdrawn.
+data Cell { span_start: Int? = none, is_withdrawn: Bool = false }
+
+fn release_in_model(edit cells: List<Cell>, start: Int, end: Int, now: Int) -> Bool {
+  splits = cells[start].span_start == start - 1 or cells[end].span_start == end - 1
+  if start <= now or splits { return false }
+  for at in start..end { cells[at] = Cell { span_start: at - (at - start) % 2 } }
+  true
+}
+
+fn withdraw_in_model(edit cells: List<Cell>, start: Int, end: Int, now: Int) {
+  affected = cells[start..end].filter_map(cell => cell.span_start)
+  for at in 0..cells.size {
+    if start <= at < end { cells[at].is_withdrawn = true }
+    span_start = cells[at].span_start else continue
+    if not affected.has(span_start) { continue }
+    if span_start > now {
+      cells[at] = Cell { is_withdrawn: true }
+    } else if at >= start {
+      cells[at].is_withdrawn = true
+    }
+  }
+}
+
+test "any run of releases and maneuvers matches the model" (steps: List<Step>) {
+  var timeline = Timeline(), archive = List<Span>(), now = 0
+  var cells = List.filled(steps.size + 20, Cell {})
+  for step in steps {
+    match step {
+      :hour_passes => now += 1
+      :upload(offset, length) => {
+        (start, end) = (now + offset, now + offset + 2 * length)
+        var was_released = true
+        timeline.release(resting(start, end, 0.0), limits, hour(now)) catch _ {
+          was_released = false
+        }
+
+        expect was_released == release_in_model(edit cells, start, end, now)
+      }
+      :maneuver(offset, length) => {
+        _ = timeline.withdraw(hours(now + offset, now + offset + length), "burn", hour(now))
+        withdraw_in_model(edit cells, now + offset, now + offset + length, now)
+      }
+    }
+
+    archive += timeline.take_ended()
+  }
+
+  for at, cell in cells {
+    covering = (archive + timeline.spans).filter(span => span.period.has(hour(at)))
+    expect covering.size <= 1
+    expect covering.first()?.period.start == cell.span_start.map(start => hour(start))
+    expect (timeline.withdrawal_at(hour(at)) is not none) == cell.is_withdrawn
+  }
+}
