@@ -1,0 +1,121 @@
+#!/usr/bin/env python3
+"""Sends the largest uploads to the built server, and reads its curves as a receiver would."""
+import json
+import math
+import os
+import subprocess
+import time
+import urllib.error
+import urllib.request
+from datetime import datetime, timezone
+
+ANALYST, OFFICER = "analyst-token-0123456789", "officer-token-0123456789"
+TOLERANCE = {"position_m": 0.05, "join_position_m": 0.001, "join_velocity_m_per_s": 0.0001}
+MAX_POSITIONS = 50_000
+START = int(time.time()) + 86_400
+
+
+def call(method, path, token=None, body=None):
+    headers = {"content-type": "application/json"}
+    if token:
+        headers["authorization"] = f"Bearer {token}"
+    data = None if body is None else json.dumps(body).encode()
+    request = urllib.request.Request(os.environ["URL"] + path, data, headers, method=method)
+    try:
+        with urllib.request.urlopen(request, timeout=60) as reply:
+            return json.load(reply)
+    except urllib.error.HTTPError as refusal:
+        raise AssertionError(f"{method} {path}: {refusal.code} {refusal.read()}")
+
+
+def timestamp(seconds):
+    return datetime.fromtimestamp(START + seconds, timezone.utc).strftime("%Y-%m-%dT%H:%M:%SZ")
+
+
+def seconds_of(text):
+    return datetime.fromisoformat(text.replace("Z", "+00:00")).timestamp() - START
+
+
+def orbit(seconds):
+    """A Keplerian orbit like a GPS satellite's, in meters."""
+    axis, eccentricity, tilt = 26_560_000, 0.01, math.radians(55)
+    anomaly = mean_anomaly = math.tau * seconds / 43_082
+    for _ in range(8):
+        anomaly = mean_anomaly + eccentricity * math.sin(anomaly)
+    across = axis * math.sqrt(1 - eccentricity**2) * math.sin(anomaly)
+    along = axis * (math.cos(anomaly) - eccentricity)
+    return along, across * math.cos(tilt), across * math.sin(tilt)
+
+
+def position(span, u):
+    angle = math.acos(u)
+    return [sum(c * math.cos(k * angle) for k, c in enumerate(span[axis])) for axis in "xyz"]
+
+
+def all_spans(satellite):
+    query = ""
+    while True:
+        page = call("GET", f"{satellite}/spans?limit=1000{query}")
+        yield from page["spans"]
+        if "next" not in page:
+            return
+        query = f"&from={page['next']}"
+
+
+def publish(satellite, step, span_seconds, degree):
+    call("PUT", satellite, OFFICER, {"tolerance": TOLERANCE})
+    positions = [
+        {"time": timestamp(t), **{axis: round(meters, 3) for axis, meters in zip("xyz", orbit(t))}}
+        for t in range(0, MAX_POSITIONS * step, step)
+    ]
+    upload = {"positions": positions, "span_seconds": span_seconds, "degree": degree}
+    draft = f"{satellite}/drafts/" + call("POST", f"{satellite}/drafts", ANALYST, upload)["id"]
+    preview = call("GET", f"{draft}/preview", OFFICER)
+    assert preview["problems"] == [], preview["problems"]
+    call("POST", f"{draft}/release", OFFICER, {"revision": preview["revision"]})
+
+
+def check_curves(satellite, last_second):
+    reached, previous = 0, None
+    for span in all_spans(satellite):
+        start, end = seconds_of(span["period"]["start"]), seconds_of(span["period"]["end"])
+        assert start == reached, span
+        for u in (-1, -0.987, -0.31, 0.577, 1):
+            truth = orbit(start + (u + 1) / 2 * (end - start))
+            assert math.dist(position(span, u), truth) <= TOLERANCE["position_m"], span
+        if previous:
+            assert math.dist(position(previous, 1), position(span, -1)) < 1e-6, span
+        reached, previous = end, span
+    assert reached == last_second
+
+
+def start_server():
+    settings = {"ANALYST_TOKENS": f"ann:{ANALYST}", "OFFICER_TOKENS": f"otto:{OFFICER}"}
+    server = subprocess.Popen([os.environ["PROGRAM"]], env={**os.environ, **settings})
+    for _ in range(300):
+        try:
+            call("GET", "/satellites")
+            return server
+        except OSError:
+            time.sleep(0.1)
+    server.kill()
+    raise AssertionError("the server didn't start")
+
+
+server = start_server()
+try:
+    publish("/satellites/MOST-SPANS", step=10, span_seconds=40, degree=3)
+    publish("/satellites/TOP-DEGREE", step=300, span_seconds=14_400, degree=20)
+    server.kill()
+    server.wait()
+    server = start_server()
+    check_curves("/satellites/MOST-SPANS", (MAX_POSITIONS - 1) * 10)
+    check_curves("/satellites/TOP-DEGREE", (MAX_POSITIONS - 1) * 300)
+
+    call("POST", "/satellites/MOST-SPANS/maneuvers", OFFICER, {"start": timestamp(100)})
+    check_curves("/satellites/MOST-SPANS", 80)
+    reply = call("GET", f"/satellites/MOST-SPANS/position?at={timestamp(400_000)}")
+    assert (reply["status"], reply["reason"]) == ("unavailable", "withdrawn"), reply
+finally:
+    server.kill()
+    server.wait()
