@@ -18,13 +18,36 @@ pub fn Fit.period(self) -> Period {
 
 // A sample that falls on a join belongs to the spans on both sides of it.
 fn Fit.samples_of(self, span: Span) -> [Sample] {
+  claim every sample in result {
+    span.period.start <= sample.time <= span.period.end
+      and any own in @samples { identical(own, sample) }
+  }
+
+  claim every sample in @samples {
+    if span.period.start <= sample.time <= span.period.end {
+      any found in result { identical(found, sample) }
+    }
+  }
+
   first = @samples.partition_point(sample => sample.time < span.period.start)
   end = @samples.partition_point(sample => sample.time <= span.period.end)
   @samples[first..end]
 }
 
+pub spec fn Fit.is_within(self, tolerance: Tolerance) -> Bool {
+  every span in @spans {
+    every sample in @samples {
+      if span.period.start <= sample.time <= span.period.end {
+        sample.error_m(span) <= tolerance.position_m
+      }
+    }
+  }
+}
+
 // The time of the first sample that's out of tolerance.
 pub fn Fit.first_miss(self, tolerance: Tolerance) -> Moment? {
+  claim (result is none) == @is_within(tolerance)
+
   for span in @spans {
     for sample in @samples_of(span) {
       if not tolerance.allows_error(sample.error_m(span)) { return sample.time }

@@ -31,3 +31,16 @@ pub fn Span.motion_at(self, time: Moment) -> Motion {
     velocity: (slope - previous_sum - previous_slope.scale(u)).scale(u_per_second),
   }
 }
+
+pub spec fn is_in_order(spans: [Span]) -> Bool {
+  every j in 0..spans.size {
+    every i in 0..j { spans[i].period.end <= spans[j].period.start }
+  }
+}
+
+pub proof fn order_from_neighbors(spans: [Span]) {
+  require every i in 1..spans.size { spans[i - 1].period.end <= spans[i].period.start }
+  claim is_in_order(spans)
+
+  if spans.size > 1 { order_from_neighbors(spans[..spans.size - 1]) }
+}

@@ -4,7 +4,7 @@ import server/store
 import ./fit { Fit }
 import ./period { Period }
 import ./smoothing { Neighbors }
-import ./span { Span }
+import ./span { Span, is_in_order, order_from_neighbors }
 import ./tolerance { Join, Tolerance }
 
 // A timeline is saved whole at each change, so it needs a quota. This is years of two-hour spans.
@@ -23,6 +23,14 @@ pub type Timeline {
   // The latest time that it was changed at. A span that had begun by then still counts as begun if
   // the machine's clock is set back.
   pub readonly changed_at: Moment = Moment.epoch(),
+}
+  claim every i in 1..@spans.size { @spans[i - 1].period.end <= @spans[i].period.start }
+
+// No two spans overlap. The type's claim only compares neighbors, as it's tested on each load.
+pub proof fn spans_never_overlap(timeline: Timeline) {
+  claim is_in_order(timeline.spans)
+
+  order_from_neighbors(timeline.spans)
 }
 
 pub Timeline is store.Row
@@ -55,6 +63,11 @@ pub fn Timeline.neighbors(self, period: Period) -> Neighbors {
 
 // Every join that releasing the fit would make, in order of time.
 pub fn Timeline.joins(self, fit: Fit) -> List<Join> {
+  claim every tolerance: Tolerance {
+    (every join in result { tolerance.allows_join(join) }) == joins_smoothly(self, fit, tolerance)
+  }
+
+  proof spans_never_overlap(self)
   neighbors = @neighbors(fit.period())
   var joins = List<Join>()
   if neighbors.before is some(before) { joins.push(Join.between(before, fit.spans[0])) }
@@ -82,7 +95,15 @@ pub fn Timeline.gaps_around(self, period: Period) -> List<Period> {
   gaps
 }
 
+pub fn Timeline.has_room_for(self, fit: Fit, now: Moment) -> Bool {
+  period = fit.period()
+  kept = @spans.count(span => span.period.end > now and not span.period.overlaps(period))
+  kept + fit.spans.size <= max_live_spans
+}
+
 pub fn Timeline.problems(self, fit: Fit, tolerance: Tolerance, now: Moment) -> List<Problem> {
+  claim result.is_empty() == is_releasable(self, fit, tolerance, now)
+
   period = fit.period()
   var problems = List<Problem>()
   if @has_begun(period, now) {
@@ -103,8 +124,7 @@ pub fn Timeline.problems(self, fit: Fit, tolerance: Tolerance, now: Moment) -> L
     problems.push(Problem { kind: :join_out_of_tolerance, time: jump.time })
   }
 
-  kept = @spans.count(span => span.period.end > now and not span.period.overlaps(period))
-  if kept + fit.spans.size > max_live_spans {
+  if not @has_room_for(fit, now) {
     problems.push(Problem { kind: :too_many_spans, time: period.start })
   }
 
@@ -113,6 +133,42 @@ pub fn Timeline.problems(self, fit: Fit, tolerance: Tolerance, now: Moment) -> L
 
 // Puts the fit's spans in place of those in its period, or fails with its first problem.
 pub fn Timeline.release(edit self, fit: Fit, tolerance: Tolerance, now: Moment) {
+  claim succeeds == is_releasable(old self, fit, tolerance, now)
+  claim if fails { identical(self, old self) }
+  claim keeps_begun(old self, self, now)
+
+  // The fit's spans go out, and only spans within its period make way for them.
+  claim if succeeds {
+    every span in fit.spans { includes(@spans, span) }
+  }
+
+  claim every span in old @spans { fit.period().covers(span.period) or includes(@spans, span) }
+
+  // Every supplied position is within tolerance.
+  claim if succeeds { fit.is_within(tolerance) }
+
+  // So is every join in or beside its period, unless a receiver would arrive from withdrawn time.
+  claim if succeeds {
+    every earlier in @spans {
+      every later in @spans {
+        time = later.period.start
+        if earlier.period.end == time and fit.period().start <= time <= fit.period().end {
+          is_smooth(earlier, later, tolerance) or is_withdrawn_up_to(@withdrawals, time)
+        }
+      }
+    }
+  }
+
+  // It brings back its own period, and no other.
+  claim if succeeds {
+    every time: Moment {
+      is_withdrawn(@withdrawals, time)
+        == (is_withdrawn(old @withdrawals, time) and not fit.period().has(time))
+    }
+  }
+
+  proof spans_never_overlap(self)
+  proof order_from_neighbors(fit.spans)
   if @problems(fit, tolerance, now).first() is some(problem) { fail problem }
 
   period = fit.period()
@@ -124,6 +180,14 @@ pub fn Timeline.release(edit self, fit: Fit, tolerance: Tolerance, now: Moment) 
 }
 
 fn left_outside(withdrawals: [Withdrawal], replaced: Period) -> List<Withdrawal> {
+  claim every time: Moment {
+    is_withdrawn(result, time) == (is_withdrawn(withdrawals, time) and not replaced.has(time))
+  }
+
+  claim if is_withdrawn_up_to(withdrawals, replaced.start) {
+    is_withdrawn_up_to(result, replaced.start)
+  }
+
   var left = List<Withdrawal>()
   for gone in withdrawals {
     Period { start, end } = gone.period
@@ -142,6 +206,14 @@ fn left_outside(withdrawals: [Withdrawal], replaced: Period) -> List<Withdrawal>
 // Withdraws the affected period, and the whole of each future span that overlaps it. A span that
 // has begun stays, and is withdrawn from the period's start to its own end. Returns all that time.
 pub fn Timeline.withdraw(edit self, affected: Period, maneuver: Str, now: Moment) -> Period {
+  claim keeps_begun(old self, self, now)
+  claim every span in old @spans { span.period.overlaps(affected) or includes(@spans, span) }
+  claim result.start <= affected.start and affected.end <= result.end
+  claim every time: Moment {
+    is_withdrawn(@withdrawals, time) == (is_withdrawn(old @withdrawals, time) or result.has(time))
+  }
+
+  proof spans_never_overlap(self)
   var period = affected
   for span in @spans {
     if not span.period.overlaps(affected) { continue }
@@ -161,11 +233,19 @@ pub fn Timeline.withdraw(edit self, affected: Period, maneuver: Str, now: Moment
 }
 
 pub fn Timeline.withdrawal_at(self, time: Moment) -> Withdrawal? {
+  claim (result is not none) == is_withdrawn(@withdrawals, time)
+
   @withdrawals.last_where(gone => gone.period.has(time))
 }
 
 // The period's first withdrawn moment, or else its end.
 pub fn Timeline.usable_until(self, period: Period) -> Moment {
+  claim every time: Moment {
+    if period.start <= time < result { not is_withdrawn(@withdrawals, time) }
+  }
+
+  claim result == period.end or (period.has(result) and is_withdrawn(@withdrawals, result))
+
   var until = period.end
   for gone in @withdrawals {
     if gone.period.overlaps(period) { until = min(until, max(gone.period.start, period.start)) }
@@ -176,7 +256,67 @@ pub fn Timeline.usable_until(self, period: Period) -> Moment {
 
 // Takes out the spans that have ended, for the archive, so that a timeline stays small.
 pub fn Timeline.take_ended(edit self) -> List<Span> {
+  claim every span in old @spans { includes(@spans, span) or includes(result, span) }
+  claim @withdrawals == old @withdrawals
+
+  proof spans_never_overlap(self)
   ended = @spans.filter(span => span.period.end <= @changed_at)
   @spans = @spans.filter(span => span.period.end > @changed_at)
   ended
+}
+
+// The terms that the claims use. They're kept apart from the code that they judge.
+
+pub spec fn includes(spans: [Span], wanted: Span) -> Bool {
+  any span in spans { identical(span, wanted) }
+}
+
+pub spec fn keeps_begun(before: Timeline, after: Timeline, now: Moment) -> Bool {
+  every span in before.spans {
+    if span.period.start <= now or span.period.start <= before.changed_at {
+      includes(after.spans, span)
+    }
+  }
+}
+
+pub spec fn is_withdrawn(withdrawals: [Withdrawal], time: Moment) -> Bool {
+  any gone in withdrawals { gone.period.start <= time < gone.period.end }
+}
+
+pub spec fn is_withdrawn_up_to(withdrawals: [Withdrawal], time: Moment) -> Bool {
+  any gone in withdrawals { gone.period.start < time <= gone.period.end }
+}
+
+pub spec fn is_smooth(earlier: Span, later: Span, tolerance: Tolerance) -> Bool {
+  jump = Join.between(earlier, later)
+  jump.position_m <= tolerance.join_position_m
+    and jump.velocity_m_per_s <= tolerance.join_velocity_m_per_s
+}
+
+pub spec fn joins_smoothly(timeline: Timeline, fit: Fit, tolerance: Tolerance) -> Bool {
+  (first, last) = (fit.spans[0], fit.spans[fit.spans.size - 1])
+  inside = every i in 1..fit.spans.size { is_smooth(fit.spans[i - 1], fit.spans[i], tolerance) }
+  at_start = every span in timeline.spans {
+    if span.period.end == first.period.start { is_smooth(span, first, tolerance) }
+  }
+
+  at_end = every span in timeline.spans {
+    if span.period.start == last.period.end { is_smooth(last, span, tolerance) }
+  }
+
+  inside and at_end and (at_start or is_withdrawn_up_to(timeline.withdrawals, first.period.start))
+}
+
+pub spec fn is_releasable(timeline: Timeline, fit: Fit, tolerance: Tolerance, now: Moment) -> Bool {
+  (start, end) = (fit.spans[0].period.start, fit.spans[fit.spans.size - 1].period.end)
+  splits_a_span = any span in timeline.spans {
+    span.period.start < start < span.period.end or span.period.start < end < span.period.end
+  }
+
+  start > now
+    and start > timeline.changed_at
+    and not splits_a_span
+    and fit.is_within(tolerance)
+    and joins_smoothly(timeline, fit, tolerance)
+    and timeline.has_room_for(fit, now)
 }
