@@ -6,7 +6,7 @@ import server/verbs { Verbs }
 import ./period { Period }
 import ./span { Motion, Span }
 import ./state { database, SatelliteName, State }
-import ./timeline { Timeline, Withdrawal }
+import ./timeline { Timeline, Withdrawal, is_withdrawn }
 
 pub fn add_routes(edit router: http.Router<Text>) {
   router.read("GET /satellites/:name/spans", list_spans)
@@ -72,6 +72,9 @@ type AbsenceReason = withdrawn | not_released
 data Absence { reason: AbsenceReason, withdrawal: Withdrawal? = none }
 
 fn whereabouts(state: State, name: Str, timeline: Timeline, time: Moment) -> Whereabouts {
+  claim (result is :unavailable(Absence { reason: :withdrawn, .. }))
+    == is_withdrawn(timeline.withdrawals, time)
+
   if timeline.withdrawal_at(time) is some(withdrawal) {
     return :unavailable(Absence { reason: :withdrawn, withdrawal })
   }

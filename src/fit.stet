@@ -6,6 +6,7 @@ import ./tolerance { Sample, Tolerance }
 
 pub data Fit { spans: List<Span>, samples: List<Sample> }
   where spans.size >= 1
+    and (every span in spans { span.is_finite() })
     and (every i in 1..spans.size { spans[i - 1].period.end == spans[i].period.start })
     and (every i in 1..samples.size { samples[i - 1].time < samples[i].time })
     and (every sample in samples {
@@ -32,6 +33,13 @@ fn Fit.samples_of(self, span: Span) -> [Sample] {
   first = @samples.partition_point(sample => sample.time < span.period.start)
   end = @samples.partition_point(sample => sample.time <= span.period.end)
   @samples[first..end]
+}
+
+// So `is_within` leaves no sample out.
+pub proof fn each_sample_has_a_span(fit: Fit) {
+  claim every sample in fit.samples {
+    any span in fit.spans { span.period.start <= sample.time <= span.period.end }
+  }
 }
 
 pub spec fn Fit.is_within(self, tolerance: Tolerance) -> Bool {

@@ -50,7 +50,23 @@ fn affected_period(plan: Plan, timeline: Timeline) -> Period? {
 
 // An open draft may have been predicted without the maneuver, so it can't cover the time after it.
 fn void_drafts(edit state: State, name: Str, start: Moment, stamp: Stamp) {
-  for (_, id) in state.open_fits.all().under(name).keys() {
+  claim if succeeds {
+    every id: Text {
+      if state.open_fits.row((name, id)) is not none {
+        state.drafts.row((name, id)) is some(draft) and draft.period.end <= start
+      }
+    }
+  }
+
+  keys = state.open_fits.all().under(name).keys()
+  for done, (_, id) in keys {
+    invariant every other: Text {
+      if state.open_fits.row((name, other)) is not none {
+        (any i in done..keys.size { keys[i].1 == other })
+          or (state.drafts.row((name, other)) is some(draft) and draft.period.end <= start)
+      }
+    }
+
     if state.open_draft(name, id).period.end > start {
       _ = state.close_draft(name, id, :voided, stamp)
     }

@@ -1,4 +1,4 @@
-import ./fixtures { hours, orbit_samples }
+import ./fixtures { hour, hours, on_x, orbit_samples }
 import ./tolerance { Join }
 
 const limits = Tolerance { position_m: 0.05, join_position_m: 1e-6, join_velocity_m_per_s: 1e-9 }
@@ -30,4 +30,15 @@ test "a small correction is blended in with no jump" {
 
 test "a correction that's too large to blend in shows as a jump of its own size" {
   for join in joins_of_replacement(3.0) { expect (join.position_m - 3.0).abs() < 0.01 }
+}
+
+test "the wildest positions still give finite curves" (heights: [i8; 43], degree: Degree) {
+  for step in [1us, 24h * 50_000] {
+    samples = List.filled_by(43, i => {
+      Sample { time: hour(0) + step * i, position: on_x(F64(heights[i]) / 128.0 * 1e10) }
+    })
+
+    prediction = Prediction { samples, span_length: step * (degree + 1), degree }
+    expect propose(prediction, limits, _ => Neighbors {}).spans.all(span => span.is_finite())
+  }
 }

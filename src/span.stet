@@ -8,6 +8,8 @@ pub type Vector = vectors.Vec3<F64>
 // polynomial of degree k, and u goes from -1 to 1 over the period.
 pub data Span { period: Period, coefficients: List<Vector> }
 
+pub fn Span.is_finite(self) -> Bool { @coefficients.all(term => term.is_finite()) }
+
 // In meters, and meters a second.
 pub data Motion { position: Vector, velocity: Vector }
 

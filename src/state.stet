@@ -37,10 +37,19 @@ pub data Plan is Json { start: Moment, end: Moment? = none, note: Text? = none }
 
 pub data Maneuver { plan: Plan, announced: Stamp, withdrawn: Period? = none }
 
+// Spans by their satellite and their end.
+pub type Archive = store.Table<(Text, Moment), Span>
+
+pub spec fn only_grew(before: Archive, after: Archive) -> Bool {
+  every key: (Text, Moment) {
+    before.row(key) is none or identical(before.row(key), after.row(key))
+  }
+}
+
 // Every key begins with a satellite's name.
 pub type State {
   pub satellites: store.Table<Text, Satellite> = store.Table(),
-  pub ended_spans: store.Table<(Text, Moment), Span> = store.Table(),  // by when each ended
+  pub ended_spans: Archive = store.Table(),
   pub drafts: store.Table<(Text, Text), Draft> = store.Table(),
   pub open_fits: store.Table<(Text, Text), Fit> = store.Table(),  // kept until its draft is closed
   pub maneuvers: store.Table<(Text, Text), Maneuver> = store.Table(),
@@ -53,7 +62,20 @@ pub const database = saved_state.Database<State>.new()
 pub fn State.satellite(self, name: Str) -> Satellite { error.found(@satellites.get(name)) }
 
 pub fn State.save_satellite(edit self, name: Str, take satellite: Satellite) {
-  for span in satellite.timeline.take_ended() { @ended_spans.insert((name, span.period.end), span) }
+  claim only_grew(old @ended_spans, @ended_spans)
+  claim @satellites.differs_only_at(old @satellites, name)
+  claim every span in (old satellite).timeline.spans { @has_span(name, span) }
+
+  ended = satellite.timeline.take_ended()
+  for done, span in ended {
+    invariant only_grew(old @ended_spans, @ended_spans)
+    invariant every i in 0..done {
+      @ended_spans.row((name, ended[i].period.end)) is some(kept) and identical(kept, ended[i])
+    }
+
+    @ended_spans.insert((name, span.period.end), span)
+  }
+
   satellite.revision += 1
   @satellites.put(name, satellite)
 }
@@ -98,17 +120,20 @@ pub State is saved_state.Stored {
       satellites.all_changes(before.satellites, (_, _, _) => tx.role == access.officer_role)
     tx.guard_rule("only a duty officer changes what subscribers get", by_officer)
 
-    begun_kept = satellites.all_changes(before.satellites, (name, was, _) => {
+    begun_stay = satellites.all_changes(before.satellites, (name, was, _) => {
       timeline = (was else return true).timeline
       timeline.spans.all(span => span.period.start > tx.now or after.has_span(name, span))
     })
 
-    tx.guard_rule("a span that has begun is never rewritten", begun_kept)
+    kept_begun = tx.keeps_rule("a span that has begun is never rewritten", begun_stay)
+    proved require kept_begun
 
-    ended_kept = ended_spans.all_old_rows(before.ended_spans, _ => false)
-    tx.guard_rule("an archived span never changes", ended_kept)
+    only_added = ended_spans.all_old_rows(before.ended_spans, _ => false)
+    kept_archive = tx.keeps_rule("an archived span never changes", only_added)
+    proved require kept_archive
 
     was_open = drafts.all_old_rows(before.drafts, draft => draft.status is :open)
-    tx.guard_rule("a closed draft never changes", was_open)
+    kept_closed = tx.keeps_rule("a closed draft never changes", was_open)
+    proved require kept_closed
   }
 }

@@ -25,6 +25,7 @@ pub type Timeline {
   pub readonly changed_at: Moment = Moment.epoch(),
 }
   claim every i in 1..@spans.size { @spans[i - 1].period.end <= @spans[i].period.start }
+  claim every span in @spans { span.is_finite() }
 
 // No two spans overlap. The type's claim only compares neighbors, as it's tested on each load.
 pub proof fn spans_never_overlap(timeline: Timeline) {
