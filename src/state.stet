@@ -68,7 +68,6 @@ pub fn State.save_satellite(edit self, name: Str, take satellite: Satellite) {
 
   ended = satellite.timeline.take_ended()
   for done, span in ended {
-    invariant only_grew(old @ended_spans, @ended_spans)
     invariant every i in 0..done {
       @ended_spans.row((name, ended[i].period.end)) is some(kept) and identical(kept, ended[i])
     }

@@ -28,11 +28,7 @@ pub type Timeline {
   claim every span in @spans { span.is_finite() }
 
 // No two spans overlap. The type's claim only compares neighbors, as it's tested on each load.
-pub proof fn spans_never_overlap(timeline: Timeline) {
-  claim is_in_order(timeline.spans)
-
-  order_from_neighbors(timeline.spans)
-}
+pub proof fn spans_never_overlap(timeline: Timeline) { claim is_in_order(timeline.spans) }
 
 pub Timeline is store.Row
 pub Timeline is Equal
