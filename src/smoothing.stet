@@ -19,6 +19,9 @@ pub fn propose(
   tolerance: Tolerance,
   neighbors_of: fn(Period) -> Neighbors,
 ) -> Fit {
+  // No supplied position is dropped, so a release checks them all.
+  claim if succeeds { identical(result.samples, prediction.samples) }
+
   Prediction { samples, span_length, degree } = prediction
   stretches = cutting.cut(samples, span_length, degree)
   alone = stretches.map(stretch => least_squares.fit_free(stretch.period, stretch.samples, degree))

@@ -206,6 +206,14 @@ pub fn Timeline.withdraw(edit self, affected: Period, maneuver: Str, now: Moment
   claim keeps_begun(old self, self, now)
   claim every span in old @spans { span.period.overlaps(affected) or includes(@spans, span) }
   claim result.start <= affected.start and affected.end <= result.end
+
+  // Nothing is left on offer of a future span that the maneuver touches.
+  claim every span in old @spans {
+    if span.period.overlaps(affected) and span.period.start > max(now, old @changed_at) {
+      result.covers(span.period) and not includes(@spans, span)
+    }
+  }
+
   claim every time: Moment {
     is_withdrawn(@withdrawals, time) == (is_withdrawn(old @withdrawals, time) or result.has(time))
   }
