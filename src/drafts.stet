@@ -6,7 +6,7 @@ import server/verbs { Verbs }
 import ./access { Analyst }
 import ./cutting { Unfittable }
 import ./least_squares { Degree }
-import ./period { Period }
+import ./period { Period, PublishableTime }
 import ./smoothing { Prediction }
 import ./span { Vector }
 import ./state { database, Draft, DraftStatus, Satellite, SatelliteName, Stamp }
@@ -29,7 +29,7 @@ pub fn add_routes(edit router: http.Router<Text>) {
 type Coordinate = F64 where -1e10 <= it <= 1e10
 type SpanSeconds = Int where it >= 1
 
-data Position { time: Moment, x: Coordinate, y: Coordinate, z: Coordinate }
+data Position { time: PublishableTime, x: Coordinate, y: Coordinate, z: Coordinate }
 type Positions = List<Position> where it.size <= max_positions
 data Upload is Json { positions: Positions, span_seconds: SpanSeconds = 7200, degree: Degree = 10 }
 

@@ -100,6 +100,8 @@ test "only an officer announces a maneuver, and only for a period in the future"
     expect officer().post("/satellites/G08/maneuvers", plan).status() == 404
     expect refusal_of(post_maneuver(hour(8))) == "409 already_begun"
     expect post_maneuver(hour(12), hour(12)).status() == 400
+    endless = `{"start":"2027-03-01T12:00:00Z","end":"9999-12-31T23:59:59-05:00"}`
+    expect officer().post("/satellites/G07/maneuvers", endless).text_at("field") == "end"
     expect availability(10, 18) == "########"
   })
 }

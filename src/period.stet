@@ -1,5 +1,10 @@
 import json { Json }
 
+// The years 0 to 9999 in UTC. An offset can put a time outside them, and subscribers would then be
+// sent one that isn't RFC 3339.
+pub type PublishableTime = Moment
+  where -62_167_219_200 <= it.seconds() < 253_402_300_800, "must be in the years 0 to 9999"
+
 // A stretch of time that includes its start but not its end.
 pub data Period is Json { start: Moment, end: Moment } where start < end
 

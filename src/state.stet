@@ -5,7 +5,7 @@ import server/saved_state { Tx }
 import server/store
 import ./access
 import ./fit { Fit }
-import ./period { Period }
+import ./period { Period, PublishableTime }
 import ./span { Span }
 import ./timeline { Timeline }
 import ./tolerance { Tolerance }
@@ -32,7 +32,7 @@ pub data Draft {
 }
 
 // `end` is when the released spans can be trusted again. Most maneuvers have none.
-pub data Plan is Json { start: Moment, end: Moment? = none, note: Text? = none }
+pub data Plan is Json { start: PublishableTime, end: PublishableTime? = none, note: Text? = none }
   where end is not some(time) or start < time, "must end after it starts"
 
 pub data Maneuver { plan: Plan, announced: Stamp, withdrawn: Period? = none }
