@@ -59,7 +59,9 @@ fn list_spans(_: Anyone, request: Request, name: SatelliteName, window: Window) 
     Feed {
       revision: satellite.revision,
       spans: page.filter(span => span.usable_until > from),
-      unavailable: timeline.withdrawals.filter(gone => gone.period.end > from),
+      unavailable: timeline.withdrawals
+        .filter(gone => gone.period.end > from)
+        .sorted_by(gone => gone.period.start),
       next: if found.size > window.limit { found[window.limit - 1].period.end } else { none },
     }
   })))

@@ -1,7 +1,8 @@
 import server/scenarios { anonymous, move_clock, power_loss, start }
 import ./fixtures { hour, orbit }
 import ./scenes {
-  approve, availability, fetch_spans, position_at, register, upload_orbit, with_satellite,
+  approve, availability, fetch_spans, position_at, post_maneuver, register, upload_orbit,
+  with_satellite,
 }
 
 with scenarios
@@ -67,5 +68,16 @@ test "an unknown satellite or a bad time is refused" {
     expect anonymous().get("/satellites/G08/spans").status() == 404
     expect anonymous().get("/satellites/G08/position").status() == 404
     expect anonymous().get("/satellites/G07/position?at=noon").status() == 400
+  })
+}
+
+test "withdrawn periods are listed in order of time" {
+  with_satellite(() => {
+    for first in [14, 10] {
+      expect post_maneuver(hour(first), hour(first + 1)).status() == 201
+    }
+
+    listed = json.decode<Feed>(fetch_spans().body).unavailable
+    expect listed.map(gone => gone.period.start) == [hour(10), hour(14)]
   })
 }
