@@ -23,5 +23,16 @@
 3. No draft is released if a curve misses a position that I supplied by more than the tolerance.
 4. No release makes my receiver jump by more than the tolerance as it goes from one span to the next.
 5. A withdrawn period is reported as unavailable until a replacement for it is released.
-6. A prediction from before a maneuver was announced never brings back the time after it.
+6. A draft that was uploaded before a maneuver was announced never covers the time after its start.
 7. Only a duty officer changes what subscribers get.
+
+## Other rules
+- A draft whose start has come can't be released, even into time that has no span.
+- A position on a join has to be within tolerance of both curves. A value that equals the tolerance is within it.
+- A new tolerance applies to later releases. Released spans aren't measured again.
+- A draft's curves are fixed at its upload. If a neighbor is released after that, upload it again to blend into it.
+- A span needn't meet the one before it if that one's end is withdrawn.
+- A maneuver can't start in the past, and can't be canceled. To undo one, upload and release the old prediction again.
+- Withdrawn time that's never replaced stays withdrawn, even once it's past. Ended spans are kept for good.
+- A closed draft keeps who uploaded and closed it, but not its positions or its preview.
+- If the clock is set back, time up to a satellite's last release or withdrawal still counts as begun.

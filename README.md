@@ -1,3 +1,93 @@
 # Satellite Predictions Without Jumps
 
-An HTTP service that publishes predicted satellite positions as short fitted curves.
+An HTTP service that publishes predicted satellite positions as short fitted curves. An analyst
+uploads positions, and the service cuts them into spans and fits a polynomial to each, so that they
+meet each other and what's already released in both position and velocity. A duty officer previews
+the errors and joins, and releases the draft. A maneuver withdraws spans until they're replaced.
+
+NOTES.md has the rules, and what was decided where SPEC.md is silent.
+
+## Run it
+
+    stet build
+    ANALYST=$(openssl rand -hex 16) OFFICER=$(openssl rand -hex 16)
+    ANALYST_TOKENS=ann:$ANALYST OFFICER_TOKENS=otto:$OFFICER tmp/main &
+
+Each of those settings is a list of `name:token` pairs with commas between them, and nobody may be in
+both. `HOST`, `PORT` and `DATA` default to 127.0.0.1, 8080 and the folder data/.
+
+Register a satellite, and upload six hours of a circular orbit:
+
+    sat=http://127.0.0.1:8080/satellites/G07
+    as() { token=$1; shift; curl -s -H "authorization: Bearer $token" "$@"; }
+    as $OFFICER -X PUT $sat --json '{"tolerance":
+      {"position_m": 0.05, "join_position_m": 0.001, "join_velocity_m_per_s": 0.0001}}'
+    id=$(python3 -c 'import json, math; print(json.dumps({"positions": [
+      {"time": f"2040-01-01T{m // 60:02}:{m % 60:02}:00Z",
+       "x": 26.56e6 * math.cos(m / 114.3), "y": 26.56e6 * math.sin(m / 114.3), "z": 0}
+      for m in range(0, 361, 5)]}))' | as $ANALYST $sat/drafts --json @- | cut -d'"' -f4)
+
+Preview it, release it and fetch it. Then announce a maneuver:
+
+    as $OFFICER $sat/drafts/$id/preview
+    as $OFFICER $sat/drafts/$id/release --json '{"revision": 1}'
+    curl -s $sat/spans
+    as $OFFICER $sat/maneuvers --json '{"start": "2040-01-01T03:00:00Z"}'
+    curl -s "$sat/position?at=2040-01-01T03:30:00Z"
+
+## Routes
+
+All but the first two are below `/satellites/NAME`. A name is 1 to 64 capitals, digits and hyphens.
+Times are RFC 3339, and a period includes its start but not its end.
+
+| Route | Who | What it does |
+|-|-|-|
+| `GET /satellites` | anyone | Lists the satellites and their tolerances |
+| `PUT /satellites/NAME` | officer | Registers one, or changes its `tolerance` |
+| `GET /spans?from=&limit=` | anyone | Gives the `spans` and the withdrawn periods (`unavailable`) from a time on, by default now. Pass `next` as `from` for more. A page has 100 spans, or up to 1,000 |
+| `GET /position?at=` | anyone | Its `status` is `available`, with a position and a velocity, or `unavailable`, with the reason `withdrawn` or `not_released` |
+| `POST /drafts` | analyst | Fits `positions`, with an optional `span_seconds` (7200) and `degree` (10, from 3 to 20) |
+| `GET /drafts?cursor=`, `GET /drafts/ID` | either role | Shows drafts, which are `open`, `released`, `discarded` or `voided` |
+| `DELETE /drafts/ID` | either role | Discards an open draft |
+| `GET /drafts/ID/preview` | either role | Shows each span's errors, each join, what it replaces, the gaps that it leaves, and the `problems` that would refuse it |
+| `POST /drafts/ID/release` | officer | Releases it, given the preview's `revision`. It gets 409 if there's a problem, or if the satellite has changed since |
+| `POST /maneuvers` | officer | Withdraws the spans from `start` on, and voids the open drafts that reach past it. It may have a `note`, and an `end` after which the released spans are still right |
+| `GET /maneuvers?cursor=` | either role | Lists the maneuvers |
+
+A refusal is `{"error": CODE, "message": …}`. A write can be retried safely with an `idempotency-key`
+header. If `revision` changes between two pages of spans, start again.
+
+**Uploading.** A draft runs from its first position to its last. So to continue or replace released
+spans, put those two on their boundaries. Each span ends at the last position within `span_seconds`,
+and an end that's too short for a curve is added to the span before it. Positions have to be in order,
+and at most 1/(degree + 1) of their span apart. An upload has up to 50,000 of them in 16 MiB, with
+coordinates up to 10^10 m. A satellite has up to 50 open drafts, and 20,000 spans that haven't ended.
+
+**Using a span.** Its `x`, `y` and `z` are Chebyshev coefficients, in meters. For a time t from its
+start until `usable_until`, which is its end unless a maneuver has cut it short:
+
+    u = 2 (t - start) / (end - start) - 1
+    x(t) = x[0] T0(u) + x[1] T1(u) + …     where T0 = 1, T1 = u and Tk = 2 u Tk-1 - Tk-2
+
+## What's proved, and what's tested
+
+**Proved,** taking the store library at its word:
+- A satellite's live spans never overlap. That they don't overlap the archive of ended ones is only
+  tested.
+- No route changes or drops a span that has begun by the server's clock, or changes a closed draft.
+- A draft is released only if every position in it and every join that it makes is within tolerance.
+  One that is can't be turned down by the timeline, unless it has begun, splits a span or is over the
+  quota. The arithmetic that measures an error or a jump is only tested.
+- A withdrawal takes all of the affected period and of each future span in it, and a release brings
+  back just its own period. A withdrawn time is looked up as unavailable, and a span's `usable_until`
+  stops short of it. Working out the affected period from a maneuver is only tested.
+- Voiding leaves no open draft that reaches past the maneuver's start.
+
+Apart from the second, these are about the functions that the routes call. That the routes pass them
+the right values and send their answers is only tested.
+
+**Checked on every write:** only an officer changes a satellite.
+
+**Only tested:** the cutting and the fit, sign-in and roles, the preview's figures, paging, races,
+crashes and retries. test/receiver.py sends the largest uploads to the built server, and compares its
+curves with the true orbit. Nothing bounds a curve's error between the supplied positions.
