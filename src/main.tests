@@ -44,6 +44,29 @@ test "a release that races a maneuver never brings back the withdrawn time" {
   })
 }
 
+test "an upload is refused if a maneuver is saved while it's being fitted" {
+  with_satellite(() => {
+    if each(false, true) { expect approve(upload_orbit(10, 14)).status() == 200 }
+    body = upload_body(orbit_samples(hours(12, 14)))
+    listed = analyst().get("/satellites/G07/drafts").body
+
+    // The upload reads the satellite while the maneuver waits for the disk, and is saved after it.
+    scenarios.set_disk_fault(:slow(2s))
+    (announced, uploaded) = tasks.all(
+      () => post_maneuver(hour(13)),
+      () => {
+        scenarios.wait(1s)
+        post_draft(body)
+      },
+    )
+
+    expect announced.status() == 201 and uploaded.status() == 409
+    expect uploaded.text_at("error") == "satellite_changed"
+    expect analyst().get("/satellites/G07/drafts").body == listed
+    expect post_draft(body).status() == 201
+  })
+}
+
 fn post_once(path: Str, body: Str) -> Reply {
   officer().with_header("idempotency-key", path).post(path, body)
 }
