@@ -36,3 +36,4 @@
 - Withdrawn time that's never replaced stays withdrawn, even once it's past. Ended spans are kept for good.
 - A closed draft keeps who uploaded and closed it, but not its positions or its preview.
 - If the clock is set back, time up to a satellite's last release or withdrawal still counts as begun.
+  A maneuver withdraws the spans in that time too, though nothing can replace them.

@@ -31,7 +31,7 @@ fn announce(officer: Officer, request: Request, name: SatelliteName, plan: Plan)
 
     id = tx.new_id()
     var maneuver = Maneuver { plan, announced: Stamp.of(tx) }
-    if affected_period(plan, satellite.timeline) is some(affected) {
+    if affected_period(state, name, satellite.timeline, plan) is some(affected) {
       maneuver.withdrawn = satellite.timeline.withdraw(affected, id, tx.now)
     }
 
@@ -43,8 +43,14 @@ fn announce(officer: Officer, request: Request, name: SatelliteName, plan: Plan)
 }
 
 // A plan with no end affects all that has been released after its start, which may be nothing.
-fn affected_period(plan: Plan, timeline: Timeline) -> Period? {
-  end = try (plan.end else timeline.spans.last()?.period.end)
+fn affected_period(state: State, name: Str, timeline: Timeline, plan: Plan) -> Period? {
+  var end = plan.end else timeline.spans.last()?.period.end else plan.start
+
+  // If the clock has been set back, spans that were archived can lie ahead again.
+  for span in state.ended_spans.all().under(name).after((name, plan.start)).values() {
+    if plan.end is not some(time) or span.period.start < time { end = max(end, span.period.end) }
+  }
+
   if plan.start < end { Period { start: plan.start, end } } else { none }
 }
 

@@ -1,0 +1,207 @@
+// Runs generated actions on the real server and on a plain model of the rules, hour by hour, and
+// compares all that a subscriber is told after each one.
+import json
+import server/scenarios { Reply, move_clock, power_loss }
+import ./fixtures { hour, on_x }
+import ./scenes {
+  approve, fetch_spans, officer, path_of, position_at, post_draft, post_maneuver, refusal_of,
+  upload_body, with_server,
+}
+import ./tolerance { Sample }
+
+with scenarios
+
+// Each draft has the satellite stand still at some x, so a position shows which draft it came from.
+// These tolerances allow a jump of one meter, and are too tight for a curve to be blended.
+const tolerances =
+  `{"tolerance":{"position_m":0.001,"join_position_m":1.5,"join_velocity_m_per_s":0.001}}`
+
+type Hours = Int where 1 <= it <= 5
+type Lead = Int where 0 <= it <= 5  // in hours from now
+type SpanCount = Int where 1 <= it <= 3
+type Meters = Int where 0 <= it <= 2
+
+type Action =
+  | upload(Lead, SpanCount, Meters)
+  | publish(Lead, SpanCount, Meters)
+  | release_oldest
+  | maneuver(Lead, Hours?)
+  | time_passes(Hours)
+  | clock_set_back(Hours)
+  | restart
+
+type Actions = List<Action> where it.size <= 12
+
+// Two-hour spans at x, between two hours.
+data Piece { start: Int, end: Int, x: Int }
+data Waiting { path: Text, piece: Piece, is_voided: Bool = false }
+
+data Model {
+  now: Int = 9,  // The clock is always a little past this hour.
+  last_change: Int = -100,
+  spans: List<Piece> = [],
+  withdrawn_hours: Set<Int> = Set(),
+  waiting: List<Waiting> = [],
+  named_hours: Set<Int> = Set(),  // those in or beside any draft or maneuver
+}
+
+fn Model.has_begun(self, start: Int) -> Bool { start <= @now or start <= @last_change }
+
+fn Model.span_at(self, at: Int) -> Piece? {
+  @spans.first_where(span => span.start <= at < span.end)
+}
+
+// Returns what `outcome_of` should give for the server's reply.
+fn Model.release(edit self, draft: Piece) -> Text {
+  Piece { start, end, x } = draft
+  if @has_begun(start) { return "409 already_begun" }
+  if @spans.any(span => span.start < start < span.end or span.start < end < span.end) {
+    return "409 splits_span"
+  }
+
+  for span in @spans {
+    meets = span.start == end or (span.end == start and not @withdrawn_hours.has(start - 1))
+    if meets and (span.x - x).abs() > 1 { return "409 join_out_of_tolerance" }
+  }
+
+  @spans.retain(span => span.end <= start or span.start >= end)
+  for at in start..end by 2 { @spans.push(Piece { start: at, end: at + 2, x }) }
+  @spans.sort_by(span => span.start)
+  @withdrawn_hours.retain(at => at < start or at >= end)
+  @last_change = max(@last_change, @now)
+  "done"
+}
+
+fn Model.announce(edit self, start: Int, planned_end: Int?) -> Text {
+  if start <= @now { return "409 already_begun" }
+  for edit draft in @waiting {
+    if draft.piece.end > start { draft.is_voided = true }
+  }
+
+  end = planned_end else @spans.last()?.end else start
+  if end <= start { return "done" }
+  for at in start..end { @withdrawn_hours.add(at) }
+  for span in @spans.filter(span => span.start < end and start < span.end) {
+    stays = @has_begun(span.start)
+    for at in span.start..span.end {
+      if at >= start or not stays { @withdrawn_hours.add(at) }
+    }
+
+    if not stays { @spans.retain(other => other != span) }
+  }
+
+  @last_change = max(@last_change, @now)
+  "done"
+}
+
+fn outcome_of(reply: Reply) -> Text {
+  if reply.status() < 300 { "done" } else { refusal_of(reply) }
+}
+
+fn Model.upload(edit self, lead: Lead, span_count: SpanCount, x: Meters) -> Waiting {
+  piece = Piece { start: @now + lead, end: @now + lead + 2 * span_count, x }
+  for at in piece.start - 1..=piece.end { @named_hours.add(at) }
+  samples = List.filled_by(4 * span_count + 1, i => Sample {
+    time: hour(piece.start) + 30m * i,
+    position: on_x(F64(x)),
+  })
+
+  Waiting { path: path_of(post_draft(upload_body(samples, `"degree":3,`))), piece }
+}
+
+fn Model.act(edit self, action: Action) {
+  match action {
+    :upload(lead, span_count, x) => @waiting.push(@upload(lead, span_count, x))
+    :publish(lead, span_count, x) => {
+      draft = @upload(lead, span_count, x)
+      expect outcome_of(approve(draft.path)) == @release(draft.piece)
+    }
+    :release_oldest => if not @waiting.is_empty() {
+      draft = @waiting.remove(0)
+      expect (officer().get(draft.path).text_at("status") == "voided") == draft.is_voided
+      if not draft.is_voided {
+        expect outcome_of(approve(draft.path)) == @release(draft.piece)
+      }
+    }
+    :maneuver(lead, length) => {
+      start = @now + lead
+      end = length.map(count => start + count)
+      for at in start - 1..=(end else start) { @named_hours.add(at) }
+      reply = post_maneuver(hour(start), end.map(count => hour(count)))
+      expect outcome_of(reply) == @announce(start, end)
+    }
+    :time_passes(count) => @move_clocks(count)
+    :clock_set_back(count) => @move_clocks(-count)
+    :restart => {
+      power_loss()
+      scenarios.start([])
+    }
+  }
+}
+
+fn Model.move_clocks(edit self, count: Int) {
+  move_clock(1h * count)
+  @now += count
+}
+
+fn Model.compare_positions(self) {
+  for at in @named_hours {
+    told = json.parse(position_at(hour(at)).body)
+    if @withdrawn_hours.has(at) {
+      expect told.at("reason").opt_text() == "withdrawn"
+    } else if @span_at(at) is some(span) {
+      expect told.at("position").at("x").float().round() == F64(span.x)
+    } else {
+      expect told.at("reason").opt_text() == "not_released"
+    }
+  }
+}
+
+fn hour_of(time: json.Node) -> Int { (time.decode<Moment>() - hour(0)) / 1h }
+
+fn Model.compare_spans(self) {
+  feed = json.parse(fetch_spans("from={hour(-100)}").body)
+  var spans = List<Piece>(), unavailable = Set<Int>()
+  for span in feed.at("spans").items() {
+    (start, end) = (hour_of(span.at("period").at("start")), hour_of(span.at("period").at("end")))
+    spans.push(Piece { start, end, x: span.at("x").item(0).float().round().to_int_clamped(-9, 9) })
+    for at in start..end {
+      expect (at >= hour_of(span.at("usable_until"))) == @withdrawn_hours.has(at)
+    }
+  }
+
+  for gone in feed.at("unavailable").items() {
+    period = gone.at("period")
+    for at in hour_of(period.at("start"))..hour_of(period.at("end")) { unavailable.add(at) }
+  }
+
+  expect spans == @spans and unavailable == @withdrawn_hours
+}
+
+fn compare_with_model(actions: [Action]) {
+  with_server(() => {
+    expect officer().put("/satellites/G07", tolerances).status() == 201
+    var model = Model {}
+    for action in actions {
+      model.act(action)
+      model.compare_spans()
+    }
+
+    model.compare_positions()
+  })
+}
+
+test "the server agrees with the model" (actions: Actions) {
+  set_time_limit(120s)
+  compare_with_model([Action.publish(1, 2, 0)] + actions)
+}
+
+test "a maneuver withdraws archived spans that lie ahead again, once the clock is set back" {
+  compare_with_model([
+    :publish(1, 2, 0),
+    :time_passes(5),
+    :maneuver(1, 1),
+    :clock_set_back(5),
+    :maneuver(1, each(none, 1)),
+  ])
+}
