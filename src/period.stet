@@ -15,3 +15,10 @@ pub fn Period.has(self, time: Moment) -> Bool { @start <= time < @end }
 pub fn Period.overlaps(self, other: Period) -> Bool { @start < other.end and other.start < @end }
 
 pub fn Period.covers(self, other: Period) -> Bool { @start <= other.start and other.end <= @end }
+
+// Claims use these three as the code does, so a slip in one would otherwise be in both.
+pub proof fn periods_are_half_open(one: Period, other: Period, time: Moment) {
+  claim one.has(time) == not (time < one.start or time >= one.end)
+  claim one.overlaps(other) == (one.has(other.start) or other.has(one.start))
+  claim one.covers(other) == (one.has(other.start) and not other.has(one.end))
+}

@@ -133,6 +133,7 @@ pub fn Timeline.release(edit self, fit: Fit, tolerance: Tolerance, now: Moment) 
   claim succeeds == is_releasable(old self, fit, tolerance, now)
   claim if fails { identical(self, old self) }
   claim keeps_begun(old self, self, now)
+  claim if succeeds { @changed_at == max(now, old @changed_at) }
 
   // The fit's spans go out, and only spans within its period make way for them.
   claim if succeeds {
@@ -140,6 +141,9 @@ pub fn Timeline.release(edit self, fit: Fit, tolerance: Tolerance, now: Moment) 
   }
 
   claim every span in old @spans { fit.period().covers(span.period) or includes(@spans, span) }
+
+  // No other span appears.
+  claim every span in @spans { includes(old @spans, span) or includes(fit.spans, span) }
 
   // Every supplied position is within tolerance.
   claim if succeeds { fit.is_within(tolerance) }
@@ -204,7 +208,9 @@ fn left_outside(withdrawals: [Withdrawal], replaced: Period) -> List<Withdrawal>
 // has begun stays, and is withdrawn from the period's start to its own end. Returns all that time.
 pub fn Timeline.withdraw(edit self, affected: Period, maneuver: Str, now: Moment) -> Period {
   claim keeps_begun(old self, self, now)
+  claim @changed_at == max(now, old @changed_at)
   claim every span in old @spans { span.period.overlaps(affected) or includes(@spans, span) }
+  claim every span in @spans { includes(old @spans, span) }
   claim result.start <= affected.start and affected.end <= result.end
 
   // Nothing is left on offer of a future span that the maneuver touches.
@@ -212,6 +218,22 @@ pub fn Timeline.withdraw(edit self, affected: Period, maneuver: Str, now: Moment
     if span.period.overlaps(affected) and span.period.start > max(now, old @changed_at) {
       result.covers(span.period) and not includes(@spans, span)
     }
+  }
+
+  // Nor is the end of one that has begun.
+  claim every span in old @spans {
+    if span.period.overlaps(affected) { span.period.end <= result.end }
+  }
+
+  // It takes no more than that.
+  claim result.start == affected.start or any span in old @spans {
+    span.period.overlaps(affected)
+      and result.start == span.period.start
+      and span.period.start > max(now, old @changed_at)
+  }
+
+  claim result.end == affected.end or any span in old @spans {
+    span.period.overlaps(affected) and result.end == span.period.end
   }
 
   claim every time: Moment {
@@ -262,7 +284,12 @@ pub fn Timeline.usable_until(self, period: Period) -> Moment {
 // Takes out the spans that have ended, for the archive, so that a timeline stays small.
 pub fn Timeline.take_ended(edit self) -> List<Span> {
   claim every span in old @spans { includes(@spans, span) or includes(result, span) }
-  claim @withdrawals == old @withdrawals
+  claim every span in result {
+    includes(old @spans, span) and span.period.end <= @changed_at
+  }
+
+  claim every span in @spans { includes(old @spans, span) and span.period.end > @changed_at }
+  claim @withdrawals == old @withdrawals and @changed_at == old @changed_at
 
   proof spans_never_overlap(self)
   ended = @spans.filter(span => span.period.end <= @changed_at)
