@@ -6,8 +6,9 @@ import server/store
 import ./access
 import ./fit { Fit }
 import ./period { Period, PublishableTime }
+import ./rules
 import ./span { Span }
-import ./timeline { Timeline }
+import ./timeline { Timeline, includes, spans_never_overlap }
 import ./tolerance { Tolerance }
 
 // Only capitals are allowed, so that G07 and g07 can't be two satellites.
@@ -46,6 +47,17 @@ pub spec fn only_grew(before: Archive, after: Archive) -> Bool {
   }
 }
 
+// Saving a satellite only moves its ended spans out, and counts a revision.
+pub spec fn is_saved_as(given: Satellite, saved: Satellite) -> Bool {
+  identical(saved.tolerance, given.tolerance)
+    and saved.revision == given.revision + 1
+    and saved.timeline.changed_at == given.timeline.changed_at
+    and saved.timeline.withdrawals == given.timeline.withdrawals
+    and every span in saved.timeline.spans {
+      includes(given.timeline.spans, span) and span.period.end > given.timeline.changed_at
+    }
+}
+
 // Every key begins with a satellite's name.
 pub type State {
   pub satellites: store.Table<Text, Satellite> = store.Table(),
@@ -65,7 +77,22 @@ pub fn State.save_satellite(edit self, name: Str, take satellite: Satellite) {
   claim only_grew(old @ended_spans, @ended_spans)
   claim @satellites.differs_only_at(old @satellites, name)
   claim every span in (old satellite).timeline.spans { @has_span(name, span) }
+  claim @satellites.row(name) is some(saved) and is_saved_as(old satellite, saved)
+  claim every key: (Text, Moment) {
+    if @ended_spans.row(key) is some(span) and (old @ended_spans).row(key) is none {
+      key.0 == name
+        and key.1 == span.period.end
+        and key.1 <= (old satellite).timeline.changed_at
+        and includes((old satellite).timeline.spans, span)
+    }
+  }
 
+  claim if rules.archive_is_in_order(old @ended_spans, name)
+      and rules.archive_precedes(old @ended_spans, name, (old satellite).timeline) {
+    rules.spans_are_in_order(self, name)
+  }
+
+  proof spans_never_overlap(satellite.timeline)
   ended = satellite.timeline.take_ended()
   for done, span in ended {
     invariant every i in 0..done {
@@ -134,5 +161,9 @@ pub State is saved_state.Stored {
     was_open = drafts.all_old_rows(before.drafts, draft => draft.status is :open)
     kept_closed = tx.keeps_rule("a closed draft never changes", was_open)
     proved require kept_closed
+
+    if not tx.skips_proof {
+      proved require if rules.is_valid(before) { rules.is_valid(after) }
+    }
   }
 }

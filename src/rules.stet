@@ -1,0 +1,58 @@
+// NOTES.md's rules, in terms of the stored data. `State.rules` requires them of every change, so
+// they're proved for every route, including any that's added later. None of this runs.
+import ./span { Span }
+import ./state { Archive, State }
+import ./timeline { Timeline, includes, spans_never_overlap }
+
+// Whether a span is one of a satellite's, either live or archived.
+pub spec fn publishes(state: State, name: Str, span: Span) -> Bool {
+  (state.ended_spans.row((name, span.period.end)) is some(ended) and identical(ended, span))
+    or (state.satellites.row(name) is some(satellite) and includes(satellite.timeline.spans, span))
+}
+
+// A satellite's archived spans are over before any of a timeline's start, and so before any that it
+// could be given later.
+pub spec fn archive_precedes(archive: Archive, name: Str, timeline: Timeline) -> Bool {
+  every end: Moment {
+    if archive.row((name, end)) is not none {
+      end <= timeline.changed_at and every live in timeline.spans { end <= live.period.start }
+    }
+  }
+}
+
+// Each of them is kept under its end, and is over before the next one starts.
+pub spec fn archive_is_in_order(archive: Archive, name: Str) -> Bool {
+  every end: Moment {
+    if archive.row((name, end)) is some(span) {
+      span.period.end == end and every earlier: Moment {
+        if earlier < end and archive.row((name, earlier)) is not none {
+          earlier <= span.period.start
+        }
+      }
+    }
+  }
+}
+
+pub spec fn spans_are_in_order(state: State, name: Str) -> Bool {
+  archive = state.ended_spans
+  match state.satellites.row(name) {
+    some(satellite) =>
+      archive_is_in_order(archive, name) and archive_precedes(archive, name, satellite.timeline)
+    none => every end: Moment { archive.row((name, end)) is none }
+  }
+}
+
+// This is true of a new server's data, and every change keeps it true.
+pub spec fn is_valid(state: State) -> Bool {
+  every name: Text { spans_are_in_order(state, name) }
+}
+
+pub proof fn new_state_is_valid() { claim is_valid(State {}) }
+
+// Rule 1: a satellite never has two spans for the same moment, whether they're live or archived.
+pub proof fn one_span_at_a_time(state: State, name: Str, one: Span, other: Span, time: Moment) {
+  require is_valid(state), publishes(state, name, one), publishes(state, name, other)
+  claim if one.period.has(time) and other.period.has(time) { identical(one, other) }
+
+  if state.satellites.row(name) is some(satellite) { spans_never_overlap(satellite.timeline) }
+}
