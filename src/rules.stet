@@ -4,9 +4,13 @@ import ./span { Span }
 import ./state { Archive, State }
 import ./timeline { Timeline, includes, spans_never_overlap }
 
+pub spec fn is_archived(archive: Archive, name: Str, span: Span) -> Bool {
+  archive.row((name, span.period.end)) is some(ended) and identical(ended, span)
+}
+
 // Whether a span is one of a satellite's, either live or archived.
 pub spec fn publishes(state: State, name: Str, span: Span) -> Bool {
-  (state.ended_spans.row((name, span.period.end)) is some(ended) and identical(ended, span))
+  is_archived(state.ended_spans, name, span)
     or (state.satellites.row(name) is some(satellite) and includes(satellite.timeline.spans, span))
 }
 
@@ -55,4 +59,33 @@ pub proof fn one_span_at_a_time(state: State, name: Str, one: Span, other: Span,
   claim if one.period.has(time) and other.period.has(time) { identical(one, other) }
 
   if state.satellites.row(name) is some(satellite) { spans_never_overlap(satellite.timeline) }
+}
+
+// Rule 2: no span that has begun is changed, dropped or added. The satellite's last release or
+// withdrawal counts as well as the clock, since that can be set back.
+pub spec fn begun_spans_are_fixed(before: State, after: State, now: Moment) -> Bool {
+  every name: Text {
+    changed_at = before.satellites.row(name)?.timeline.changed_at else now
+    every span: Span {
+      if span.period.start <= max(now, changed_at) {
+        publishes(after, name, span) == publishes(before, name, span)
+      }
+    }
+  }
+}
+
+// So any change to a satellite's spans or withdrawals records its time, which never goes back.
+pub spec fn time_of_change_is_kept(before: State, after: State, now: Moment) -> Bool {
+  every name: Text {
+    if before.satellites.row(name)?.timeline is some(was) {
+      after.satellites.row(name)?.timeline is some(saved)
+        and if saved.changed_at != max(now, was.changed_at) {
+          saved.changed_at == was.changed_at
+            and saved.withdrawals == was.withdrawals
+            and every span: Span {
+              publishes(after, name, span) == publishes(before, name, span)
+            }
+        }
+    }
+  }
 }

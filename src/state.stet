@@ -87,6 +87,12 @@ pub fn State.save_satellite(edit self, name: Str, take satellite: Satellite) {
     }
   }
 
+  claim every span: Span {
+    rules.publishes(self, name, span)
+      == (rules.is_archived(old @ended_spans, name, span)
+        or includes((old satellite).timeline.spans, span))
+  }
+
   claim if rules.archive_is_in_order(old @ended_spans, name)
       and rules.archive_precedes(old @ended_spans, name, (old satellite).timeline) {
     rules.spans_are_in_order(self, name)
@@ -164,6 +170,8 @@ pub State is saved_state.Stored {
 
     if not tx.skips_proof {
       proved require if rules.is_valid(before) { rules.is_valid(after) }
+      proved require rules.begun_spans_are_fixed(before, after, tx.now)
+      proved require rules.time_of_change_is_kept(before, after, tx.now)
     }
   }
 }
