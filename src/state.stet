@@ -148,8 +148,9 @@ pub State is saved_state.Stored {
   fn rules(before: State, after: State, edit tx: Tx) {
     State { satellites, ended_spans, drafts, open_fits: _, maneuvers: _ } = after
 
-    by_officer =
-      satellites.all_changes(before.satellites, (_, _, _) => tx.role == access.officer_role)
+    by_officer = tx.role == access.officer_role
+      or (satellites.all_changes(before.satellites, (_, _, _) => false)
+        and ended_spans.all_changes(before.ended_spans, (_, _, _) => false))
     tx.guard_rule("only a duty officer changes what subscribers get", by_officer)
 
     begun_stay = satellites.all_changes(before.satellites, (name, was, _) => {

@@ -42,6 +42,15 @@ test "only a duty officer changes a satellite" {
   expect broken.contains("only a duty officer") == (role == access.analyst_role)
 }
 
+test "only a duty officer adds to the archive, which subscribers read too" {
+  role = each(access.analyst_role, access.officer_role)
+  broken = broken_rule(role, state => {
+    state.ended_spans.insert(("G07", hour(4)), resting(2, 4, 0.0).spans[0])
+  })
+
+  expect broken.contains("only a duty officer") == (role == access.analyst_role)
+}
+
 test "a closed draft isn't opened again" {
   broken = broken_rule(state => {
     _ = state.drafts.update(("G07", "a"), draft => { draft.status = :open })
