@@ -2,7 +2,7 @@
 // they're proved for every route, including any that's added later. None of this runs.
 import ./span { Span }
 import ./state { Archive, State }
-import ./timeline { Timeline, includes, spans_never_overlap }
+import ./timeline { Timeline, includes, is_smooth, is_withdrawn_up_to, spans_never_overlap }
 
 pub spec fn is_archived(archive: Archive, name: Str, span: Span) -> Bool {
   archive.row((name, span.period.end)) is some(ended) and identical(ended, span)
@@ -88,4 +88,72 @@ pub spec fn time_of_change_is_kept(before: State, after: State, now: Moment) -> 
         }
     }
   }
+}
+
+// Whether this change is the one that releases a draft.
+pub spec fn releases(before: State, after: State, name: Str, id: Str) -> Bool {
+  after.drafts.row((name, id))?.status == :released
+    and before.drafts.row((name, id))?.status != :released
+}
+
+// A draft keeps the period, positions and curves that it was uploaded with.
+pub spec fn drafts_are_fixed(before: State, after: State) -> Bool {
+  every key: (Text, Text) {
+    if before.drafts.row(key) is some(draft) {
+      after.drafts.row(key)?.period == draft.period
+        and (after.open_fits.row(key) is none
+          or identical(after.open_fits.row(key), before.open_fits.row(key)))
+    }
+  }
+}
+
+// Rule 3: a draft is released only if its curves are within tolerance of all its positions, and
+// then all of those curves go out.
+pub spec fn releases_are_within_tolerance(before: State, after: State) -> Bool {
+  every name: Text {
+    every id: Text {
+      if releases(before, after, name, id) {
+        before.open_fits.row((name, id)) is some(fit)
+          and before.satellites.row(name) is some(satellite)
+          and fit.is_within(satellite.tolerance)
+          and every span in fit.spans { publishes(after, name, span) }
+      }
+    }
+  }
+}
+
+// No span goes out in any other way.
+pub spec fn spans_come_from_releases(before: State, after: State) -> Bool {
+  every name: Text {
+    every span: Span {
+      if publishes(after, name, span) and not publishes(before, name, span) {
+        any id: Text {
+          releases(before, after, name, id)
+            and before.open_fits.row((name, id)) is some(fit)
+            and includes(fit.spans, span)
+        }
+      }
+    }
+  }
+}
+
+// Rule 4: every new join is within tolerance, unless a receiver would arrive from withdrawn time.
+pub spec fn new_joins_are_smooth(before: State, after: State) -> Bool {
+  every name: Text {
+    every earlier: Span {
+      every later: Span {
+        if has_join(after, name, earlier, later) and not has_join(before, name, earlier, later) {
+          after.satellites.row(name) is some(satellite)
+            and (is_smooth(earlier, later, satellite.tolerance)
+              or is_withdrawn_up_to(satellite.timeline.withdrawals, later.period.start))
+        }
+      }
+    }
+  }
+}
+
+pub spec fn has_join(state: State, name: Str, earlier: Span, later: Span) -> Bool {
+  earlier.period.end == later.period.start
+    and publishes(state, name, earlier)
+    and publishes(state, name, later)
 }

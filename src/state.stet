@@ -173,6 +173,10 @@ pub State is saved_state.Stored {
       proved require if rules.is_valid(before) { rules.is_valid(after) }
       proved require rules.begun_spans_are_fixed(before, after, tx.now)
       proved require rules.time_of_change_is_kept(before, after, tx.now)
+      proved require rules.drafts_are_fixed(before, after)
+      proved require rules.releases_are_within_tolerance(before, after)
+      proved require rules.spans_come_from_releases(before, after)
+      proved require if rules.is_valid(before) { rules.new_joins_are_smooth(before, after) }
     }
   }
 }
