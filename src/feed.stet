@@ -21,7 +21,7 @@ fn spans_from(
   from: Moment,
   limit: Size,
 ) -> List<Span> {
-  var spans = state.ended_spans.all().under(name).after((name, from)).limit(limit).values()
+  var spans = state.archived_after(name, from, limit)
   first = timeline.spans.partition_point(span => span.period.end <= from)
   spans.extend(timeline.spans[first..].first_items(limit - spans.size))
   spans

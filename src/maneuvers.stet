@@ -6,8 +6,10 @@ import server/verbs { Verbs }
 import ./access { Officer }
 import ./drafts { Paging }
 import ./period { Period }
+import ./rules
+import ./span { Span }
 import ./state { database, Maneuver, Plan, SatelliteName, Stamp, State }
-import ./timeline { Timeline }
+import ./timeline { Timeline, is_withdrawn, spans_never_overlap }
 
 pub fn add_routes(edit router: http.Router<Text>) {
   router.write("POST /satellites/:name/maneuvers", announce)
@@ -30,11 +32,8 @@ fn announce(officer: Officer, request: Request, name: SatelliteName, plan: Plan)
     }
 
     id = tx.new_id()
-    var maneuver = Maneuver { plan, announced: Stamp.of(tx) }
-    if affected_period(state, name, satellite.timeline, plan) is some(affected) {
-      maneuver.withdrawn = satellite.timeline.withdraw(affected, id, tx.now)
-    }
-
+    withdrawn = withdraw(state, name, edit satellite.timeline, plan, id, tx.now)
+    maneuver = Maneuver { plan, announced: Stamp.of(tx), withdrawn }
     state.save_satellite(name, satellite)
     state.maneuvers.insert((name, id), maneuver)
     void_drafts(edit state, name, plan.start, maneuver.announced)
@@ -42,12 +41,79 @@ fn announce(officer: Officer, request: Request, name: SatelliteName, plan: Plan)
   })
 }
 
+// Applies a maneuver to a copy of the satellite's timeline, and returns the time that it withdraws.
+fn withdraw(
+  state: State,
+  name: Str,
+  edit timeline: Timeline,
+  plan: Plan,
+  id: Str,
+  now: Moment,
+) -> Period? {
+  claim if rules.has_timeline(state, name, old timeline) {
+    every time: Moment {
+      (result is some(period) and period.has(time)) == rules.withdraws(state, name, plan, now, time)
+    }
+  }
+
+  claim every time: Moment {
+    is_withdrawn(timeline.withdrawals, time)
+      == (is_withdrawn((old timeline).withdrawals, time)
+        or (result is some(period) and period.has(time)))
+  }
+
+  timeline.withdraw(try affected_period(state, name, timeline, plan), id, now)
+}
+
 // A plan with no end affects all that has been released after its start, which may be nothing.
 fn affected_period(state: State, name: Str, timeline: Timeline, plan: Plan) -> Period? {
+  claim if result is some(period) { period.start == plan.start }
+  claim if plan.end is some(end) { result is some(period) and end <= period.end }
+
+  // It overlaps just the spans that the plan touches, and reaches the end of any that's archived.
+  claim every span: Span {
+    if rules.has_timeline(state, name, timeline) and rules.publishes(state, name, span) {
+      rules.touches(plan, span) == (result is some(period) and span.period.overlaps(period))
+    }
+  }
+
+  claim every span: Span {
+    if rules.has_timeline(state, name, timeline)
+        and rules.is_archived(state.ended_spans, name, span)
+        and rules.touches(plan, span) {
+      result is some(period) and span.period.end <= period.end
+    }
+  }
+
+  claim if rules.has_timeline(state, name, timeline) and result is some(period) {
+    plan.end == period.end or any span: Span {
+      rules.publishes(state, name, span)
+        and rules.touches(plan, span)
+        and span.period.end == period.end
+    }
+  }
+
+  proof spans_never_overlap(timeline)
   var end = plan.end else timeline.spans.last()?.period.end else plan.start
 
   // If the clock has been set back, spans that were archived can lie ahead again.
-  for span in state.ended_spans.all().under(name).after((name, plan.start)).values() {
+  archived = state.archived_after(name, plan.start)
+  spec first_end = end
+  prove if rules.has_timeline(state, name, timeline) {
+    every span in timeline.spans { rules.publishes(state, name, span) }
+  }
+
+  for done, span in archived {
+    invariant end >= first_end
+    invariant every i in 0..done {
+      if rules.touches(plan, archived[i]) { archived[i].period.end <= end }
+    }
+
+    invariant end == first_end or any i in 0..done {
+      (plan.end is not some(time) or archived[i].period.start < time)
+        and archived[i].period.end == end
+    }
+
     if plan.end is not some(time) or span.period.start < time { end = max(end, span.period.end) }
   }
 
@@ -56,6 +122,15 @@ fn affected_period(state: State, name: Str, timeline: Timeline, plan: Plan) -> P
 
 // An open draft may have been predicted without the maneuver, so it can't cover the time after it.
 fn void_drafts(edit state: State, name: Str, start: Moment, stamp: Stamp) {
+  // It only voids, and only drafts of this satellite that reach past the start.
+  claim every key: (Text, Text) {
+    identical(state.drafts.row(key), (old state).drafts.row(key))
+      or (key.0 == name
+        and state.drafts.row(key) is some(draft)
+        and draft.status is :voided
+        and draft.period.end > start)
+  }
+
   claim if succeeds {
     every id: Text {
       if state.open_fits.row((name, id)) is not none {

@@ -1,8 +1,10 @@
 // NOTES.md's rules, in terms of the stored data. `State.rules` requires them of every change, so
 // they're proved for every route, including any that's added later. None of this runs.
 import ./span { Span }
-import ./state { Archive, State }
-import ./timeline { Timeline, includes, is_smooth, is_withdrawn_up_to, spans_never_overlap }
+import ./state { Archive, Plan, State }
+import ./timeline {
+  Timeline, includes, is_smooth, is_withdrawn, is_withdrawn_up_to, spans_never_overlap,
+}
 
 pub spec fn is_archived(archive: Archive, name: Str, span: Span) -> Bool {
   archive.row((name, span.period.end)) is some(ended) and identical(ended, span)
@@ -46,6 +48,13 @@ pub spec fn spans_are_in_order(state: State, name: Str) -> Bool {
   }
 }
 
+// For a function that's given a satellite's timeline as well as the state.
+pub spec fn has_timeline(state: State, name: Str, timeline: Timeline) -> Bool {
+  spans_are_in_order(state, name)
+    and state.satellites.row(name) is some(satellite)
+    and identical(satellite.timeline, timeline)
+}
+
 // This is true of a new server's data, and every change keeps it true.
 pub spec fn is_valid(state: State) -> Bool {
   every name: Text { spans_are_in_order(state, name) }
@@ -61,13 +70,16 @@ pub proof fn one_span_at_a_time(state: State, name: Str, one: Span, other: Span,
   if state.satellites.row(name) is some(satellite) { spans_never_overlap(satellite.timeline) }
 }
 
-// Rule 2: no span that has begun is changed, dropped or added. The satellite's last release or
-// withdrawal counts as well as the clock, since that can be set back.
+// The satellite's last release or withdrawal counts as well as the clock, which can be set back.
+pub spec fn has_begun(state: State, name: Str, span: Span, now: Moment) -> Bool {
+  span.period.start <= max(now, state.satellites.row(name)?.timeline.changed_at else now)
+}
+
+// Rule 2: no span that has begun is changed, dropped or added.
 pub spec fn begun_spans_are_fixed(before: State, after: State, now: Moment) -> Bool {
   every name: Text {
-    changed_at = before.satellites.row(name)?.timeline.changed_at else now
     every span: Span {
-      if span.period.start <= max(now, changed_at) {
+      if has_begun(before, name, span, now) {
         publishes(after, name, span) == publishes(before, name, span)
       }
     }
@@ -156,4 +168,63 @@ pub spec fn has_join(state: State, name: Str, earlier: Span, later: Span) -> Boo
   earlier.period.end == later.period.start
     and publishes(state, name, earlier)
     and publishes(state, name, later)
+}
+
+pub spec fn withholds(state: State, name: Str, time: Moment) -> Bool {
+  state.satellites.row(name) is some(satellite)
+    and is_withdrawn(satellite.timeline.withdrawals, time)
+}
+
+// A maneuver's plan, if this change is the one that announces it.
+pub spec fn announced(before: State, after: State, name: Str, id: Str) -> Plan? {
+  if before.maneuvers.row((name, id)) is none {
+    after.maneuvers.row((name, id))?.plan
+  } else {
+    none
+  }
+}
+
+pub spec fn touches(plan: Plan, span: Span) -> Bool {
+  plan.start < span.period.end and (plan.end is not some(end) or span.period.start < end)
+}
+
+// A maneuver affects the time from its start until it has ended, and so has each span that it
+// touches.
+pub spec fn affects(state: State, name: Str, plan: Plan, time: Moment) -> Bool {
+  plan.start <= time
+    and ((plan.end is some(end) and time < end) or any span: Span {
+      publishes(state, name, span) and touches(plan, span) and time < span.period.end
+    })
+}
+
+// It withdraws that time, and the whole of each span that it touches if that hasn't begun.
+pub spec fn withdraws(state: State, name: Str, plan: Plan, now: Moment, time: Moment) -> Bool {
+  affects(state, name, plan, time) or any span: Span {
+    publishes(state, name, span)
+      and touches(plan, span)
+      and span.period.has(time)
+      and not has_begun(state, name, span, now)
+  }
+}
+
+// Rule 5: maneuvers withdraw just what they should, and it stays withdrawn until a draft is
+// released for it.
+pub spec fn withdrawals_last_until_replaced(before: State, after: State, now: Moment) -> Bool {
+  every name: Text {
+    every time: Moment {
+      is_taken = any id: Text {
+        announced(before, after, name, id) is some(plan)
+          and withdraws(before, name, plan, now, time)
+      }
+
+      is_replaced = any id: Text {
+        releases(before, after, name, id)
+          and before.open_fits.row((name, id)) is some(fit)
+          and fit.period().has(time)
+      }
+
+      withholds(after, name, time)
+        == (is_taken or (withholds(before, name, time) and not is_replaced))
+    }
+  }
 }

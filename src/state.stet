@@ -1,13 +1,14 @@
 // The stored data, and the rules that every change to it has to pass.
 import error
 import json { Json }
+import system
 import server/saved_state { Tx }
 import server/store
 import ./access
 import ./fit { Fit }
 import ./period { Period, PublishableTime }
 import ./rules
-import ./span { Span }
+import ./span { Span, is_in_order }
 import ./timeline { Timeline, includes, spans_never_overlap }
 import ./tolerance { Tolerance }
 
@@ -112,6 +113,52 @@ pub fn State.save_satellite(edit self, name: Str, take satellite: Satellite) {
   @satellites.put(name, satellite)
 }
 
+// The first `limit` archived spans that end after a time.
+pub fn State.archived_after(
+  self,
+  name: Str,
+  time: Moment,
+  limit: Size = system.no_limit,
+) -> List<Span> {
+  claim result.size <= limit
+  claim if rules.archive_is_in_order(@ended_spans, name) {
+    every span in result {
+      rules.is_archived(@ended_spans, name, span) and span.period.end > time
+    }
+  }
+
+  claim if rules.archive_is_in_order(@ended_spans, name) { is_in_order(result) }
+  claim every span: Span {
+    if rules.archive_is_in_order(@ended_spans, name)
+        and rules.is_archived(@ended_spans, name, span)
+        and span.period.end > time {
+      includes(result, span)
+        or (result.size >= limit
+          and every found in result { found.period.end <= span.period.start })
+    }
+  }
+
+  rows = @ended_spans.all().under(name).after((name, time)).limit(limit).to_list()
+  spec keys = rows.map(row => row.0)
+  prove every key in keys { key.0 == name and key.1 > time }
+  prove every i in 0..rows.size {
+    identical(@ended_spans.row((name, keys[i].1)), some(rows[i].1))
+  }
+
+  prove every j in 0..keys.size {
+    every i in 0..j { keys[i].1 < keys[j].1 }
+  }
+
+  prove every end: Moment {
+    if end > time and @ended_spans.row((name, end)) is not none {
+      (any key in keys { key.1 == end })
+        or (keys.size >= limit and every key in keys { key.1 < end })
+    }
+  }
+
+  rows.map(row => row.1)
+}
+
 pub fn State.open_draft(self, name: Str, id: Str) -> Draft {
   draft = error.found(@drafts.get((name, id)))
   if draft.status is not :open {
@@ -177,6 +224,9 @@ pub State is saved_state.Stored {
       proved require rules.releases_are_within_tolerance(before, after)
       proved require rules.spans_come_from_releases(before, after)
       proved require if rules.is_valid(before) { rules.new_joins_are_smooth(before, after) }
+      proved require if rules.is_valid(before) {
+        rules.withdrawals_last_until_replaced(before, after, tx.now)
+      }
     }
   }
 }
