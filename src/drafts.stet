@@ -67,6 +67,8 @@ fn upload(analyst: Analyst, request: Request, name: SatelliteName, given: Upload
   })
 
   database.write(request, analyst.caller, (state, tx) => {
+    claim if succeeds { (old state).satellites.row(name)?.revision == revision }
+
     // Without this, a maneuver that was announced during the fit wouldn't void the draft.
     if state.satellite(name).revision != revision {
       fail error.conflict(

@@ -1,5 +1,7 @@
 // NOTES.md's rules, in terms of the stored data. `State.rules` requires them of every change, so
 // they're proved for every route, including any that's added later. None of this runs.
+import ./fit { Fit }
+import ./period { Period }
 import ./span { Span }
 import ./state { Archive, Plan, State }
 import ./timeline {
@@ -55,9 +57,25 @@ pub spec fn has_timeline(state: State, name: Str, timeline: Timeline) -> Bool {
     and identical(satellite.timeline, timeline)
 }
 
+// Just the open drafts have fits. A maneuver voids a draft by its period, so that has to be its
+// fit's.
+pub spec fn fit_matches_draft(state: State, key: (Text, Text)) -> Bool {
+  if state.drafts.row(key) is some(draft) and draft.status is :open {
+    state.open_fits.row(key) is some(fit) and has_period(fit, draft.period)
+  } else {
+    state.open_fits.row(key) is none
+  }
+}
+
+pub spec fn has_period(fit: Fit, period: Period) -> Bool {
+  fit.spans[0].period.start == period.start
+    and fit.spans[fit.spans.size - 1].period.end == period.end
+}
+
 // This is true of a new server's data, and every change keeps it true.
 pub spec fn is_valid(state: State) -> Bool {
-  every name: Text { spans_are_in_order(state, name) }
+  (every name: Text { spans_are_in_order(state, name) })
+    and every key: (Text, Text) { fit_matches_draft(state, key) }
 }
 
 pub proof fn new_state_is_valid() { claim is_valid(State {}) }
@@ -226,5 +244,42 @@ pub spec fn withdrawals_last_until_replaced(before: State, after: State, now: Mo
       withholds(after, name, time)
         == (is_taken or (withholds(before, name, time) and not is_replaced))
     }
+  }
+}
+
+// Rule 6: a draft that reaches past a maneuver's start is neither left open nor released with it.
+pub spec fn maneuvers_void_drafts(before: State, after: State) -> Bool {
+  every name: Text {
+    every maneuver: Text {
+      every id: Text {
+        if announced(before, after, name, maneuver) is some(plan)
+            and after.drafts.row((name, id)) is some(draft)
+            and (draft.status is :open or releases(before, after, name, id)) {
+          draft.period.end <= plan.start
+        }
+      }
+    }
+  }
+}
+
+// A revision never goes down, and each maneuver raises it. That's how an upload that was being
+// fitted learns of the maneuver.
+pub spec fn maneuvers_raise_revision(before: State, after: State) -> Bool {
+  every name: Text {
+    if before.satellites.row(name) is some(was) {
+      after.satellites.row(name) is some(saved)
+        and saved.revision >= was.revision
+        and every id: Text {
+          if announced(before, after, name, id) is not none { saved.revision > was.revision }
+        }
+    }
+  }
+}
+
+// Otherwise a plan could be edited without withdrawing or voiding anything.
+pub spec fn maneuvers_are_fixed(before: State, after: State) -> Bool {
+  every key: (Text, Text) {
+    before.maneuvers.row(key) is none
+      or identical(after.maneuvers.row(key), before.maneuvers.row(key))
   }
 }
