@@ -4,9 +4,10 @@ import json { Json }
 import server/http { Anyone, Request }
 import server/verbs { Verbs }
 import ./period { Period }
-import ./span { Motion, Span }
+import ./rules
+import ./span { Motion, Span, is_in_order }
 import ./state { database, SatelliteName, State }
-import ./timeline { Timeline, Withdrawal, is_withdrawn }
+import ./timeline { Timeline, Withdrawal, includes, is_withdrawn, spans_never_overlap }
 
 pub fn add_routes(edit router: http.Router<Text>) {
   router.read("GET /satellites/:name/spans", list_spans)
@@ -21,6 +22,24 @@ fn spans_from(
   from: Moment,
   limit: Size,
 ) -> List<Span> {
+  claim result.size <= limit
+  claim if rules.has_timeline(state, name, timeline) {
+    is_in_order(result) and every span in result {
+      rules.publishes(state, name, span) and span.period.end > from
+    }
+  }
+
+  claim every span: Span {
+    if rules.has_timeline(state, name, timeline)
+        and rules.publishes(state, name, span)
+        and span.period.end > from {
+      includes(result, span)
+        or (result.size == limit
+          and every found in result { found.period.end <= span.period.start })
+    }
+  }
+
+  proof spans_never_overlap(timeline)
   var spans = state.archived_after(name, from, limit)
   first = timeline.spans.partition_point(span => span.period.end <= from)
   spans.extend(timeline.spans[first..].first_items(limit - spans.size))
@@ -73,6 +92,27 @@ Whereabouts is Json { tag = :member("status") }
 type AbsenceReason = withdrawn | not_released
 data Absence { reason: AbsenceReason, withdrawal: Withdrawal? = none }
 
+// This is none for a satellite that isn't registered.
+fn look_up(state: State, name: Str, time: Moment) -> Whereabouts? {
+  claim (result is none) == (state.satellites.row(name) is none)
+  claim (result is some(:unavailable(Absence { reason: :withdrawn, .. })))
+    == rules.withholds(state, name, time)
+
+  // A time that's released and not withdrawn is available, from the span that has it.
+  claim every span: Span {
+    if rules.is_valid(state) and rules.offers(state, name, span, time) {
+      result is some(:available(motion)) and identical(motion, span.motion_at(time))
+    }
+  }
+
+  // No other time is.
+  claim if rules.is_valid(state) and result is some(:available(_)) {
+    any span: Span { rules.offers(state, name, span, time) }
+  }
+
+  state.satellites.read(name, satellite => whereabouts(state, name, satellite.timeline, time))
+}
+
 fn whereabouts(state: State, name: Str, timeline: Timeline, time: Moment) -> Whereabouts {
   claim (result is :unavailable(Absence { reason: :withdrawn, .. }))
     == is_withdrawn(timeline.withdrawals, time)
@@ -91,7 +131,5 @@ data When is http.Query { at: Moment? }
 
 fn show_position(_: Anyone, request: Request, name: SatelliteName, when: When) -> Whereabouts {
   time = when.at else Clock.now()
-  error.found(database.read(request, state => {
-    state.satellites.read(name, satellite => whereabouts(state, name, satellite.timeline, time))
-  }))
+  error.found(database.read(request, state => look_up(state, name, time)))
 }

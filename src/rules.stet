@@ -193,6 +193,11 @@ pub spec fn withholds(state: State, name: Str, time: Moment) -> Bool {
     and is_withdrawn(satellite.timeline.withdrawals, time)
 }
 
+// Whether a subscriber should work out the position at a time from this span.
+pub spec fn offers(state: State, name: Str, span: Span, time: Moment) -> Bool {
+  publishes(state, name, span) and span.period.has(time) and not withholds(state, name, time)
+}
+
 // A maneuver's plan, if this change is the one that announces it.
 pub spec fn announced(before: State, after: State, name: Str, id: Str) -> Plan? {
   if before.maneuvers.row((name, id)) is none {
@@ -243,6 +248,22 @@ pub spec fn withdrawals_last_until_replaced(before: State, after: State, now: Mo
 
       withholds(after, name, time)
         == (is_taken or (withholds(before, name, time) and not is_replaced))
+    }
+  }
+}
+
+// A span only goes if a release replaces it or a maneuver touches it.
+pub spec fn no_span_is_lost(before: State, after: State) -> Bool {
+  every name: Text {
+    every span: Span {
+      if publishes(before, name, span) and not publishes(after, name, span) {
+        any id: Text {
+          (announced(before, after, name, id) is some(plan) and touches(plan, span))
+            or (releases(before, after, name, id)
+              and before.open_fits.row((name, id)) is some(fit)
+              and fit.period().covers(span.period))
+        }
+      }
     }
   }
 }
