@@ -49,6 +49,13 @@ fn spans_from(
 // `usable_until` is the period's end, unless a maneuver cut the span short after it had begun.
 data SpanView { period: Period, usable_until: Moment, x: List<F64>, y: List<F64>, z: List<F64> }
 
+spec fn shows(shown: SpanView, span: Span) -> Bool {
+  shown.period == span.period
+    and identical(shown.x, span.coefficients.map(term => term.x))
+    and identical(shown.y, span.coefficients.map(term => term.y))
+    and identical(shown.z, span.coefficients.map(term => term.z))
+}
+
 fn view(span: Span, timeline: Timeline) -> SpanView {
   SpanView {
     period: span.period,
@@ -71,19 +78,74 @@ data Feed is Json {
 
 fn list_spans(_: Anyone, request: Request, name: SatelliteName, window: Window) -> Feed {
   from = window.from else Clock.now()
-  error.found(database.read(request, state => state.satellites.read(name, satellite => {
+  error.found(database.read(request, state => read_page(state, name, from, window.limit)))
+}
+
+// This is none for a satellite that isn't registered.
+fn read_page(state: State, name: Str, from: Moment, limit: PageSize) -> Feed? {
+  claim (result is none) == (state.satellites.row(name) is none)
+
+  // Each span on a page is a released one, and is over before the next starts.
+  claim if rules.is_valid(state) and result is some(feed) {
+    every shown in feed.spans {
+      any span: Span { rules.publishes(state, name, span) and shows(shown, span) }
+    }
+  }
+
+  claim if rules.is_valid(state) and result is some(feed) {
+    every j in 0..feed.spans.size {
+      every i in 0..j { feed.spans[i].period.end <= feed.spans[j].period.start }
+    }
+  }
+
+  // It's usable for just the time that isn't withdrawn.
+  claim if rules.is_valid(state) and result is some(feed) {
+    every shown in feed.spans {
+      every time: Moment {
+        if shown.period.has(time) {
+          (time >= shown.usable_until) == rules.withholds(state, name, time)
+        }
+      }
+    }
+  }
+
+  // None that's usable before the next page is left out.
+  claim if rules.is_valid(state) and result is some(feed) {
+    every span: Span {
+      every time: Moment {
+        if rules.offers(state, name, span, time)
+            and from <= time
+            and (feed.next is not some(next) or time < next) {
+          any shown in feed.spans { shows(shown, span) }
+        }
+      }
+    }
+  }
+
+  claim if rules.is_valid(state) and result is some(feed) and feed.next is some(next) {
+    next > from
+  }
+
+  // Just the withdrawn time is listed as unavailable.
+  claim every time: Moment {
+    if result is some(feed) and time >= from {
+      is_withdrawn(feed.unavailable, time) == rules.withholds(state, name, time)
+    }
+  }
+
+  state.satellites.read(name, satellite => {
     timeline = satellite.timeline
-    found = spans_from(state, name, timeline, from, window.limit + 1)
-    page = found.first_items(window.limit).map(span => view(span, timeline))
+    found = spans_from(state, name, timeline, from, limit + 1)
+    page = found.first_items(limit).map(span => view(span, timeline))
     Feed {
       revision: satellite.revision,
       spans: page.filter(span => span.usable_until > from),
       unavailable: timeline.withdrawals
         .filter(gone => gone.period.end > from)
         .sorted_by(gone => gone.period.start),
-      next: if found.size > window.limit { found[window.limit - 1].period.end } else { none },
+      next: if found.size > limit { found[limit - 1].period.end } else { none },
     }
-  })))
+  })
 }
 
 type Whereabouts = available(Motion) | unavailable(Absence)

@@ -9,7 +9,7 @@ import ./period { Period }
 import ./rules
 import ./span { Span }
 import ./state { database, Maneuver, Plan, SatelliteName, Stamp, State }
-import ./timeline { Timeline, is_withdrawn, spans_never_overlap }
+import ./timeline { Timeline, includes, is_withdrawn, spans_never_overlap }
 
 pub fn add_routes(edit router: http.Router<Text>) {
   router.write("POST /satellites/:name/maneuvers", announce)
@@ -26,19 +26,40 @@ fn view(id: Str, maneuver: Maneuver) -> ManeuverView {
 fn announce(officer: Officer, request: Request, name: SatelliteName, plan: Plan) -> Response {
   database.write(request, officer.caller, (state, tx) => {
     tx.allow_when_full()  // Withdrawing wrong positions is worth the store's reserve.
-    var satellite = state.satellite(name)
-    if plan.start < tx.now {
-      fail error.conflict("a maneuver can't start in the past", code: "already_begun")
-    }
-
     id = tx.new_id()
-    withdrawn = withdraw(state, name, edit satellite.timeline, plan, id, tx.now)
-    maneuver = Maneuver { plan, announced: Stamp.of(tx), withdrawn }
-    state.save_satellite(name, satellite)
-    state.maneuvers.insert((name, id), maneuver)
-    void_drafts(edit state, name, plan.start, maneuver.announced)
-    Created(view(id, maneuver)).respond()
+    Created(view(id, save(edit state, name, id, plan, Stamp.of(tx)))).respond()
   })
+}
+
+fn save(edit state: State, name: Str, id: Str, plan: Plan, announced: Stamp) -> Maneuver {
+  // Nothing that's stored can stand in the way of a maneuver.
+  claim if rules.fits_match_drafts(old state) {
+    succeeds == ((old state).satellites.row(name) is not none and plan.start >= announced.at)
+  }
+
+  claim if succeeds
+      and rules.spans_are_in_order(old state, name)
+      and rules.withdrawals_reach_span_ends(old state, name) {
+    rules.withdrawals_reach_span_ends(state, name)
+  }
+
+  claim only_voids(old state, state, name, plan.start)
+
+  var satellite = state.satellite(name)
+  if plan.start < announced.at {
+    fail error.conflict("a maneuver can't start in the past", code: "already_begun")
+  }
+
+  withdrawn = withdraw(state, name, edit satellite.timeline, plan, id, announced.at)
+  maneuver = Maneuver { plan, announced, withdrawn }
+  state.save_satellite(name, satellite)
+  prove every span: Span {
+    if rules.publishes(state, name, span) { rules.publishes(old state, name, span) }
+  }
+
+  state.maneuvers.insert((name, id), maneuver)
+  void_drafts(edit state, name, plan.start, announced)
+  maneuver
 }
 
 // Applies a maneuver to a copy of the satellite's timeline, and returns the time that it withdraws.
@@ -60,6 +81,20 @@ fn withdraw(
     is_withdrawn(timeline.withdrawals, time)
       == (is_withdrawn((old timeline).withdrawals, time)
         or (result is some(period) and period.has(time)))
+  }
+
+  // That time never ends partway through a span.
+  claim every span: Span {
+    if rules.has_timeline(state, name, old timeline)
+        and rules.publishes(state, name, span)
+        and result is some(period) {
+      not (span.period.start < period.end < span.period.end)
+    }
+  }
+
+  claim every span in timeline.spans { includes((old timeline).spans, span) }
+  claim every gone in timeline.withdrawals {
+    result == gone.period or (old timeline).withdrawals.has(gone)
   }
 
   timeline.withdraw(try affected_period(state, name, timeline, plan), id, now)
@@ -122,15 +157,8 @@ fn affected_period(state: State, name: Str, timeline: Timeline, plan: Plan) -> P
 
 // An open draft may have been predicted without the maneuver, so it can't cover the time after it.
 fn void_drafts(edit state: State, name: Str, start: Moment, stamp: Stamp) {
-  // It only voids, and only drafts of this satellite that reach past the start.
-  claim every key: (Text, Text) {
-    identical(state.drafts.row(key), (old state).drafts.row(key))
-      or (key.0 == name
-        and state.drafts.row(key) is some(draft)
-        and draft.status is :voided
-        and draft.period.end > start)
-  }
-
+  claim if rules.fits_match_drafts(old state) { succeeds and rules.fits_match_drafts(state) }
+  claim only_voids(old state, state, name, start)
   claim if succeeds {
     every id: Text {
       if state.open_fits.row((name, id)) is not none {
@@ -148,9 +176,29 @@ fn void_drafts(edit state: State, name: Str, start: Moment, stamp: Stamp) {
       }
     }
 
+    invariant every i in done..keys.size { state.open_fits.row(keys[i]) is not none }
+    invariant if rules.fits_match_drafts(old state) { rules.fits_match_drafts(state) }
+
     if state.open_draft(name, id).period.end > start {
       _ = state.close_draft(name, id, :voided, stamp)
     }
+  }
+}
+
+// The only drafts that changed were this satellite's, were open and reached past the start.
+spec fn only_voids(before: State, after: State, name: Str, start: Moment) -> Bool {
+  every key: (Text, Text) {
+    is_unchanged = identical(after.drafts.row(key), before.drafts.row(key))
+      and identical(after.open_fits.row(key), before.open_fits.row(key))
+    is_unchanged
+      or (key.0 == name
+        and before.drafts.row(key) is some(was)
+        and was.status is :open
+        and was.period.end > start
+        and after.drafts.row(key) is some(draft)
+        and draft.status is :voided
+        and draft.period == was.period
+        and after.open_fits.row(key) is none)
   }
 }
 

@@ -59,11 +59,13 @@ pub spec fn has_timeline(state: State, name: Str, timeline: Timeline) -> Bool {
 
 // Just the open drafts have fits. A maneuver voids a draft by its period, so that has to be its
 // fit's.
-pub spec fn fit_matches_draft(state: State, key: (Text, Text)) -> Bool {
-  if state.drafts.row(key) is some(draft) and draft.status is :open {
-    state.open_fits.row(key) is some(fit) and has_period(fit, draft.period)
-  } else {
-    state.open_fits.row(key) is none
+pub spec fn fits_match_drafts(state: State) -> Bool {
+  every key: (Text, Text) {
+    if state.drafts.row(key) is some(draft) and draft.status is :open {
+      state.open_fits.row(key) is some(fit) and has_period(fit, draft.period)
+    } else {
+      state.open_fits.row(key) is none
+    }
   }
 }
 
@@ -72,10 +74,22 @@ pub spec fn has_period(fit: Fit, period: Period) -> Bool {
     and fit.spans[fit.spans.size - 1].period.end == period.end
 }
 
+// Once part of a span is withdrawn, so is the rest, which lets one `usable_until` describe it.
+pub spec fn withdrawals_reach_span_ends(state: State, name: Str) -> Bool {
+  every span: Span {
+    if publishes(state, name, span) and state.satellites.row(name) is some(satellite) {
+      every gone in satellite.timeline.withdrawals {
+        not (span.period.start < gone.period.end < span.period.end)
+      }
+    }
+  }
+}
+
 // This is true of a new server's data, and every change keeps it true.
 pub spec fn is_valid(state: State) -> Bool {
-  (every name: Text { spans_are_in_order(state, name) })
-    and every key: (Text, Text) { fit_matches_draft(state, key) }
+  (every name: Text {
+    spans_are_in_order(state, name) and withdrawals_reach_span_ends(state, name)
+  }) and fits_match_drafts(state)
 }
 
 pub proof fn new_state_is_valid() { claim is_valid(State {}) }

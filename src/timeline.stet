@@ -189,6 +189,12 @@ fn left_outside(withdrawals: [Withdrawal], replaced: Period) -> List<Withdrawal>
     is_withdrawn_up_to(result, replaced.start)
   }
 
+  claim every part in result {
+    part.period.end == replaced.start
+      or (not (replaced.start < part.period.end <= replaced.end)
+        and any gone in withdrawals { gone.period.end == part.period.end })
+  }
+
   var left = List<Withdrawal>()
   for gone in withdrawals {
     Period { start, end } = gone.period
