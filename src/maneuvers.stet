@@ -43,6 +43,7 @@ fn save(edit state: State, name: Str, id: Str, plan: Plan, announced: Stamp) -> 
     rules.withdrawals_reach_span_ends(state, name)
   }
 
+  claim if succeeds { rules.announced(old state, state, name, id) == plan }
   claim only_voids(old state, state, name, plan.start)
 
   var satellite = state.satellite(name)

@@ -7,8 +7,9 @@ import ./access { Officer }
 import ./drafts
 import ./fit { Errors }
 import ./period { Period }
+import ./rules
 import ./state { database, Satellite, SatelliteName, Stamp }
-import ./timeline { Problem }
+import ./timeline { Problem, is_releasable }
 import ./tolerance { Join, Tolerance }
 
 pub fn add_routes(edit router: http.Router<Text>) {
@@ -61,6 +62,17 @@ fn release(
   approval: Approval,
 ) -> Response {
   database.write(request, officer.caller, (state, tx) => {
+    // A draft that meets the rules isn't turned down.
+    claim if rules.fits_match_drafts(old state) {
+      succeeds
+        == ((old state).open_fits.row((name, id)) is some(offered)
+          and (old state).satellites.row(name) is some(current)
+          and current.revision == approval.revision
+          and is_releasable(current.timeline, offered, current.tolerance, tx.now))
+    }
+
+    claim if succeeds { rules.releases(old state, state, name, id) }
+
     fit = state.open_fit(name, id)
     var satellite = state.satellite(name)
     if satellite.revision != approval.revision {
