@@ -54,10 +54,6 @@ fn save(edit state: State, name: Str, id: Str, plan: Plan, announced: Stamp) -> 
   withdrawn = withdraw(state, name, edit satellite.timeline, plan, id, announced.at)
   maneuver = Maneuver { plan, announced, withdrawn }
   state.save_satellite(name, satellite)
-  prove every span: Span {
-    if rules.publishes(state, name, span) { rules.publishes(old state, name, span) }
-  }
-
   state.maneuvers.insert((name, id), maneuver)
   void_drafts(edit state, name, plan.start, announced)
   maneuver
@@ -178,7 +174,6 @@ fn void_drafts(edit state: State, name: Str, start: Moment, stamp: Stamp) {
     }
 
     invariant every i in done..keys.size { state.open_fits.row(keys[i]) is not none }
-    invariant if rules.fits_match_drafts(old state) { rules.fits_match_drafts(state) }
 
     if state.open_draft(name, id).period.end > start {
       _ = state.close_draft(name, id, :voided, stamp)

@@ -4,18 +4,103 @@ import ./fit { Fit }
 import ./period { Period }
 import ./span { Span }
 import ./state { Archive, Plan, State }
-import ./timeline {
-  Timeline, includes, is_smooth, is_withdrawn, is_withdrawn_up_to, spans_never_overlap,
+import ./timeline { Timeline, includes, is_smooth, is_withdrawn, is_withdrawn_up_to }
+
+// ## Terms
+
+// Whether a span is one of a satellite's, either live or archived.
+pub spec fn publishes(state: State, name: Str, span: Span) -> Bool {
+  is_archived(state.ended_spans, name, span)
+    or (state.satellites.row(name) is some(satellite) and includes(satellite.timeline.spans, span))
 }
 
 pub spec fn is_archived(archive: Archive, name: Str, span: Span) -> Bool {
   archive.row((name, span.period.end)) is some(ended) and identical(ended, span)
 }
 
-// Whether a span is one of a satellite's, either live or archived.
-pub spec fn publishes(state: State, name: Str, span: Span) -> Bool {
-  is_archived(state.ended_spans, name, span)
-    or (state.satellites.row(name) is some(satellite) and includes(satellite.timeline.spans, span))
+pub spec fn withholds(state: State, name: Str, time: Moment) -> Bool {
+  state.satellites.row(name) is some(satellite)
+    and is_withdrawn(satellite.timeline.withdrawals, time)
+}
+
+// Whether a subscriber should work out the position at a time from this span.
+pub spec fn offers(state: State, name: Str, span: Span, time: Moment) -> Bool {
+  publishes(state, name, span) and span.period.has(time) and not withholds(state, name, time)
+}
+
+// The satellite's last release or withdrawal counts as well as the clock, which can be set back.
+pub spec fn has_begun(state: State, name: Str, span: Span, now: Moment) -> Bool {
+  span.period.start <= max(now, state.satellites.row(name)?.timeline.changed_at else now)
+}
+
+pub spec fn has_join(state: State, name: Str, earlier: Span, later: Span) -> Bool {
+  earlier.period.end == later.period.start
+    and publishes(state, name, earlier)
+    and publishes(state, name, later)
+}
+
+// Whether this change is the one that releases a draft.
+pub spec fn releases(before: State, after: State, name: Str, id: Str) -> Bool {
+  after.drafts.row((name, id))?.status == :released
+    and before.drafts.row((name, id))?.status != :released
+}
+
+// A maneuver's plan, if this change is the one that announces it.
+pub spec fn announced(before: State, after: State, name: Str, id: Str) -> Plan? {
+  if before.maneuvers.row((name, id)) is none {
+    after.maneuvers.row((name, id))?.plan
+  } else {
+    none
+  }
+}
+
+pub spec fn touches(plan: Plan, span: Span) -> Bool {
+  plan.start < span.period.end and (plan.end is not some(end) or span.period.start < end)
+}
+
+// A maneuver affects the time from its start to its own end, and on to the end of each span that it
+// touches.
+pub spec fn affects(state: State, name: Str, plan: Plan, time: Moment) -> Bool {
+  plan.start <= time
+    and ((plan.end is some(end) and time < end) or any span: Span {
+      publishes(state, name, span) and touches(plan, span) and time < span.period.end
+    })
+}
+
+// It withdraws that time, and the whole of each span that it touches if that hasn't begun.
+pub spec fn withdraws(state: State, name: Str, plan: Plan, now: Moment, time: Moment) -> Bool {
+  affects(state, name, plan, time) or any span: Span {
+    publishes(state, name, span)
+      and touches(plan, span)
+      and span.period.has(time)
+      and not has_begun(state, name, span, now)
+  }
+}
+
+// ## What's true of the data at any time
+
+// This is true of a new server's data, and every change keeps it true.
+pub spec fn is_valid(state: State) -> Bool {
+  (every name: Text {
+    spans_are_in_order(state, name) and withdrawals_reach_span_ends(state, name)
+  }) and fits_match_drafts(state)
+}
+
+pub proof fn new_state_is_valid() { claim is_valid(State {}) }
+
+// Rule 1: a satellite never has two spans for the same moment, whether they're live or archived.
+pub proof fn one_span_at_a_time(state: State, name: Str, one: Span, other: Span, time: Moment) {
+  require is_valid(state), publishes(state, name, one), publishes(state, name, other)
+  claim if one.period.has(time) and other.period.has(time) { identical(one, other) }
+}
+
+pub spec fn spans_are_in_order(state: State, name: Str) -> Bool {
+  archive = state.ended_spans
+  match state.satellites.row(name) {
+    some(satellite) =>
+      archive_is_in_order(archive, name) and archive_precedes(archive, name, satellite.timeline)
+    none => every end: Moment { archive.row((name, end)) is none }
+  }
 }
 
 // A satellite's archived spans are over before any of a timeline's start, and so before any that it
@@ -41,15 +126,6 @@ pub spec fn archive_is_in_order(archive: Archive, name: Str) -> Bool {
   }
 }
 
-pub spec fn spans_are_in_order(state: State, name: Str) -> Bool {
-  archive = state.ended_spans
-  match state.satellites.row(name) {
-    some(satellite) =>
-      archive_is_in_order(archive, name) and archive_precedes(archive, name, satellite.timeline)
-    none => every end: Moment { archive.row((name, end)) is none }
-  }
-}
-
 // For a function that's given a satellite's timeline as well as the state.
 pub spec fn has_timeline(state: State, name: Str, timeline: Timeline) -> Bool {
   spans_are_in_order(state, name)
@@ -57,8 +133,19 @@ pub spec fn has_timeline(state: State, name: Str, timeline: Timeline) -> Bool {
     and identical(satellite.timeline, timeline)
 }
 
-// Just the open drafts have fits. A maneuver voids a draft by its period, so that has to be its
-// fit's.
+// Once part of a span is withdrawn, so is the rest, which lets one `usable_until` describe it.
+pub spec fn withdrawals_reach_span_ends(state: State, name: Str) -> Bool {
+  every span: Span {
+    if publishes(state, name, span) and state.satellites.row(name) is some(satellite) {
+      every gone in satellite.timeline.withdrawals {
+        not (span.period.start < gone.period.end < span.period.end)
+      }
+    }
+  }
+}
+
+// Just the open drafts have fits, and their periods agree. A maneuver looks at the draft's period,
+// while a release uses the fit's.
 pub spec fn fits_match_drafts(state: State) -> Bool {
   every key: (Text, Text) {
     if state.drafts.row(key) is some(draft) and draft.status is :open {
@@ -74,38 +161,7 @@ pub spec fn has_period(fit: Fit, period: Period) -> Bool {
     and fit.spans[fit.spans.size - 1].period.end == period.end
 }
 
-// Once part of a span is withdrawn, so is the rest, which lets one `usable_until` describe it.
-pub spec fn withdrawals_reach_span_ends(state: State, name: Str) -> Bool {
-  every span: Span {
-    if publishes(state, name, span) and state.satellites.row(name) is some(satellite) {
-      every gone in satellite.timeline.withdrawals {
-        not (span.period.start < gone.period.end < span.period.end)
-      }
-    }
-  }
-}
-
-// This is true of a new server's data, and every change keeps it true.
-pub spec fn is_valid(state: State) -> Bool {
-  (every name: Text {
-    spans_are_in_order(state, name) and withdrawals_reach_span_ends(state, name)
-  }) and fits_match_drafts(state)
-}
-
-pub proof fn new_state_is_valid() { claim is_valid(State {}) }
-
-// Rule 1: a satellite never has two spans for the same moment, whether they're live or archived.
-pub proof fn one_span_at_a_time(state: State, name: Str, one: Span, other: Span, time: Moment) {
-  require is_valid(state), publishes(state, name, one), publishes(state, name, other)
-  claim if one.period.has(time) and other.period.has(time) { identical(one, other) }
-
-  if state.satellites.row(name) is some(satellite) { spans_never_overlap(satellite.timeline) }
-}
-
-// The satellite's last release or withdrawal counts as well as the clock, which can be set back.
-pub spec fn has_begun(state: State, name: Str, span: Span, now: Moment) -> Bool {
-  span.period.start <= max(now, state.satellites.row(name)?.timeline.changed_at else now)
-}
+// ## What's true of each change
 
 // Rule 2: no span that has begun is changed, dropped or added.
 pub spec fn begun_spans_are_fixed(before: State, after: State, now: Moment) -> Bool {
@@ -130,23 +186,6 @@ pub spec fn time_of_change_is_kept(before: State, after: State, now: Moment) -> 
               publishes(after, name, span) == publishes(before, name, span)
             }
         }
-    }
-  }
-}
-
-// Whether this change is the one that releases a draft.
-pub spec fn releases(before: State, after: State, name: Str, id: Str) -> Bool {
-  after.drafts.row((name, id))?.status == :released
-    and before.drafts.row((name, id))?.status != :released
-}
-
-// A draft keeps the period, positions and curves that it was uploaded with.
-pub spec fn drafts_are_fixed(before: State, after: State) -> Bool {
-  every key: (Text, Text) {
-    if before.drafts.row(key) is some(draft) {
-      after.drafts.row(key)?.period == draft.period
-        and (after.open_fits.row(key) is none
-          or identical(after.open_fits.row(key), before.open_fits.row(key)))
     }
   }
 }
@@ -181,6 +220,17 @@ pub spec fn spans_come_from_releases(before: State, after: State) -> Bool {
   }
 }
 
+// A draft keeps the period, positions and curves that it was uploaded with.
+pub spec fn drafts_are_fixed(before: State, after: State) -> Bool {
+  every key: (Text, Text) {
+    if before.drafts.row(key) is some(draft) {
+      after.drafts.row(key)?.period == draft.period
+        and (after.open_fits.row(key) is none
+          or identical(after.open_fits.row(key), before.open_fits.row(key)))
+    }
+  }
+}
+
 // Rule 4: every new join is within tolerance, unless a receiver would arrive from withdrawn time.
 pub spec fn new_joins_are_smooth(before: State, after: State) -> Bool {
   every name: Text {
@@ -193,54 +243,6 @@ pub spec fn new_joins_are_smooth(before: State, after: State) -> Bool {
         }
       }
     }
-  }
-}
-
-pub spec fn has_join(state: State, name: Str, earlier: Span, later: Span) -> Bool {
-  earlier.period.end == later.period.start
-    and publishes(state, name, earlier)
-    and publishes(state, name, later)
-}
-
-pub spec fn withholds(state: State, name: Str, time: Moment) -> Bool {
-  state.satellites.row(name) is some(satellite)
-    and is_withdrawn(satellite.timeline.withdrawals, time)
-}
-
-// Whether a subscriber should work out the position at a time from this span.
-pub spec fn offers(state: State, name: Str, span: Span, time: Moment) -> Bool {
-  publishes(state, name, span) and span.period.has(time) and not withholds(state, name, time)
-}
-
-// A maneuver's plan, if this change is the one that announces it.
-pub spec fn announced(before: State, after: State, name: Str, id: Str) -> Plan? {
-  if before.maneuvers.row((name, id)) is none {
-    after.maneuvers.row((name, id))?.plan
-  } else {
-    none
-  }
-}
-
-pub spec fn touches(plan: Plan, span: Span) -> Bool {
-  plan.start < span.period.end and (plan.end is not some(end) or span.period.start < end)
-}
-
-// A maneuver affects the time from its start until it has ended, and so has each span that it
-// touches.
-pub spec fn affects(state: State, name: Str, plan: Plan, time: Moment) -> Bool {
-  plan.start <= time
-    and ((plan.end is some(end) and time < end) or any span: Span {
-      publishes(state, name, span) and touches(plan, span) and time < span.period.end
-    })
-}
-
-// It withdraws that time, and the whole of each span that it touches if that hasn't begun.
-pub spec fn withdraws(state: State, name: Str, plan: Plan, now: Moment, time: Moment) -> Bool {
-  affects(state, name, plan, time) or any span: Span {
-    publishes(state, name, span)
-      and touches(plan, span)
-      and span.period.has(time)
-      and not has_begun(state, name, span, now)
   }
 }
 
@@ -311,7 +313,7 @@ pub spec fn maneuvers_raise_revision(before: State, after: State) -> Bool {
   }
 }
 
-// Otherwise a plan could be edited without withdrawing or voiding anything.
+// A maneuver is never edited, since a new plan would then withdraw and void nothing.
 pub spec fn maneuvers_are_fixed(before: State, after: State) -> Bool {
   every key: (Text, Text) {
     before.maneuvers.row(key) is none

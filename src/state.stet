@@ -138,6 +138,7 @@ pub fn State.archived_after(
     }
   }
 
+  // This reads the keys too, since the proof goes by their order.
   rows = @ended_spans.all().under(name).after((name, time)).limit(limit).to_list()
   spec keys = rows.map(row => row.0)
   prove every key in keys { key.0 == name and key.1 > time }
@@ -216,6 +217,7 @@ pub State is saved_state.Stored {
     kept_closed = tx.keeps_rule("a closed draft never changes", was_open)
     proved require kept_closed
 
+    // These are proved and never run, so they cost a write nothing.
     if not tx.skips_proof {
       proved require if rules.is_valid(before) { rules.is_valid(after) }
       proved require rules.begun_spans_are_fixed(before, after, tx.now)
