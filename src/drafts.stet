@@ -34,6 +34,14 @@ type Positions = List<Position> where it.size <= max_positions
 data Upload is Json { positions: Positions, span_seconds: SpanSeconds = 7200, degree: Degree = 10 }
 
 fn Upload.prediction(self) -> Prediction {
+  // A position that was dropped or moved here would never be held to the tolerance.
+  claim every given in @positions {
+    any sample in result.samples {
+      at = sample.position
+      sample.time == given.time and identical((at.x, at.y, at.z), (given.x, given.y, given.z))
+    }
+  }
+
   Prediction {
     samples: @positions.map(at => Sample {
       time: at.time,

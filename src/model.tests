@@ -28,6 +28,7 @@ type Action =
   | maneuver(Lead, Hours?)
   | time_passes(Hours)
   | clock_set_back(Hours)
+  | save_tolerances
   | restart
 
 type Actions = List<Action> where it.size <= 12
@@ -132,6 +133,7 @@ fn Model.act(edit self, action: Action) {
     }
     :time_passes(count) => @move_clocks(count)
     :clock_set_back(count) => @move_clocks(-count)
+    :save_tolerances => expect officer().put("/satellites/G07", tolerances).status() == 200
     :restart => {
       power_loss()
       scenarios.start([])
@@ -204,4 +206,30 @@ test "a maneuver withdraws archived spans that lie ahead again, once the clock i
     :clock_set_back(5),
     :maneuver(1, each(none, 1)),
   ])
+}
+
+test "a maneuver with no end runs from the archive on through the live spans" {
+  compare_with_model([
+    :publish(1, 2, 0),
+    :time_passes(3),
+    :publish(2, 1, 0),
+    :clock_set_back(3),
+    :maneuver(1, none),
+  ])
+}
+
+test "a change made while the clock is set back doesn't reopen the spans that had begun" {
+  change = each(Action.publish(5, 1, 0), :maneuver(5, none), :save_tolerances)
+  compare_with_model([
+    :publish(1, 2, 0),
+    :time_passes(4),
+    :publish(1, 1, 0),
+    :clock_set_back(4),
+    change,
+    :publish(3, 1, 1),
+  ])
+}
+
+test "a satellite with no spans left keeps its withdrawn time" {
+  compare_with_model([:publish(1, 2, 0), :maneuver(1, none), :save_tolerances, :restart])
 }
