@@ -13,6 +13,8 @@
 - **May a draft leave a gap beside the released spans?** Yes, as around a burn. A gap isn't a join, so
   no jump is measured across it. The preview lists it, and it's unavailable.
 - **How much notice do subscribers need?** None is enforced. A span can be replaced until it begins.
+- **What if the server's clock is set back?** It only remembers the time of each satellite's last
+  release or withdrawal. A span that began after that lies ahead again, and can be replaced.
 - **Who may subscribe?** Anyone who can reach the service. Only staff sign in.
 - **Which frame and time scale?** Meters in any one Cartesian frame, and UTC with every day 86,400
   seconds long. Nothing is converted, and leap seconds aren't allowed for.
@@ -25,12 +27,14 @@
 5. A withdrawn period is reported as unavailable until a replacement for it is released.
 6. A draft that was uploaded before a maneuver was announced never covers the time after its start.
 7. Only a duty officer changes what subscribers get.
+8. A time that's released and not withdrawn is available to me, from the span that has it.
 
 ## Other rules
 - A draft whose start has come can't be released, even into time that has no span.
 - A position on a join has to be within tolerance of both curves. A value that equals the tolerance is within it.
 - A new tolerance applies to later releases. Released spans aren't measured again.
 - A draft's curves are fixed at its upload. If a neighbor is released after that, upload it again to blend into it.
+- An upload gets 409 if its satellite changes while it's being fitted, and has to be sent again.
 - A span needn't meet the one before it if that one's end is withdrawn.
 - A maneuver can't start in the past, and can't be canceled. To undo one, upload and release the old prediction again.
 - Withdrawn time that's never replaced stays withdrawn, even once it's past. Ended spans are kept for good.

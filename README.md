@@ -71,23 +71,42 @@ start until `usable_until`, which is its end unless a maneuver has cut it short:
 
 ## What's proved, and what's tested
 
-**Proved,** taking the store library at its word:
-- A satellite's live spans never overlap. That they don't overlap the archive of ended ones is only
-  tested.
-- No route changes or drops a span that has begun by the server's clock, or changes a closed draft.
-- A draft is released only if every position in it and every join that it makes is within tolerance.
-  One that is can't be turned down by the timeline, unless it has begun, splits a span or is over the
-  quota. The arithmetic that measures an error or a jump is only tested.
-- A withdrawal takes all of the affected period and of each future span in it, and a release brings
-  back just its own period. A withdrawn time is looked up as unavailable, and a span's `usable_until`
-  stops short of it. Working out the affected period from a maneuver is only tested.
-- Voiding leaves no open draft that reaches past the maneuver's start.
+**Proved of what every route saves,** including any route that's added later. src/rules.stet has the
+exact terms.
+- A satellite never has two spans for the same moment, whether or not they've ended.
+- No span that has begun is changed, dropped or added. If the clock is set back, that still holds up to
+  the satellite's last release or withdrawal, but not for a span that only began after that.
+- A span goes out only when its draft is released, and a draft is released only if its curves are
+  within tolerance of every position in it. A draft's curves and positions never change.
+- Every new join is within tolerance, unless the time just before it is withdrawn.
+- A maneuver withdraws the time from its start to its own end, if it has one, and on to the end of
+  each span that it touches. If such a span hasn't begun, it withdraws all of it. Nothing else is ever
+  withdrawn, and withdrawn time comes back just when a draft is released for it.
+- A span only goes if a release replaces it or a maneuver touches it.
+- A maneuver leaves no draft open that reaches past its start. A closed draft never changes, and nor
+  does a maneuver.
 
-Apart from the second, these are about the functions that the routes call. That the routes pass them
-the right values and send their answers is only tested.
+**Proved of the functions behind today's routes:**
+- A time is available just if it's released and not withdrawn, and its position comes from the span
+  that has it. It's reported as withdrawn just if it is.
+- A page of spans has released spans with their own coefficients, in order, and leaves out none that's
+  usable between `from` and `next`. Its `usable_until` and `unavailable` mark just the withdrawn time.
+- An open draft that's within tolerance is released, unless it has begun, splits a span, is over the
+  quota or comes with the wrong revision. A maneuver of a registered satellite is accepted unless it
+  starts in the past. Either can still fail if it can't be saved.
+- A fit keeps every uploaded position. It's saved only if the satellite's revision is the one that was
+  read before fitting, and every maneuver raises that revision.
 
-**Checked on every write:** only an officer changes a satellite.
+**Where the proofs stop.** They take the store library at its word, and say nothing of a request that
+panics. They hold for data that the routes have saved, starting from none, and aren't tested against
+a store that was edited by other means. Reading a request, and writing the reply as JSON, are only
+tested. So are counting spans against the quota, and the floating-point arithmetic that works out a
+position or measures an error or a jump.
 
-**Only tested:** the cutting and the fit, sign-in and roles, the preview's figures, paging, races,
-crashes and retries. test/receiver.py sends the largest uploads to the built server, and compares its
-curves with the true orbit. Nothing bounds a curve's error between the supplied positions.
+**Checked on every write,** and not proved: only an officer changes a satellite or its ended spans.
+
+**Only tested:** the cutting and the fit, that a valid upload is accepted, sign-in and roles, the
+preview's figures, paging of drafts and maneuvers, races, crashes and retries. src/model.tests compares
+the server with a plain model, through restarts and changes of the clock. test/receiver.py sends the
+largest uploads to the built server, and compares its curves with the true orbit. Nothing bounds a
+curve's error between the supplied positions.
