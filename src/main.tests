@@ -67,6 +67,27 @@ test "an upload is refused if a maneuver is saved while it's being fitted" {
   })
 }
 
+test "a span that begins while a release is being saved isn't rewritten" {
+  with_satellite(() => {
+    expect approve(upload_orbit(10, 14)).status() == 200
+    draft = upload_orbit(12, 14, 0.03)
+    approval = approval_of(draft)
+    scenarios.move_clock(hour(12) - 1s - Clock.now())
+
+    scenarios.set_disk_fault(:slow(3s), optional: true)
+    (_, in_use) = tasks.all(
+      () => officer().post("{draft}/release", approval),
+      () => {
+        scenarios.wait(2s)
+        fetch_spans()
+      },
+    )
+
+    expect in_use.text_at("spans.0.period.start") == "{hour(12)}"
+    expect fetch_spans().json_at("spans.0") == in_use.json_at("spans.0")
+  })
+}
+
 fn post_once(path: Str, body: Str) -> Reply {
   officer().with_header("idempotency-key", path).post(path, body)
 }
