@@ -12,7 +12,8 @@
   jumps in position and in velocity at a join.
 - **May a draft leave a gap beside the released spans?** Yes, as around a burn. A gap isn't a join, so
   no jump is measured across it. The preview lists it, and it's unavailable.
-- **How much notice do subscribers need?** None is enforced. A span can be replaced until it begins.
+- **How much notice do subscribers need?** A span counts as begun one minute before its start, so that
+  a change is saved before then. Receivers that fetch less often than that need longer.
 - **What if the server's clock is set back?** It only remembers the time of each satellite's last
   release or withdrawal. A span that began after that lies ahead again, and can be replaced.
 - **Who may subscribe?** Anyone who can reach the service. Only staff sign in.
@@ -30,7 +31,7 @@
 8. A time that's released and not withdrawn is available to me, from the span that has it.
 
 ## Other rules
-- A draft whose start has come can't be released, even into time that has no span.
+- A draft that starts within a minute can't be released, even into time that has no span.
 - A position on a join has to be within tolerance of both curves. A value that equals the tolerance is within it.
 - A new tolerance applies to later releases. Released spans aren't measured again.
 - A draft's curves are fixed at its upload. If a neighbor is released after that, upload it again to blend into it.

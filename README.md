@@ -58,7 +58,8 @@ A refusal is `{"error": CODE, "message": …}`. A write can be retried safely wi
 header. If `revision` changes between two pages of spans, start again.
 
 **Uploading.** A draft runs from its first position to its last. So to continue or replace released
-spans, put those two on their boundaries. Each span ends at the last position within `span_seconds`,
+spans, put those two on their boundaries. It has to be released over a minute before it starts.
+Each span ends at the last position within `span_seconds`,
 and an end that's too short for a curve is added to the span before it. Positions have to be in order,
 and at most 1/(degree + 1) of their span apart. An upload has up to 50,000 of them in 16 MiB, with
 coordinates up to 10^10 m. A satellite has up to 50 open drafts, and 20,000 spans that haven't ended.
@@ -74,8 +75,10 @@ start until `usable_until`, which is its end unless a maneuver has cut it short:
 **Proved of what every route saves,** including any route that's added later. src/rules.stet has the
 exact terms.
 - A satellite never has two spans for the same moment, whether or not they've ended.
-- No span that has begun is changed, dropped or added. If the clock is set back, that still holds up to
-  the satellite's last release or withdrawal, but not for a span that only began after that.
+- No span that has begun is changed, dropped or added. Here and below, a span counts as begun from a
+  minute before its start, by the server's clock when the change is decided. So this doesn't cover a
+  change that takes over a minute to save. If the clock is set back by more than a minute, it still
+  holds up to the satellite's last release or withdrawal, but not for a span that began after that.
 - A span goes out only when its draft is released, and a draft is released only if its curves are
   within tolerance of every position in it. A draft's curves and positions never change.
 - Every new join is within tolerance, unless the time just before it is withdrawn.

@@ -91,7 +91,7 @@ fn release(
 fn refusal(problem: Problem) -> error.Error {
   Problem { kind, time } = problem
   reason: error.Sentence = match kind {
-    :already_begun => "the draft starts at {time}, which isn't in the future"
+    :already_begun => "the draft starts at {time}, and has to be released over a minute before"
     :splits_span => "the draft starts or ends at {time}, which is inside a released span"
     :position_out_of_tolerance => "the curve is too far from the position at {time}"
     :join_out_of_tolerance => "the jump at {time} is too large"

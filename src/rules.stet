@@ -28,9 +28,10 @@ pub spec fn offers(state: State, name: Str, span: Span, time: Moment) -> Bool {
   publishes(state, name, span) and span.period.has(time) and not withholds(state, name, time)
 }
 
-// The satellite's last release or withdrawal counts as well as the clock, which can be set back.
+// A span counts as begun a minute early, which leaves time for a change to be saved. The
+// satellite's last release or withdrawal counts as well as the clock, which can be set back.
 pub spec fn has_begun(state: State, name: Str, span: Span, now: Moment) -> Bool {
-  span.period.start <= max(now, state.satellites.row(name)?.timeline.changed_at else now)
+  span.period.start <= max(now + 1m, state.satellites.row(name)?.timeline.changed_at else now)
 }
 
 pub spec fn has_join(state: State, name: Str, earlier: Span, later: Span) -> Bool {

@@ -10,6 +10,10 @@ import ./tolerance { Join, Tolerance }
 // A timeline is saved whole at each change, so it needs a quota. This is years of two-hour spans.
 const max_live_spans = 20_000
 
+// A span counts as begun this long before its start. Subscribers read the old spans until a change
+// is on disk, so one that's decided at the last moment would reach them after the span had begun.
+const head_start = 1m
+
 // A period that's unavailable, and the id of the maneuver that made it so.
 pub data Withdrawal is Json { period: Period, maneuver: Text }
 
@@ -46,7 +50,7 @@ pub type ProblemKind =
 pub data Problem is Json { kind: ProblemKind, time: Moment }
 
 pub fn Timeline.has_begun(self, period: Period, now: Moment) -> Bool {
-  period.start <= max(now, @changed_at)
+  period.start <= max(now + head_start, @changed_at)
 }
 
 pub fn Timeline.neighbors(self, period: Period) -> Neighbors {
@@ -221,7 +225,7 @@ pub fn Timeline.withdraw(edit self, affected: Period, maneuver: Str, now: Moment
 
   // Nothing is left on offer of a future span that the maneuver touches.
   claim every span in old @spans {
-    if span.period.overlaps(affected) and span.period.start > max(now, old @changed_at) {
+    if span.period.overlaps(affected) and span.period.start > max(now + 1m, old @changed_at) {
       result.covers(span.period) and not includes(@spans, span)
     }
   }
@@ -235,7 +239,7 @@ pub fn Timeline.withdraw(edit self, affected: Period, maneuver: Str, now: Moment
   claim result.start == affected.start or any span in old @spans {
     span.period.overlaps(affected)
       and result.start == span.period.start
-      and span.period.start > max(now, old @changed_at)
+      and span.period.start > max(now + 1m, old @changed_at)
   }
 
   claim result.end == affected.end or any span in old @spans {
@@ -311,7 +315,7 @@ pub spec fn includes(spans: [Span], wanted: Span) -> Bool {
 
 pub spec fn keeps_begun(before: Timeline, after: Timeline, now: Moment) -> Bool {
   every span in before.spans {
-    if span.period.start <= now or span.period.start <= before.changed_at {
+    if span.period.start <= now + 1m or span.period.start <= before.changed_at {
       includes(after.spans, span)
     }
   }
@@ -351,7 +355,7 @@ pub spec fn is_releasable(timeline: Timeline, fit: Fit, tolerance: Tolerance, no
     span.period.start < start < span.period.end or span.period.start < end < span.period.end
   }
 
-  start > now
+  start > now + 1m
     and start > timeline.changed_at
     and not splits_a_span
     and fit.is_within(tolerance)

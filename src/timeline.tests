@@ -19,13 +19,14 @@ fn expect_refusal(fit: Fit, now: Moment, kind: ProblemKind, at_hour: Int) {
 
 test "a release replaces just the spans in its period, and may run past them" {
   var timeline = released()
-  timeline.release(resting(12, 14, 1.0), limits, hour(12) - 1us)
+  timeline.release(resting(12, 14, 1.0), limits, hour(12) - 1m - 1us)
   expect timeline.heights() == [0.0, 1.0, 0.0, 0.0]
   timeline.release(resting(16, 20, -1.0), limits, hour(13))
   expect timeline.heights() == [0.0, 1.0, 0.0, -1.0, -1.0]
 }
 
-test "a span can't be replaced from the moment that it begins" {
+test "a span can't be replaced from a minute before it begins" {
+  expect_refusal(resting(12, 16, 0.0), hour(12) - each(1m, 1us), :already_begun, 12)
   expect_refusal(resting(12, 16, 0.0), hour(each(12, 13, 30)), :already_begun, 12)
 }
 
