@@ -38,6 +38,15 @@ pub fn orbit_samples(period: Period, shift_m: F64 = 0.0) -> List<Sample> {
   })
 }
 
+// The orbit at any step, to the nearest millimeter, as prediction files give it.
+pub fn rounded_samples(period: Period, step: Duration) -> List<Sample> {
+  List.filled_by(period.length() / step + 1, i => {
+    time = period.start + step * i
+    Vector { x, y, z } = orbit(time).scale(1000.0)
+    Sample { time, position: Vector { x: x.round(), y: y.round(), z: z.round() }.scale(0.001) }
+  })
+}
+
 // A perfect fit, in two-hour spans, for a satellite that stands still at x.
 pub fn resting(start: Int, end: Int, x: F64) -> Fit {
   Fit {

@@ -1,5 +1,5 @@
 import server/scenarios { anonymous, move_clock }
-import ./fixtures { hour, hours, orbit_samples }
+import ./fixtures { hour, hours, orbit_samples, rounded_samples }
 import ./scenes {
   analyst, approval_of, approve, officer, path_of, post_draft, refusal_of, upload_body,
   upload_orbit, usual_settings, with_satellite,
@@ -29,6 +29,13 @@ test "a draft with one stray position can be previewed, but not released" {
     expect officer().get("{draft}/preview").text_at("problems.0.time") == "{hour(13)}"
     expect refusal_of(approve(draft)) == "409 position_out_of_tolerance"
     expect officer().get(draft).text_at("status") == "open"
+  })
+}
+
+test "a prediction that runs a few seconds past a span's end is released" {
+  with_satellite(() => {
+    samples = rounded_samples(Period { start: hour(10), end: hour(12) + 22s }, 2s)
+    expect approve(path_of(post_draft(upload_body(samples)))).status() == 200
   })
 }
 
