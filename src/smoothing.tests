@@ -1,4 +1,5 @@
-import ./fixtures { hour, hours, on_x, orbit_samples }
+import ./fixtures { hour, hours, on_x, orbit_samples, rounded_samples }
+import ./timeline { Timeline }
 import ./tolerance { Join }
 
 const limits = Tolerance { position_m: 0.05, join_position_m: 1e-6, join_velocity_m_per_s: 1e-9 }
@@ -30,6 +31,27 @@ test "a small correction is blended in with no jump" {
 
 test "a correction that's too large to blend in shows as a jump of its own size" {
   for join in joins_of_replacement(3.0) { expect (join.position_m - 3.0).abs() < 0.01 }
+}
+
+fn Timeline.publish(edit self, samples: [Sample], span_length: Duration, degree: Degree) {
+  fit = propose(Prediction { samples, span_length, degree }, limits, period => @neighbors(period))
+  @release(fit, limits, hour(-1))
+}
+
+type Step = Int where 1 <= it <= 30       // in seconds
+type LeftOver = Int where 0 <= it <= 120  // in steps
+
+test "a smooth orbit is released wherever it ends, and so is its sequel" (
+  seconds: Step,
+  left_over: LeftOver,
+) {
+  step = 1s * seconds
+  end = hour(2) + step * left_over
+  var timeline = Timeline()
+  first = rounded_samples(Period { start: hour(0), end }, step)
+  timeline.publish(first, 2h, 10)
+  start = first[first.size - 1].time
+  timeline.publish(rounded_samples(Period { start, end: start + 2h }, 5m), 2h, 10)
 }
 
 test "the wildest positions still give finite curves" (heights: [i8; 43], degree: Degree) {
