@@ -58,9 +58,9 @@ A refusal is `{"error": CODE, "message": …}`. A write can be retried safely wi
 header. If `revision` changes between two pages of spans, start again.
 
 **Uploading.** A draft runs from its first position to its last. So to continue or replace released
-spans, put those two on their boundaries. It has to be released over a minute before it starts.
-Each span ends at the last position within `span_seconds`,
-and an end that's too short for a curve is added to the span before it. Positions have to be in order,
+spans, put those two on their boundaries. It has to be released over a minute before it starts. Each
+span ends at the last position within `span_seconds`. An end that has too few positions for a curve, or
+is under 1/(degree + 1) of the span before it, is added to that span. Positions have to be in order,
 and at most 1/(degree + 1) of their span apart. An upload has up to 50,000 of them in 16 MiB, with
 coordinates up to 10^10 m. A satellite has up to 50 open drafts, and 20,000 spans that haven't ended.
 

@@ -33,7 +33,11 @@ fn next_size(rest: [Sample], span_length: Duration, degree: Degree) -> Int {
   size = 2 + rest[2..].partition_point(sample => sample.time - rest[0].time <= span_length)
   left_over = rest[size - 1..]
   is_stub = duration_of(left_over) < span_length and not is_dense(left_over, degree)
-  if is_stub { rest.size } else { size }
+
+  // However many samples a sliver has, their rounding swamps its velocity, and the spans beside it
+  // would be pinned to that. Adding one to a stretch costs a smooth orbit under thrice the error.
+  is_sliver = duration_of(left_over) < duration_of(rest[..size]) / (degree + 1)
+  if is_stub or is_sliver { rest.size } else { size }
 }
 
 // With fewer samples, or with a hole among them, a curve could match them all and still be far off
