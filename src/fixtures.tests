@@ -47,6 +47,11 @@ pub fn rounded_samples(period: Period, step: Duration) -> List<Sample> {
   })
 }
 
+// The orbit after a burn along x at hour 12.
+pub fn after_burn(time: Moment, m_per_s: F64) -> Vector {
+  orbit(time) + on_x(m_per_s * (time - hour(12)).float_seconds())
+}
+
 // A perfect fit, in two-hour spans, for a satellite that stands still at x.
 pub fn resting(start: Int, end: Int, x: F64) -> Fit {
   Fit {

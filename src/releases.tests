@@ -1,9 +1,10 @@
 import server/scenarios { anonymous, move_clock }
-import ./fixtures { hour, hours, orbit_samples, rounded_samples }
+import ./fixtures { after_burn, hour, hours, orbit_samples, rounded_samples }
 import ./scenes {
   analyst, approval_of, approve, officer, path_of, post_draft, refusal_of, upload_body,
   upload_orbit, usual_settings, with_satellite,
 }
+import ./tolerance { Sample }
 
 with scenarios
 
@@ -49,6 +50,18 @@ test "a draft that jumps, splits a span or has begun is refused" {
     approval = approval_of(late)
     move_clock(3h)
     expect refusal_of(officer().post("{late}/release", approval)) == "409 already_begun"
+  })
+}
+
+test "a jump in velocity isn't hidden between a draft's first two positions" {
+  with_satellite(() => {
+    expect approve(upload_orbit(10, 12)).status() == 200
+    samples = orbit_samples(hours(12, 14))
+      .map(sample => Sample { ..sample, position: after_burn(sample.time, 0.1) })
+    draft = path_of(post_draft(upload_body(samples, `"degree":20,`)))
+    shown = json.decode<Preview>(officer().get("{draft}/preview").body)
+    expect 0.099 < shown.joins[0].velocity_m_per_s < 0.101
+    expect refusal_of(approve(draft)) == "409 join_out_of_tolerance"
   })
 }
 
