@@ -1,4 +1,4 @@
-import ./fixtures { hour, hours, on_x, orbit_samples, rounded_samples }
+import ./fixtures { hour, hours, on_x, orbit, orbit_samples, rounded_samples }
 import ./timeline { Timeline }
 import ./tolerance { Join }
 
@@ -52,6 +52,54 @@ test "a smooth orbit is released wherever it ends, and so is its sequel" (
   timeline.publish(first, 2h, 10)
   start = first[first.size - 1].time
   timeline.publish(rounded_samples(Period { start, end: start + 2h }, 5m), 2h, 10)
+}
+
+// These follow two hours of the orbit to a millimeter.
+type SmoothDegree = Int where 10 <= it <= 20
+type Spare = Int where 1 <= it <= 12     // how many more positions than coefficients
+type Offset = Int where -30 <= it <= 30  // in centimeters
+type Halvings = Int where 0 <= it <= 16
+
+test "blending keeps a curve near the predicted path, between the positions too" (
+  degree: SmoothDegree,
+  spare: Spare,
+  offset: Offset,
+  halvings: Halvings,
+  is_at_start: Bool,
+) {
+  // The neighbor is on a path that's off in position, and by up to 1 m/s in velocity.
+  (period, steps) = (hours(2, 4), degree + spare)
+  (beside, join) = if is_at_start { (hours(0, 2), hour(2)) } else { (hours(4, 6), hour(4)) }
+  other_path = orbit_samples(beside, F64(offset) / 100.0).map(sample => {
+    drift_m = 0.5.powi(halvings) * (sample.time - join).float_seconds()
+    Sample { ..sample, position: sample.position + on_x(drift_m) }
+  })
+
+  neighbor = least_squares.fit_free(beside, other_path, 12)
+  step = 1s * (7200 / steps)
+  samples = List.filled_by(steps + 1, i => {
+    time = if is_at_start { period.start + step * i } else { period.end - step * (steps - i) }
+    Sample { time, position: orbit(time) }
+  })
+
+  neighbors = if is_at_start {
+    Neighbors { before: neighbor }
+  } else {
+    Neighbors { after: neighbor }
+  }
+
+  [curve] = propose(Prediction { samples, span_length: 2h, degree }, limits, _ => neighbors).spans
+    else panic("it's one span")
+  for i in 0..=500 {
+    time = curve.period.start + curve.period.length() * i / 500
+    expect (curve.motion_at(time).position - orbit(time)).length() < 1.05 * limits.position_m
+  }
+
+  // A small difference is still blended in.
+  if offset.abs() <= 1 and halvings >= 14 {
+    jump = if is_at_start { Join.between(neighbor, curve) } else { Join.between(curve, neighbor) }
+    expect limits.allows_join(jump)
+  }
 }
 
 test "the wildest positions still give finite curves" (heights: [i8; 43], degree: Degree) {
