@@ -35,6 +35,9 @@
 - A position on a join has to be within tolerance of both curves. A value that equals the tolerance is within it.
 - A new tolerance applies to later releases. Released spans aren't measured again.
 - A draft's curves are fixed at its upload. If a neighbor is released after that, upload it again to blend into it.
+- A draft's spans are blended into each other and its neighbors only if that keeps every curve within
+  the position tolerance of the one fitted alone, plus that one's own error. Otherwise each is fitted
+  alone, and the preview shows the jumps. This goes by the tolerance at the upload.
 - An upload gets 409 if its satellite changes while it's being fitted, and has to be sent again.
 - A span needn't meet the one before it if that one's end is withdrawn.
 - A maneuver can't start in the past, and can't be canceled. To undo one, upload and release the old prediction again.

@@ -1,4 +1,5 @@
 // Fits one span's curve to its samples.
+import math { pi }
 import ./period { Period }
 import ./span { Motion, Span, Vector, scaled_time }
 import ./tolerance { Sample }
@@ -29,6 +30,24 @@ pub fn fit_pinned(
   coefficients.grow_to(degree + 1, zero)
   shapes = List.filled_by(degree - 3, k => flat_at_ends(k))
   improved(Span { period, coefficients }, shapes, samples)
+}
+
+// How far apart two curves of one period and degree ever are. A polynomial can't rise by more than
+// 2% between points that are this dense, and crowd toward the ends as these do.
+pub fn greatest_distance(one: Span, other: Span) -> F64 {
+  apart = List.filled_by(one.coefficients.size, k => one.coefficients[k] - other.coefficients[k])
+  steps = 8 * apart.size
+  var greatest = 0.0
+  for step in 0..=steps {
+    var offset = zero
+    for k, term in chebyshev_terms((pi * F64(step) / F64(steps)).cos(), apart.size) {
+      offset += apart[k].scale(term)
+    }
+
+    greatest = max(greatest, offset.length())
+  }
+
+  greatest
 }
 
 fn single_term(k: Int) -> Shape { [(k, 1.0)] }

@@ -1,5 +1,5 @@
-// Proposes the curves for a prediction. Nothing here is trusted, since a release measures every
-// error and join for itself.
+// Proposes the curves for a prediction. A release measures every join for itself, and the error at
+// every position. What a curve does between the positions is only looked at here.
 import ./cutting
 import ./fit { Fit }
 import ./least_squares { Degree }
@@ -13,7 +13,7 @@ pub data Prediction { samples: List<Sample>, span_length: Duration, degree: Degr
 pub data Neighbors { before: Span? = none, after: Span? = none }
 
 // Pins the curves so that they meet each other and the neighbors in both position and velocity. If
-// that pulls them too far from a sample, each is fitted alone, and the joins then show the jumps.
+// that pulls them too far from the path, each is fitted alone, and the joins then show the jumps.
 pub fn propose(
   prediction: Prediction,
   tolerance: Tolerance,
@@ -38,7 +38,19 @@ pub fn propose(
   })
 
   smooth = Fit { spans: pinned, samples }
-  if smooth.first_miss(tolerance) is none { smooth } else { free }
+  is_faithful = smooth.first_miss(tolerance) is none and stays_near(smooth, free, tolerance)
+  if is_faithful { smooth } else { free }
+}
+
+// A pinned curve can match every sample, and still swing far out between two of them to meet its
+// neighbor. There the free curve stands in for the path, give or take its own error.
+fn stays_near(smooth: Fit, free: Fit, tolerance: Tolerance) -> Bool {
+  for i, span in free.spans {
+    swing_m = least_squares.greatest_distance(smooth.spans[i], span)
+    if not tolerance.allows_error(swing_m - free.errors_of(span).max_m) { return false }
+  }
+
+  true
 }
 
 // The motion at the start of each span, and at the end of the last.
