@@ -22,6 +22,16 @@ test "a preview shows the errors, the joins and what would be replaced" {
   })
 }
 
+test "a preview lists the gap after a span that has been archived" {
+  with_satellite(() => {
+    expect approve(upload_orbit(10, 12)).status() == 200
+    move_clock(3h)
+    expect approve(upload_orbit(20, 22)).status() == 200
+    shown = json.decode<Preview>(officer().get("{upload_orbit(16, 20)}/preview").body)
+    expect shown.gaps == [hours(12, 16)]
+  })
+}
+
 test "a draft with one stray position can be previewed, but not released" {
   with_satellite(() => {
     var samples = orbit_samples(hours(10, 14))
