@@ -1,8 +1,9 @@
 // Runs generated actions on the real server and on a plain model of the rules, hour by hour, and
-// compares all that a subscriber is told after each one.
+// compares all that a subscriber is told after each one, and what a preview says of the spans.
 import json
 import server/scenarios { Reply, move_clock, power_loss }
-import ./fixtures { hour, on_x }
+import ./fixtures { hour, hours, on_x }
+import ./period { Period }
 import ./scenes {
   approve, fetch_spans, officer, path_of, position_at, post_draft, post_maneuver, refusal_of,
   upload_body, with_server,
@@ -50,6 +51,10 @@ fn Model.has_begun(self, start: Int) -> Bool { start <= @now or start <= @last_c
 
 fn Model.span_at(self, at: Int) -> Piece? {
   @spans.first_where(span => span.start <= at < span.end)
+}
+
+fn Model.has_span_in(self, start: Int, end: Int) -> Bool {
+  @spans.any(span => span.start < end and start < span.end)
 }
 
 // Returns what `outcome_of` should give for the server's reply.
@@ -110,19 +115,39 @@ fn Model.upload(edit self, lead: Lead, span_count: SpanCount, x: Meters) -> Wait
   Waiting { path: path_of(post_draft(upload_body(samples, `"degree":3,`))), piece }
 }
 
+fn Model.offer(edit self, draft: Waiting) {
+  if not @has_begun(draft.piece.start) { @compare_preview(draft) }
+  expect outcome_of(approve(draft.path)) == @release(draft.piece)
+}
+
+fn Model.compare_preview(self, draft: Waiting) {
+  Piece { start, end, x: _ } = draft.piece
+  preview = json.parse(officer().get("{draft.path}/preview").body)
+  replaced = @spans.filter(span => span.start < end and start < span.end)
+  expect preview.at("replaces").decode<List<Period>>()
+    == replaced.map(span => hours(span.start, span.end))
+
+  // A gap is an hour with no span, that has none between it and the draft, and has one beyond it.
+  gaps = preview.at("gaps").decode<List<Period>>()
+  for at in @named_hours {
+    is_gap = if at < start {
+      @spans.any(span => span.end <= at) and not @has_span_in(at, start)
+    } else {
+      at >= end and @spans.any(span => span.start > at) and not @has_span_in(end, at + 1)
+    }
+
+    expect gaps.any(gap => gap.has(hour(at))) == is_gap
+  }
+}
+
 fn Model.act(edit self, action: Action) {
   match action {
     :upload(lead, span_count, x) => @waiting.push(@upload(lead, span_count, x))
-    :publish(lead, span_count, x) => {
-      draft = @upload(lead, span_count, x)
-      expect outcome_of(approve(draft.path)) == @release(draft.piece)
-    }
+    :publish(lead, span_count, x) => @offer(@upload(lead, span_count, x))
     :release_oldest => if not @waiting.is_empty() {
       draft = @waiting.remove(0)
       expect (officer().get(draft.path).text_at("status") == "voided") == draft.is_voided
-      if not draft.is_voided {
-        expect outcome_of(approve(draft.path)) == @release(draft.piece)
-      }
+      if not draft.is_voided { @offer(draft) }
     }
     :maneuver(lead, length) => {
       start = @now + lead
@@ -196,6 +221,14 @@ fn compare_with_model(actions: [Action]) {
 test "the server agrees with the model" (actions: Actions) {
   set_time_limit(120s)
   compare_with_model([Action.publish(1, 2, 0)] + actions)
+}
+
+type FewActions = List<Action> where it.size <= 4
+
+test "it also agrees once all the spans have been archived" (actions: FewActions, lead: Lead) {
+  set_time_limit(120s)
+  archiving: List<Action> = [:publish(1, 1, 0), :time_passes(4), :maneuver(1, 1)]
+  compare_with_model(archiving + actions + [Action.publish(lead, 1, 0)])
 }
 
 test "a maneuver withdraws archived spans that lie ahead again, once the clock is set back" {
