@@ -46,7 +46,7 @@ fn preview(_: SignedIn<Text>, request: Request, name: SatelliteName, id: Str) ->
       replaces: timeline.spans
         .map(span => span.period)
         .filter(period => period.overlaps(fit.period())),
-      gaps: timeline.gaps_around(fit.period()),
+      gaps: timeline.gaps_around(fit.period(), state.last_archived(name)),
     }
   })
 }

@@ -160,6 +160,10 @@ pub fn State.archived_after(
   rows.map(row => row.1)
 }
 
+pub fn State.last_archived(self, name: Str) -> Span? {
+  @ended_spans.all().under(name).reversed().limit(1).values().first()
+}
+
 pub fn State.open_draft(self, name: Str, id: Str) -> Draft {
   draft = error.found(@drafts.get((name, id)))
   if draft.status is not :open {

@@ -81,9 +81,9 @@ pub fn Timeline.joins(self, fit: Fit) -> List<Join> {
 }
 
 // The time that would be left empty between a period and the nearest span on each side.
-pub fn Timeline.gaps_around(self, period: Period) -> List<Period> {
+pub fn Timeline.gaps_around(self, period: Period, last_archived: Span?) -> List<Period> {
   var gaps = List<Period>()
-  earlier = @spans.last_where(span => span.period.start < period.start)
+  earlier = @spans.last_where(span => span.period.start < period.start) else last_archived
   if earlier is some(span) and span.period.end < period.start {
     gaps.push(Period { start: span.period.end, end: period.start })
   }

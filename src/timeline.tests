@@ -66,8 +66,8 @@ test "ended spans are handed over, and setting the clock back doesn't reopen the
 test "the gaps beside a period reach to the nearest spans" {
   var timeline = released()
   timeline.release(resting(24, 26, 0.0), limits, hour(9))
-  expect timeline.gaps_around(hours(20, 22)) == [hours(18, 20), hours(22, 24)]
-  expect timeline.gaps_around(hours(18, 24)).is_empty()
+  expect timeline.gaps_around(hours(20, 22), none) == [hours(18, 20), hours(22, 24)]
+  expect timeline.gaps_around(hours(18, 24), none).is_empty()
 }
 
 test "only spans that haven't ended count against the quota" {
