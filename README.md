@@ -88,6 +88,8 @@ exact terms.
 - A span only goes if a release replaces it or a maneuver touches it.
 - A maneuver leaves no draft open that reaches past its start. A closed draft never changes, and nor
   does a maneuver.
+- Every maneuver, and every change to a satellite's tolerance, live spans or withdrawals, raises its
+  revision.
 
 **Proved of the functions behind today's routes:**
 - A time is available just if it's released and not withdrawn, and its position comes from the span
@@ -97,8 +99,8 @@ exact terms.
 - An open draft that's within tolerance is released, unless it has begun, splits a span, is over the
   quota or comes with the wrong revision. A maneuver of a registered satellite is accepted unless it
   starts in the past. Either can still fail if it can't be saved.
-- A fit keeps every uploaded position. It's saved only if the satellite's revision is the one that was
-  read before fitting, and every maneuver raises that revision.
+- A fit keeps every uploaded position. It's saved whole, and only if the satellite's revision is still
+  the one that the upload read. That the upload reads it before fitting is only tested.
 
 **Where the proofs stop.** They take the store library at its word, and say nothing of a request that
 panics. They hold for data that the routes have saved, starting from none, and aren't tested against

@@ -5,6 +5,7 @@ import server/http { Created, Request, Response, SignedIn }
 import server/verbs { Verbs }
 import ./access { Analyst }
 import ./cutting { Unfittable }
+import ./fit { Fit }
 import ./least_squares { Degree }
 import ./period { Period, PublishableTime }
 import ./smoothing { Prediction }
@@ -33,22 +34,29 @@ data Position { time: PublishableTime, x: Coordinate, y: Coordinate, z: Coordina
 type Positions = List<Position> where it.size <= max_positions
 data Upload is Json { positions: Positions, span_seconds: SpanSeconds = 7200, degree: Degree = 10 }
 
-fn Upload.prediction(self) -> Prediction {
+fn Upload.fit(self, satellite: Satellite) -> Fit {
   // A position that was dropped or moved here would never be held to the tolerance.
-  claim every given in @positions {
-    any sample in result.samples {
-      at = sample.position
-      sample.time == given.time and identical((at.x, at.y, at.z), (given.x, given.y, given.z))
+  claim if succeeds {
+    every given in @positions {
+      any sample in result.samples {
+        at = sample.position
+        sample.time == given.time and identical((at.x, at.y, at.z), (given.x, given.y, given.z))
+      }
     }
   }
 
-  Prediction {
+  prediction = Prediction {
     samples: @positions.map(at => Sample {
       time: at.time,
       position: Vector { x: at.x, y: at.y, z: at.z },
     }),
     span_length: Duration.from_seconds(@span_seconds),
     degree: @degree,
+  }
+
+  Satellite { tolerance, timeline, revision: _ } = satellite
+  smoothing.propose(prediction, tolerance, period => timeline.neighbors(period)) catch e {
+    fail refusal(e, @degree)
   }
 }
 
@@ -66,16 +74,21 @@ pub fn view(id: Str, draft: Draft) -> DraftView {
 }
 
 fn upload(analyst: Analyst, request: Request, name: SatelliteName, given: Upload) -> Response {
-  Satellite { tolerance, timeline, revision } =
-    database.read(request, state => state.satellite(name))
-  fit = request.compute(() => {
-    smoothing.propose(given.prediction(), tolerance, period => timeline.neighbors(period)) catch e {
-      fail refusal(e, given.degree)
-    }
-  })
+  satellite = database.read(request, state => state.satellite(name))
+  revision = satellite.revision
+  fit = request.compute(() => given.fit(satellite))
 
   database.write(request, analyst.caller, (state, tx) => {
     claim if succeeds { (old state).satellites.row(name)?.revision == revision }
+
+    // The fit is saved whole, since a release only checks the positions that it finds there.
+    claim if succeeds {
+      any id: Text {
+        (old state).open_fits.row((name, id)) is none
+          and state.open_fits.row((name, id)) is some(saved)
+          and identical(saved, fit)
+      }
+    }
 
     // Without this, a maneuver that was announced during the fit wouldn't void the draft.
     if state.satellite(name).revision != revision {

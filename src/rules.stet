@@ -300,13 +300,13 @@ pub spec fn maneuvers_void_drafts(before: State, after: State) -> Bool {
   }
 }
 
-// A revision never goes down, and each maneuver raises it. That's how an upload that was being
-// fitted learns of the maneuver.
-pub spec fn maneuvers_raise_revision(before: State, after: State) -> Bool {
+// Each maneuver raises a satellite's revision, and so does any change to its tolerance or timeline.
+// That's how an upload, a preview or a page of spans is known to be out of date.
+pub spec fn changes_raise_revision(before: State, after: State) -> Bool {
   every name: Text {
     if before.satellites.row(name) is some(was) {
       after.satellites.row(name) is some(saved)
-        and saved.revision >= was.revision
+        and (saved.revision > was.revision or identical(saved, was))
         and every id: Text {
           if announced(before, after, name, id) is not none { saved.revision > was.revision }
         }
