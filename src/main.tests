@@ -1,7 +1,7 @@
 import tasks
 import server/access_test { Customer }
 import server/request_search
-import server/scenarios { Reply, run_command }
+import server/scenarios { Reply, anonymous, run_command }
 import ./fixtures { hour, hours, orbit_samples }
 import ./scenes {
   analyst, approval_of, approve, availability, fetch_spans, officer, path_of, post_draft,
@@ -124,9 +124,30 @@ test "a maneuver that can't be saved is refused, and can be sent again" {
 // Leaves released spans, a withdrawn period and an open draft for the search to start from.
 fn set_up_staff(_name: Str) -> Customer {
   expect approve(upload_orbit(10, 14)).status() == 200
-  expect post_maneuver(hour(13)).status() == 201
-  _ = upload_orbit(12, 14)
-  Customer { people: [officer(), analyst()] }
+  plan = `{"start":"2027-03-01T13:00:00Z","note":"station keeping"}`
+  expect officer().post("/satellites/G07/maneuvers", plan).status() == 201
+  body = upload_body(orbit_samples(hours(12, 14)), `"span_seconds":7200,"degree":10,`)
+  expect post_draft(body).status() == 201
+  Customer {
+    people: [officer(), analyst()],
+    refused: [
+      (
+        analyst(),
+        "POST PUT PATCH DELETE /* except /satellites/:name/drafts /satellites/:name/drafts/:id",
+      ),
+      (officer(), "POST /satellites/:name/drafts"),
+      (anonymous(), "POST PUT PATCH DELETE /*"),
+      (
+        anonymous(),
+        "/* except /healthz /satellites /satellites/:name/spans /satellites/:name/position",
+      ),
+    ],
+  }
+}
+
+test "each role is refused on every route that isn't its own" {
+  set_time_limit(5m)
+  access_test.run(with_satellite, set_up_staff, [:shared("/*")])
 }
 
 test "no sequence of requests breaks a rule" (seed: request_search.Seed) {
