@@ -11,11 +11,21 @@
 - **What is the tolerance?** An officer sets three for each satellite: a position's error, and the
   jumps in position and in velocity at a join.
 - **May a draft leave a gap beside the released spans?** Yes, as around a burn. A gap isn't a join, so
-  no jump is measured across it. The preview lists it, and it's unavailable.
+  no jump is measured across it. The preview lists it, and it's unavailable. That holds for a gap of a
+  microsecond too, with a jump of any size. Should a gap have a least length, or need a maneuver?
+- **Must a curve be right between the supplied positions?** Only those are measured. With barely more
+  positions than coefficients, their rounding can put it far off in between: 40 cm for 22 positions at
+  degree 20, with a preview of 0.1 mm. Asking for more positions would stop that, and refuse sparser
+  files.
+- **Does a draft that's uploaded after a maneuver's announcement allow for it?** That's left to the
+  officer. The preview doesn't mention maneuvers, and the old prediction can be released again.
 - **How much notice do subscribers need?** A span counts as begun one minute before its start, so that
   a change is saved before then. Receivers that fetch less often than that need longer.
 - **What if the server's clock is set back?** It only remembers the time of each satellite's last
-  release or withdrawal. A span that began after that lies ahead again, and can be replaced.
+  release or withdrawal. If it goes back by over a minute, a span that began after that lies ahead
+  again, and can be replaced. And after a release or withdrawal on a clock that's wrongly ahead,
+  nothing can be released for the time before that date. Saving the time more often would help the
+  first and worsen the second.
 - **Who may subscribe?** Anyone who can reach the service. Only staff sign in.
 - **Which frame and time scale?** Meters in any one Cartesian frame, and UTC with every day 86,400
   seconds long. Nothing is converted, and leap seconds aren't allowed for.
@@ -24,7 +34,7 @@
 1. I'm never given two spans of one satellite for the same moment.
 2. Once a span has begun, its times and coefficients never change.
 3. No draft is released if a curve misses a position that I supplied by more than the tolerance.
-4. No release makes my receiver jump by more than the tolerance as it goes from one span to the next.
+4. No release makes my receiver jump by more than the tolerance where one span meets the next.
 5. A withdrawn period is reported as unavailable until a replacement for it is released.
 6. A draft that was uploaded before a maneuver was announced never covers the time after its start.
 7. Only a duty officer changes what subscribers get.
@@ -32,16 +42,21 @@
 
 ## Other rules
 - A draft that starts within a minute can't be released, even into time that has no span.
-- A position on a join has to be within tolerance of both curves. A value that equals the tolerance is within it.
+- A position on a join has to be within tolerance of both curves. A value that equals the tolerance is
+  within it.
 - A new tolerance applies to later releases. Released spans aren't measured again.
-- A draft's curves are fixed at its upload. If a neighbor is released after that, upload it again to blend into it.
+- A draft's curves are fixed at its upload. If a neighbor is released after that, upload it again to
+  blend into it.
 - A draft's spans are blended into each other and its neighbors only if that keeps every curve within
   the position tolerance of the one fitted alone, plus that one's own error. Otherwise each is fitted
   alone, and the preview shows the jumps. This goes by the tolerance at the upload.
 - An upload gets 409 if its satellite changes while it's being fitted, and has to be sent again.
 - A span needn't meet the one before it if that one's end is withdrawn.
-- A maneuver can't start in the past, and can't be canceled. To undo one, upload and release the old prediction again.
-- Withdrawn time that's never replaced stays withdrawn, even once it's past. Ended spans are kept for good.
+- A maneuver can't start in the past, and can't be canceled. To undo one, upload and release the old
+  prediction again.
+- Withdrawn time that's never replaced stays withdrawn, even once it's past. Ended spans are kept for
+  good.
 - A closed draft keeps who uploaded and closed it, but not its positions or its preview.
+- A maneuver keeps a span that starts within a minute, as it does one that has begun.
 - If the clock is set back, time up to a satellite's last release or withdrawal still counts as begun.
   A maneuver withdraws the spans in that time too, though nothing can replace them.

@@ -112,6 +112,7 @@ position or measures an error or a jump.
 
 **Only tested:** the cutting and the fit, that a valid upload is accepted, sign-in and roles, the
 preview's figures, paging of drafts and maneuvers, races, crashes and retries. src/model.tests compares
-the server with a plain model, through restarts and changes of the clock. test/receiver.py sends the
-largest uploads to the built server, and compares its curves with the true orbit. Nothing bounds a
-curve's error between the supplied positions.
+the server with a plain model, through restarts and changes of the clock. src/begun.tests races changes
+with the start of a span. test/receiver.py sends the largest uploads to the built server, and compares
+its curves with the true orbit. Between the supplied positions, blending is tested to add no more than
+about the tolerance to a curve's error, but nothing bounds that error itself.
