@@ -4,7 +4,8 @@ import tasks
 import server/scenarios { move_clock, set_disk_fault, wait }
 import ./fixtures { hour }
 import ./scenes {
-  approval_of, approve, fetch_spans, officer, post_maneuver, upload_orbit, with_satellite,
+  approval_of, approve, fetch_spans, officer, post_maneuver, set_clock, upload_orbit,
+  with_satellite,
 }
 
 with scenarios
@@ -33,8 +34,6 @@ fn second_span() -> List<Text>? {
   if feed.int_at("spans.size") == 0 { return none }
   ["period", "x", "y", "z"].map(field => feed.json_at("spans.0.{field}"))
 }
-
-fn set_clock(time: Moment) { move_clock(time - Clock.now()) }
 
 type Seconds = Int where 1 <= it <= 25
 

@@ -1,5 +1,6 @@
 // Times, curves and orbits that many tests use.
 import math { tau }
+import time { parse }
 import ./fit { Fit }
 import ./period { Period }
 import ./span { Span, Vector }
@@ -9,6 +10,12 @@ import ./tolerance { Sample }
 pub fn hour(count: Int) -> Moment { Moment.from_seconds(1_803_859_200) + 1h * count }
 
 pub fn hours(start: Int, end: Int) -> Period { Period { start: hour(start), end: hour(end) } }
+
+// A time on 2040-01-01, such as "04:00" or "04:00:59.999".
+pub fn clock(reading: Str) -> Moment {
+  seconds = if reading.size == 5 { ":00" } else { "" }
+  parse("2040-01-01T{reading}{seconds}Z") else panic("it's a time of day")
+}
 
 pub fn on_x(x: F64) -> Vector { Vector { x, y: 0.0, z: 0.0 } }
 

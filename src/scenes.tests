@@ -1,8 +1,9 @@
 // Helpers for the tests that run the real server on a simulated network, disk and clock.
 import json
-import server/scenarios { Reply, TestClient, anonymous, as_user }
-import ./fixtures { hour, hours, orbit_samples }
+import server/scenarios { Reply, TestClient, anonymous, as_user, move_clock }
+import ./fixtures { hour, hours, on_x, orbit_samples }
 import ./main
+import ./timeline { Problem }
 import ./tolerance { Sample }
 
 pub fn with_server(scene: fn()) {
@@ -14,6 +15,8 @@ pub fn with_server(scene: fn()) {
     scene,
   )
 }
+
+pub fn set_clock(time: Moment) { move_clock(time - Clock.now()) }
 
 pub fn signed_in(name: Str) -> TestClient {
   as_user(name).with_header("authorization", "Bearer {name}-token-0123456789")
@@ -52,9 +55,23 @@ pub fn upload_orbit(start: Int, end: Int, shift_m: F64 = 0.0) -> Text {
   path_of(post_draft(upload_body(orbit_samples(hours(start, end), shift_m))))
 }
 
+// Uploads a satellite that stands still at x, with positions every five minutes and at the end.
+pub fn upload_resting(start: Moment, end: Moment, x: F64 = 26_000_000.0) -> Text {
+  samples = List.filled_by((end - start - 1us) / 5m + 2, i => Sample {
+    time: min(start + 5m * i, end),
+    position: on_x(x),
+  })
+
+  path_of(post_draft(upload_body(samples)))
+}
+
 pub fn path_of(uploaded: Reply) -> Text { "/satellites/G07/drafts/{uploaded.text_at("id")}" }
 
 pub fn refusal_of(reply: Reply) -> Text { "{reply.status()} {reply.text_at("error")}" }
+
+pub fn problems_of(draft: Str) -> List<Problem> {
+  json.decode<List<Problem>>(officer().get("{draft}/preview").json_at("problems"))
+}
 
 // Previews a draft, and returns the body that releases it.
 pub fn approval_of(draft: Str) -> Text {
