@@ -1,9 +1,11 @@
+import json
 import server/scenarios
-import ./fixtures { clock }
+import ./fixtures { clock, on_x }
 import ./scenes {
-  approve, fetch_spans, officer, position_at, post_maneuver, problems_of, refusal_of, set_clock,
-  upload_resting, with_satellite,
+  approve, fetch_spans, officer, path_of, position_at, post_draft, upload_body, post_maneuver,
+  problems_of, refusal_of, set_clock, upload_resting, with_satellite,
 }
+import ./tolerance { Sample }
 
 with scenarios
 
@@ -49,5 +51,84 @@ test "the withdrawn end of a span that has begun is part of a break" {
     expect post_maneuver(clock("01:59:50")).status() == 201
     expect_short_break(far("02:00", "04:00"), "01:59:50")
     expect approve(far("02:00:50", "04:00")).status() == 200
+  })
+}
+
+// The tests below count time in ticks of 20 seconds, so a break has to last three of them.
+fn tick(count: Int) -> Moment { clock("12:00") + 20s * count }
+fn tick_of(time: json.Node) -> Int { (time.decode<Moment>() - tick(0)) / 20s }
+
+type Lead = Int where 4 <= it <= 12  // from now, and so over a minute away
+type Ticks = Int where 1 <= it <= 6
+type Length = Int where 1 <= it <= 3
+type Kilometers = Int where 0 <= it <= 1
+
+type Action =
+  | publish(Lead, Length, Kilometers)
+  | maneuver(Ticks, Length?)
+  | time_passes(Ticks)
+  | clock_set_back(Ticks)
+
+type Actions = List<Action> where it.size <= 12
+
+// A draft of one span, in which the satellite stands still.
+fn upload_ticks(start: Int, end: Int, km: Kilometers) -> Text {
+  samples = List.filled_by(4 * (end - start) + 1, i => Sample {
+    time: tick(start) + 5s * i,
+    position: on_x(1000.0 * F64(km)),
+  })
+
+  path_of(post_draft(upload_body(samples, `"degree":3,`)))
+}
+
+// Calls `on_release` with the first and the end tick of each draft that goes out.
+fn play(actions: [Action], on_release: fn(Int, Int)) {
+  var now = 0
+  for action in actions {
+    set_clock(tick(now) + 1s)
+    match action {
+      :publish(lead, length, km) => {
+        (start, end) = (now + lead, now + lead + length)
+        if approve(upload_ticks(start, end, km)).status() == 200 { on_release(start, end) }
+      }
+      :maneuver(lead, length) => {
+        end = length.map(count => tick(now + lead + count))
+        expect post_maneuver(tick(now + lead), end).status() == 201
+      }
+      :time_passes(count) => now += count
+      :clock_set_back(count) => now -= count
+    }
+  }
+}
+
+data Fetched { start: Int, usable_until: Int, end: Int, x: F64 }
+
+fn fetch_all() -> List<Fetched> {
+  feed = json.parse(fetch_spans("from={clock("00:00")}").body)
+  feed.at("spans").items().map(span => Fetched {
+    start: tick_of(span.at("period").at("start")),
+    usable_until: tick_of(span.at("usable_until")),
+    end: tick_of(span.at("period").at("end")),
+    x: span.at("x").item(0).float().round(),
+  })
+}
+
+// Each tick at which a receiver has a position, with its x.
+fn readings(spans: [Fetched]) -> List<(Int, F64)> {
+  spans.flat_map(
+    span => List.filled_by(span.usable_until - span.start, i => (span.start + i, span.x))
+  )
+}
+
+test "no release makes a receiver jump without a minute's break" (actions: Actions) {
+  set_time_limit(120s)
+  with_satellite(() => {
+    play([Action.publish(6, 3, 0)] + actions, (start, end) => {
+      seen = readings(fetch_all())
+      for i in 1..seen.size {
+        ((last, from_x), (first, to_x)) = (seen[i - 1], seen[i])
+        if first >= start and last < end { expect from_x == to_x or first - last > 3 }
+      }
+    })
   })
 }

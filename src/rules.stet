@@ -28,6 +28,10 @@ pub spec fn offers(state: State, name: Str, span: Span, time: Moment) -> Bool {
   publishes(state, name, span) and span.period.has(time) and not withholds(state, name, time)
 }
 
+pub spec fn is_available(state: State, name: Str, time: Moment) -> Bool {
+  any span: Span { offers(state, name, span, time) }
+}
+
 // A span counts as begun a minute early, which leaves time for a change to be saved. The
 // satellite's last release or withdrawal counts as well as the clock, which can be set back.
 pub spec fn has_begun(state: State, name: Str, span: Span, now: Moment) -> Bool {
@@ -232,7 +236,46 @@ pub spec fn drafts_are_fixed(before: State, after: State) -> Bool {
   }
 }
 
-// Rule 4: every new join is within tolerance, unless a receiver would arrive from withdrawn time.
+// Rule 4: a receiver leaves one span after the moment `last`, and next has a position at `first`.
+// If either position is new, then a minute is unavailable between them, or the spans join smoothly.
+pub spec fn receivers_never_jump(before: State, after: State) -> Bool {
+  every name: Text {
+    every earlier: Span {
+      every later: Span {
+        every last: Moment {
+          every first: Moment {
+            if hands_over(after, name, earlier, last, later, first)
+                and not (offers(before, name, earlier, last)
+                  and offers(before, name, later, first)) {
+              first - last > 1m
+                or (first - last == 1us
+                  and after.satellites.row(name) is some(satellite)
+                  and is_smooth(earlier, later, satellite.tolerance))
+            }
+          }
+        }
+      }
+    }
+  }
+}
+
+pub spec fn hands_over(
+  state: State,
+  name: Str,
+  earlier: Span,
+  last: Moment,
+  later: Span,
+  first: Moment,
+) -> Bool {
+  offers(state, name, earlier, last)
+    and offers(state, name, later, first)
+    and earlier.period.end <= first
+    and every time: Moment {
+      if last < time < first { not is_available(state, name, time) }
+    }
+}
+
+// Every new join is within tolerance too, unless a receiver would arrive from withdrawn time.
 pub spec fn new_joins_are_smooth(before: State, after: State) -> Bool {
   every name: Text {
     every earlier: Span {

@@ -230,6 +230,7 @@ pub State is saved_state.Stored {
       proved require rules.releases_are_within_tolerance(before, after)
       proved require rules.spans_come_from_releases(before, after)
       proved require if rules.is_valid(before) { rules.no_span_is_lost(before, after) }
+      proved require if rules.is_valid(before) { rules.receivers_never_jump(before, after) }
       proved require if rules.is_valid(before) { rules.new_joins_are_smooth(before, after) }
       proved require if rules.is_valid(before) {
         rules.withdrawals_last_until_replaced(before, after, tx.now)
