@@ -11,8 +11,8 @@
 - **What is the tolerance?** An officer sets three for each satellite: a position's error, and the
   jumps in position and in velocity at a join.
 - **May a draft leave a gap beside the released spans?** Yes, as around a burn. A gap isn't a join, so
-  no jump is measured across it. The preview lists it, and it's unavailable. That holds for a gap of a
-  microsecond too, with a jump of any size. Should a gap have a least length, or need a maneuver?
+  no jump is measured across it. The preview lists it, and it's unavailable. It needs no maneuver,
+  but the break has to last a minute.
 - **Must a curve be right between the supplied positions?** Only those are measured. With barely more
   positions than coefficients, their rounding can put it far off in between: 40 cm for 22 positions at
   degree 20, with a preview of 0.1 mm. Asking for more positions would stop that, and refuse sparser
@@ -34,7 +34,8 @@
 1. I'm never given two spans of one satellite for the same moment.
 2. Once a span has begun, its times and coefficients never change.
 3. No draft is released if a curve misses a position that I supplied by more than the tolerance.
-4. No release makes my receiver jump by more than the tolerance where one span meets the next.
+4. No release makes my receiver jump by more than the tolerance, unless the satellite is unavailable
+   for at least a minute in between.
 5. A withdrawn period is reported as unavailable until a replacement for it is released.
 6. A draft that was uploaded before a maneuver was announced never covers the time after its start.
 7. Only a duty officer changes what subscribers get.
@@ -51,7 +52,9 @@
   the position tolerance of the one fitted alone, plus that one's own error. Otherwise each is fitted
   alone, and the preview shows the jumps. This goes by the tolerance at the upload.
 - An upload gets 409 if its satellite changes while it's being fitted, and has to be sent again.
-- A span needn't meet the one before it if that one's end is withdrawn.
+- A span needn't meet the one before it if at least the last minute before it is unavailable.
+- Breaks of under a minute that are already in the data stay, and a maneuver can still leave one. A
+  draft that starts or ends at one is refused, even if it only replaces the span that's there.
 - A maneuver can't start in the past, and can't be canceled. To undo one, upload and release the old
   prediction again.
 - Withdrawn time that's never replaced stays withdrawn, even once it's past. Ended spans are kept for

@@ -64,6 +64,11 @@ is under 1/(degree + 1) of the span before it, is added to that span. Positions 
 and at most 1/(degree + 1) of their span apart. An upload has up to 50,000 of them in 16 MiB, with
 coordinates up to 10^10 m. A satellite has up to 50 open drafts, and 20,000 spans that haven't ended.
 
+**Breaks.** A break is the unavailable time, withdrawn or never released, between an end of a draft
+and the nearest available time beyond it. One that's under 60 seconds is the problem `break_too_short`,
+however close the curves are, and its `time` is the start of the earlier such break. An end doesn't
+have that problem if it's inside a released span, or has nothing available beyond it.
+
 **Using a span.** Its `x`, `y` and `z` are Chebyshev coefficients, in meters. For a time t from its
 start until `usable_until`, which is its end unless a maneuver has cut it short:
 
@@ -81,7 +86,9 @@ exact terms.
   holds up to the satellite's last release or withdrawal, but not for a span that began after that.
 - A span goes out only when its draft is released, and a draft is released only if its curves are
   within tolerance of every position in it. A draft's curves and positions never change.
-- Every new join is within tolerance, unless the time just before it is withdrawn.
+- Wherever a receiver goes from one span to the next, and a release has just given it either of them,
+  they join within tolerance or at least a minute is unavailable between them. This says nothing of a
+  short break that was already there, or that a maneuver leaves.
 - A maneuver withdraws the time from its start to its own end, if it has one, and on to the end of
   each span that it touches. If such a span hasn't begun, it withdraws all of it. Nothing else is ever
   withdrawn, and withdrawn time comes back just when a draft is released for it.
@@ -96,9 +103,9 @@ exact terms.
   that has it. It's reported as withdrawn just if it is.
 - A page of spans has released spans with their own coefficients, in order, and leaves out none that's
   usable between `from` and `next`. Its `usable_until` and `unavailable` mark just the withdrawn time.
-- An open draft that's within tolerance is released, unless it has begun, splits a span, is over the
-  quota or comes with the wrong revision. A maneuver of a registered satellite is accepted unless it
-  starts in the past. Either can still fail if it can't be saved.
+- An open draft that's within tolerance is released, unless it has begun, splits a span, leaves a short
+  break, is over the quota or comes with the wrong revision. A maneuver of a registered satellite is
+  accepted unless it starts in the past. Either can still fail if it can't be saved.
 - A fit keeps every uploaded position. It's saved whole, and only if the satellite's revision is still
   the one that the upload read. That the upload reads it before fitting is only tested.
 

@@ -96,7 +96,13 @@ fn play(actions: [Action], on_release: fn(Int, Int)) {
         expect post_maneuver(tick(now + lead), end).status() == 201
       }
       :time_passes(count) => now += count
-      :clock_set_back(count) => now -= count
+      :clock_set_back(count) => {
+        // An open store's time stands still through a step back of up to a minute.
+        now -= count
+        scenarios.kill()
+        set_clock(tick(now))
+        scenarios.start([])
+      }
     }
   }
 }
@@ -130,5 +136,61 @@ test "no release makes a receiver jump without a minute's break" (actions: Actio
         if first >= start and last < end { expect from_x == to_x or first - last > 3 }
       }
     })
+  })
+}
+
+// The start of a draft's first short break, going only by what a subscriber is told.
+fn short_break(spans: [Fetched], start: Int, end: Int) -> Int? {
+  available = readings(spans).map(reading => reading.0)
+  if available.last_where(at => at < start) is some(last)
+      and start - (last + 1) is 1 | 2
+      and not spans.any(span => span.start < start < span.end) {
+    return last + 1
+  }
+
+  first = try available.first_where(at => at >= end)
+  is_short = first - end is 1 | 2 and not spans.any(span => span.start < end < span.end)
+  if is_short { end } else { none }
+}
+
+// After the actions, this previews a draft at each tick, including those that are past.
+fn compare_breaks(actions: [Action], length: Length) {
+  with_satellite(() => {
+    play(actions, (_, _) => {})
+    spans = fetch_all()
+    for start in 2..18 {
+      listed = problems_of(upload_ticks(start, start + length, 0))
+        .filter(problem => problem.kind is :break_too_short)
+      expect listed.size <= 1
+      expect listed.first()?.time == short_break(spans, start, start + length).map(at => tick(at))
+    }
+  })
+}
+
+test "a preview lists just the first short break" (actions: Actions, length: Length) {
+  set_time_limit(120s)
+  compare_breaks([Action.publish(6, 3, 0), :publish(9, 1, 0)] + actions, length)
+}
+
+test "a break runs through spans that are wholly withdrawn, and into the archive" {
+  withdrawing: List<Action> = [
+    :publish(6, 3, 0),
+    :publish(9, 1, 0),
+    :publish(12, 1, 0),
+    :time_passes(6),
+    :maneuver(each(1, 3), 3),
+  ]
+
+  archiving: List<Action> = [:time_passes(6), :time_passes(6), :maneuver(6, 1)]
+  compare_breaks(withdrawing + archiving[..each(0, 3)], 1)
+}
+
+test "a short break is listed once, after a jump" {
+  with_satellite(() => {
+    expect approve(near("00:00", "02:00")).status() == 200
+    expect approve(near("04:00", "06:00")).status() == 200
+    expect_short_break(near("02:00:30", "03:59:59.999999"), "02:00")
+    expect problems_of(far("02:00", "03:59:59.999999")).map(problem => problem.kind)
+      == [:join_out_of_tolerance, :break_too_short]
   })
 }

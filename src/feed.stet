@@ -14,38 +14,6 @@ pub fn add_routes(edit router: http.Router<Text>) {
   router.read("GET /satellites/:name/position", show_position)
 }
 
-// The first `limit` spans that end after `from`, whether or not they've been archived.
-fn spans_from(
-  state: State,
-  name: Str,
-  timeline: Timeline,
-  from: Moment,
-  limit: Size,
-) -> List<Span> {
-  claim result.size <= limit
-  claim if rules.has_timeline(state, name, timeline) {
-    is_in_order(result) and every span in result {
-      rules.publishes(state, name, span) and span.period.end > from
-    }
-  }
-
-  claim every span: Span {
-    if rules.has_timeline(state, name, timeline)
-        and rules.publishes(state, name, span)
-        and span.period.end > from {
-      includes(result, span)
-        or (result.size == limit
-          and every found in result { found.period.end <= span.period.start })
-    }
-  }
-
-  proof spans_never_overlap(timeline)
-  var spans = state.archived_after(name, from, limit)
-  first = timeline.spans.partition_point(span => span.period.end <= from)
-  spans.extend(timeline.spans[first..].first_items(limit - spans.size))
-  spans
-}
-
 // `usable_until` is the period's end, unless a maneuver cut the span short after it had begun.
 data SpanView { period: Period, usable_until: Moment, x: List<F64>, y: List<F64>, z: List<F64> }
 
@@ -135,7 +103,7 @@ fn read_page(state: State, name: Str, from: Moment, limit: PageSize) -> Feed? {
 
   state.satellites.read(name, satellite => {
     timeline = satellite.timeline
-    found = spans_from(state, name, timeline, from, limit + 1)
+    found = state.spans_from(name, timeline, from, limit + 1)
     page = found.first_items(limit).map(span => view(span, timeline))
     Feed {
       revision: satellite.revision,
@@ -183,7 +151,7 @@ fn whereabouts(state: State, name: Str, timeline: Timeline, time: Moment) -> Whe
     return :unavailable(Absence { reason: :withdrawn, withdrawal })
   }
 
-  match spans_from(state, name, timeline, time, 1) {
+  match state.spans_from(name, timeline, time, 1) {
     [span] if span.period.has(time) => :available(span.motion_at(time))
     else => :unavailable(Absence { reason: :not_released })
   }

@@ -42,6 +42,13 @@ pub proof fn each_sample_has_a_span(fit: Fit) {
   }
 }
 
+// Nor is there a break inside a fit.
+pub proof fn each_moment_has_a_span(fit: Fit) {
+  claim every time: Moment {
+    fit.period().has(time) == any span in fit.spans { span.period.has(time) }
+  }
+}
+
 pub spec fn Fit.is_within(self, tolerance: Tolerance) -> Bool {
   every span in @spans {
     every sample in @samples {

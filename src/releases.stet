@@ -4,11 +4,12 @@ import json { Json }
 import server/http { Request, Response, SignedIn }
 import server/verbs { Verbs }
 import ./access { Officer }
+import ./breaks
 import ./drafts
-import ./fit { Errors }
+import ./fit { Errors, Fit, each_moment_has_a_span }
 import ./period { Period }
 import ./rules
-import ./state { database, Satellite, SatelliteName, Stamp }
+import ./state { database, Satellite, SatelliteName, Stamp, State }
 import ./timeline { Problem, is_releasable }
 import ./tolerance { Join, Tolerance }
 
@@ -34,9 +35,10 @@ fn preview(_: SignedIn<Text>, request: Request, name: SatelliteName, id: Str) ->
   database.read(request, state => {
     fit = state.open_fit(name, id)
     Satellite { tolerance, timeline, revision } = state.satellite(name)
+    beside = breaks.around(state, name, timeline, fit.period())
     Preview {
       revision,
-      problems: timeline.problems(fit, tolerance, now),
+      problems: timeline.problems(fit, beside, tolerance, now),
       tolerance,
       spans: fit.spans.map(span => SpanPreview {
         period: span.period,
@@ -63,18 +65,19 @@ fn release(
 ) -> Response {
   database.write(request, officer.caller, (state, tx) => {
     // A draft that meets the rules isn't turned down.
-    claim if rules.fits_match_drafts(old state) {
+    claim if rules.is_valid(old state) {
       succeeds
         == ((old state).open_fits.row((name, id)) is some(offered)
           and (old state).satellites.row(name) is some(current)
           and current.revision == approval.revision
-          and is_releasable(current.timeline, offered, current.tolerance, tx.now))
+          and is_releasable(current.timeline, offered, current.tolerance, tx.now)
+          and not rules.leaves_short_break(old state, name, offered.period()))
     }
 
     claim if succeeds { rules.releases(old state, state, name, id) }
 
     fit = state.open_fit(name, id)
-    var satellite = state.satellite(name)
+    satellite = state.satellite(name)
     if satellite.revision != approval.revision {
       fail error.conflict(
         "the satellite has changed, so preview the draft again",
@@ -82,10 +85,34 @@ fn release(
       )
     }
 
-    satellite.timeline.release(fit, satellite.tolerance, tx.now) catch e { fail refusal(e) }
-    state.save_satellite(name, satellite)
+    publish(edit state, name, satellite, fit, tx.now) catch e { fail refusal(e) }
     http.json_of(200, drafts.view(id, state.close_draft(name, id, :released, Stamp.of(tx))))
   })
+}
+
+// Releases a fit on a copy of the satellite, and saves that.
+fn publish(edit state: State, name: Str, take satellite: Satellite, fit: Fit, now: Moment) {
+  claim if rules.is_valid(old state)
+      and identical((old state).satellites.row(name), some(old satellite)) {
+    rules.receivers_never_jump(old state, state)
+  }
+
+  spec before = state
+  spec is_stored = rules.is_valid(state) and identical(state.satellites.row(name), some(satellite))
+  period = fit.period()
+  beside = breaks.around(state, name, satellite.timeline, period)
+  satellite.timeline.release(fit, beside, satellite.tolerance, now)
+  state.save_satellite(name, satellite)
+
+  prove if is_stored { rules.receivers_never_jump(before, state) } by {
+    each_moment_has_a_span(fit)
+    prove rules.spans_are_in_order(state, name)
+    prove not rules.splits_span(before, name, period.start)
+    prove not rules.splits_span(before, name, period.end)
+    prove breaks.fills(before, state, name, period)
+    prove breaks.joins_are_smooth(state, name, period)
+    breaks.release_makes_no_jump(before, state, name, period)
+  }
 }
 
 fn refusal(problem: Problem) -> error.Error {
@@ -95,6 +122,7 @@ fn refusal(problem: Problem) -> error.Error {
     :splits_span => "the draft starts or ends at {time}, which is inside a released span"
     :position_out_of_tolerance => "the curve is too far from the position at {time}"
     :join_out_of_tolerance => "the jump at {time} is too large"
+    :break_too_short => "the break that starts at {time} is shorter than a minute"
     :too_many_spans => "the satellite would have too many spans that haven't ended"
   }
 

@@ -1,9 +1,10 @@
 import server/scenarios { anonymous, move_clock }
-import ./fixtures { after_burn, hour, hours, orbit_samples, rounded_samples }
+import ./fixtures { after_burn, hour, hours, orbit_samples, resting, rounded_samples }
 import ./scenes {
   analyst, approval_of, approve, officer, path_of, post_draft, refusal_of, upload_body,
   upload_orbit, usual_settings, with_satellite,
 }
+import ./timeline { Timeline }
 import ./tolerance { Sample }
 
 with scenarios
@@ -61,6 +62,21 @@ test "a draft that jumps, splits a span or has begun is refused" {
     move_clock(3h)
     expect refusal_of(officer().post("{late}/release", approval)) == "409 already_begun"
   })
+}
+
+test "a short break that's already released stays, and only stops a draft beside it" {
+  tolerance = Tolerance { position_m: 1.0, join_position_m: 1.0, join_velocity_m_per_s: 1.0 }
+  var span = resting(12, 14, 5000.0).spans[0], timeline = Timeline(), state = State {}
+  span.period = Period { start: hour(12) + 1ms, end: hour(14) }
+  late = Fit { spans: [span], samples: [] }
+  for fit in [resting(10, 12, 0.0), late] { timeline.release(fit, [], tolerance, hour(9)) }
+  state.save_satellite("G07", Satellite { tolerance, timeline, revision: 0 })
+
+  sequel = resting(14, 16, 5000.0)
+  publish(edit state, "G07", state.satellite("G07"), sequel, hour(9))
+  expect publish(edit state, "G07", state.satellite("G07"), late, hour(9)) fails e
+    and e == Problem { kind: :break_too_short, time: hour(12) }
+  expect state.satellite("G07").timeline.spans == timeline.spans + sequel.spans
 }
 
 test "a jump in velocity isn't hidden between a draft's first two positions" {

@@ -32,6 +32,23 @@ pub spec fn is_available(state: State, name: Str, time: Moment) -> Bool {
   any span: Span { offers(state, name, span, time) }
 }
 
+pub spec fn splits_span(state: State, name: Str, time: Moment) -> Bool {
+  any span: Span {
+    publishes(state, name, span) and span.period.start < time < span.period.end
+  }
+}
+
+// Whether the time just beyond one of a period's ends is unavailable, but for less than a minute.
+pub spec fn leaves_short_break(state: State, name: Str, period: Period) -> Bool {
+  Period { start, end } = period
+  at_start = not is_available(state, name, start - 1us)
+    and any time: Moment { 0s < start - time <= 1m and is_available(state, name, time) }
+  at_end = not is_available(state, name, end)
+    and any time: Moment { 0s < time - end < 1m and is_available(state, name, time) }
+  (at_start and not splits_span(state, name, start))
+    or (at_end and not splits_span(state, name, end))
+}
+
 // A span counts as begun a minute early, which leaves time for a change to be saved. The
 // satellite's last release or withdrawal counts as well as the clock, which can be set back.
 pub spec fn has_begun(state: State, name: Str, span: Span, now: Moment) -> Bool {

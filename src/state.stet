@@ -160,8 +160,57 @@ pub fn State.archived_after(
   rows.map(row => row.1)
 }
 
+// The first `limit` spans that end after `from`, whether or not they've been archived.
+pub fn State.spans_from(
+  self,
+  name: Str,
+  timeline: Timeline,
+  from: Moment,
+  limit: Size,
+) -> List<Span> {
+  claim result.size <= limit
+  claim if rules.has_timeline(self, name, timeline) {
+    is_in_order(result)
+      and every span in result { rules.publishes(self, name, span) and span.period.end > from }
+  }
+
+  claim every span: Span {
+    if rules.has_timeline(self, name, timeline)
+        and rules.publishes(self, name, span)
+        and span.period.end > from {
+      includes(result, span)
+        or (result.size == limit
+          and every found in result { found.period.end <= span.period.start })
+    }
+  }
+
+  proof spans_never_overlap(timeline)
+  var spans = @archived_after(name, from, limit)
+  first = timeline.spans.partition_point(span => span.period.end <= from)
+  spans.extend(timeline.spans[first..].first_items(limit - spans.size))
+  spans
+}
+
 pub fn State.last_archived(self, name: Str) -> Span? {
   @ended_spans.all().under(name).reversed().limit(1).values().first()
+}
+
+// The last archived span that's over by a time.
+pub fn State.last_archived_by(self, name: Str, time: Moment) -> Span? {
+  claim if rules.archive_is_in_order(@ended_spans, name) and result is some(span) {
+    rules.is_archived(@ended_spans, name, span) and span.period.end <= time
+  }
+
+  claim every end: Moment {
+    if rules.archive_is_in_order(@ended_spans, name)
+        and end <= time
+        and @ended_spans.row((name, end)) is not none {
+      result is some(span) and end <= span.period.end
+    }
+  }
+
+  keys = @ended_spans.all().under(name).through((name, time)).reversed().limit(1).keys()
+  @ended_spans.get(try keys.first())
 }
 
 pub fn State.open_draft(self, name: Str, id: Str) -> Draft {

@@ -14,6 +14,9 @@ const max_live_spans = 20_000
 // is on disk, so one that's decided at the last moment would reach them after the span had begun.
 const head_start = 1m
 
+// No jump is measured across a break, so it has to be long enough for a receiver to notice.
+const min_break = 1m
+
 // A period that's unavailable, and the id of the maneuver that made it so.
 pub data Withdrawal is Json { period: Period, maneuver: Text }
 
@@ -44,6 +47,7 @@ pub type ProblemKind =
   | splits_span
   | position_out_of_tolerance
   | join_out_of_tolerance
+  | break_too_short
   | too_many_spans
 
 // A reason to refuse a release, and the first time at which it applies.
@@ -102,8 +106,15 @@ pub fn Timeline.has_room_for(self, fit: Fit, now: Moment) -> Bool {
   kept + fit.spans.size <= max_live_spans
 }
 
-pub fn Timeline.problems(self, fit: Fit, tolerance: Tolerance, now: Moment) -> List<Problem> {
-  claim result.is_empty() == is_releasable(self, fit, tolerance, now)
+// `breaks` are the ones beside the fit, from `breaks.around`.
+pub fn Timeline.problems(
+  self,
+  fit: Fit,
+  breaks: [Period],
+  tolerance: Tolerance,
+  now: Moment,
+) -> List<Problem> {
+  claim result.is_empty() == (is_releasable(self, fit, tolerance, now) and are_long(breaks))
 
   period = fit.period()
   var problems = List<Problem>()
@@ -125,6 +136,10 @@ pub fn Timeline.problems(self, fit: Fit, tolerance: Tolerance, now: Moment) -> L
     problems.push(Problem { kind: :join_out_of_tolerance, time: jump.time })
   }
 
+  if breaks.first_where(pause => pause.length() < min_break) is some(short) {
+    problems.push(Problem { kind: :break_too_short, time: short.start })
+  }
+
   if not @has_room_for(fit, now) {
     problems.push(Problem { kind: :too_many_spans, time: period.start })
   }
@@ -133,8 +148,8 @@ pub fn Timeline.problems(self, fit: Fit, tolerance: Tolerance, now: Moment) -> L
 }
 
 // Puts the fit's spans in place of those in its period, or fails with its first problem.
-pub fn Timeline.release(edit self, fit: Fit, tolerance: Tolerance, now: Moment) {
-  claim succeeds == is_releasable(old self, fit, tolerance, now)
+pub fn Timeline.release(edit self, fit: Fit, breaks: [Period], tolerance: Tolerance, now: Moment) {
+  claim succeeds == (is_releasable(old self, fit, tolerance, now) and are_long(breaks))
   claim if fails { identical(self, old self) }
   claim keeps_begun(old self, self, now)
   claim if succeeds { @changed_at == max(now, old @changed_at) }
@@ -174,7 +189,7 @@ pub fn Timeline.release(edit self, fit: Fit, tolerance: Tolerance, now: Moment) 
 
   proof spans_never_overlap(self)
   proof order_from_neighbors(fit.spans)
-  if @problems(fit, tolerance, now).first() is some(problem) { fail problem }
+  if @problems(fit, breaks, tolerance, now).first() is some(problem) { fail problem }
 
   period = fit.period()
   earlier = @spans.filter(span => span.period.end <= period.start)
@@ -347,6 +362,10 @@ pub spec fn joins_smoothly(timeline: Timeline, fit: Fit, tolerance: Tolerance) -
   }
 
   inside and at_end and (at_start or is_withdrawn_up_to(timeline.withdrawals, first.period.start))
+}
+
+pub spec fn are_long(breaks: [Period]) -> Bool {
+  every pause in breaks { pause.end - pause.start >= 1m }
 }
 
 pub spec fn is_releasable(timeline: Timeline, fit: Fit, tolerance: Tolerance, now: Moment) -> Bool {

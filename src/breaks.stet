@@ -1,0 +1,160 @@
+// A break is the unavailable time, withdrawn or never released, between an end of a draft and the
+// nearest available time beyond it. That time may be in the archive, which a Timeline can't see.
+import ./period { Period }
+import ./rules { is_available }
+import ./span { Span }
+import ./state { State }
+import ./timeline { Timeline, are_long, is_smooth, spans_never_overlap }
+
+spec fn is_stored(state: State, name: Str, timeline: Timeline) -> Bool {
+  rules.has_timeline(state, name, timeline) and rules.withdrawals_reach_span_ends(state, name)
+}
+
+// The breaks beside a period, in order of time. An end that's inside a released span is left out.
+pub fn around(state: State, name: Str, timeline: Timeline, period: Period) -> List<Period> {
+  claim if is_stored(state, name, timeline) {
+    are_long(result) == not rules.leaves_short_break(state, name, period)
+  }
+
+  Period { start, end } = period
+  var breaks = List<Period>()
+  if not is_inside_span(state, name, timeline, start)
+      and available_until(state, name, timeline, start) is some(until)
+      and until < start {
+    breaks.push(Period { start: until, end: start })
+  }
+
+  if not is_inside_span(state, name, timeline, end)
+      and available_from(state, name, timeline, end) is some(from)
+      and end < from {
+    breaks.push(Period { start: end, end: from })
+  }
+
+  breaks
+}
+
+// The start of the break that leads up to a time, which is that time if there's no break. It's none
+// if nothing earlier is available.
+pub fn available_until(state: State, name: Str, timeline: Timeline, time: Moment) -> Moment? {
+  claim every earlier: Moment {
+    if is_stored(state, name, timeline) and earlier < time and is_available(state, name, earlier) {
+      result is some(until) and earlier < until
+    }
+  }
+
+  claim if is_stored(state, name, timeline) and result is some(until) {
+    until <= time and until - 1us < until and is_available(state, name, until - 1us)
+  }
+
+  var reached = time
+  loop {
+    invariant if is_stored(state, name, timeline) { reached <= time }
+    invariant every passed: Moment {
+      if is_stored(state, name, timeline) and reached <= passed < time {
+        not is_available(state, name, passed)
+      }
+    }
+
+    span = try span_before(state, name, timeline, reached)
+    until = timeline.usable_until(span.period)
+    if until > span.period.start { return min(until, reached) }
+    reached = span.period.start
+  }
+}
+
+// The first available moment from a time on.
+fn available_from(state: State, name: Str, timeline: Timeline, time: Moment) -> Moment? {
+  claim every later: Moment {
+    if is_stored(state, name, timeline) and later >= time and is_available(state, name, later) {
+      result is some(from) and from <= later
+    }
+  }
+
+  claim if is_stored(state, name, timeline) and result is some(from) {
+    from >= time and is_available(state, name, from)
+  }
+
+  var reached = time
+  loop {
+    invariant if is_stored(state, name, timeline) { reached >= time }
+    invariant every passed: Moment {
+      if is_stored(state, name, timeline) and time <= passed < reached {
+        not is_available(state, name, passed)
+      }
+    }
+
+    [span] = state.spans_from(name, timeline, reached, 1) else return none
+    from = max(span.period.start, reached)
+    if from < timeline.usable_until(span.period) { return from }
+    reached = span.period.end
+  }
+}
+
+fn is_inside_span(state: State, name: Str, timeline: Timeline, time: Moment) -> Bool {
+  claim if rules.has_timeline(state, name, timeline) {
+    result == rules.splits_span(state, name, time)
+  }
+
+  span_before(state, name, timeline, time) is some(span) and time < span.period.end
+}
+
+// The last span that starts before a time, whether or not it has been archived.
+fn span_before(state: State, name: Str, timeline: Timeline, time: Moment) -> Span? {
+  claim if rules.has_timeline(state, name, timeline) and result is some(found) {
+    rules.publishes(state, name, found) and found.period.start < time
+  }
+
+  claim every span: Span {
+    if rules.has_timeline(state, name, timeline)
+        and rules.publishes(state, name, span)
+        and span.period.start < time {
+      result is some(found) and span.period.end <= found.period.end
+    }
+  }
+
+  proof spans_never_overlap(timeline)
+  count = timeline.spans.partition_point(span => span.period.start < time)
+  if count > 0 { return timeline.spans[count - 1] }
+  if state.archived_after(name, time, 1) is [span] and span.period.start < time { return span }
+  state.last_archived_by(name, time)
+}
+
+// Why a release keeps rule 4. Its whole period is available and nothing else changes, so the only
+// breaks that a receiver can newly cross are the two beside it.
+pub proof fn release_makes_no_jump(before: State, after: State, name: Str, period: Period) {
+  require rules.spans_are_in_order(after, name)
+  require fills(before, after, name, period)
+  require joins_are_smooth(after, name, period)
+  require not rules.leaves_short_break(before, name, period)
+  require not rules.splits_span(before, name, period.start)
+  require not rules.splits_span(before, name, period.end)
+  claim rules.receivers_never_jump(before, after)
+}
+
+pub spec fn fills(before: State, after: State, name: Str, period: Period) -> Bool {
+  every other: Text {
+    every time: Moment {
+      if other == name and period.has(time) {
+        is_available(after, name, time)
+      } else {
+        every span: Span {
+          rules.offers(after, other, span, time) == rules.offers(before, other, span, time)
+        }
+      }
+    }
+  }
+}
+
+pub spec fn joins_are_smooth(state: State, name: Str, period: Period) -> Bool {
+  every earlier: Span {
+    every later: Span {
+      time = later.period.start
+      if rules.has_join(state, name, earlier, later)
+          and period.start <= time <= period.end
+          and not rules.withholds(state, name, time - 1us) {
+        state.satellites.row(name) is some(satellite)
+          and is_smooth(earlier, later, satellite.tolerance)
+      }
+    }
+  }
+}
