@@ -1,7 +1,8 @@
-import server/scenarios { anonymous }
-import ./fixtures { hours, orbit_samples }
+import server/scenarios { Reply, anonymous }
+import ./fixtures { circle, clock, hours, orbit_samples, rounded }
 import ./scenes {
-  analyst, officer, post_draft, refusal_of, register, upload_body, upload_orbit, with_satellite,
+  analyst, approve, fetch_spans, officer, path_of, position_at, post_draft, refusal_of, register,
+  upload_body, upload_orbit, with_satellite,
 }
 
 with scenarios
@@ -57,6 +58,50 @@ test "positions that can't be fitted are refused, and nothing is saved" {
     samples[3].position.y = 1e300
     expect post_draft(upload_body(samples)).text_at("field") == "positions[3].y"
     expect analyst().get("/satellites/G07/drafts").int_at("drafts.size") == 0
+  })
+}
+
+fn post_circle(count: Size, step: Duration, degree: Degree) -> Reply {
+  samples = List.filled_by(count, i => {
+    time = clock("00:00") + step * i
+    Sample { time, position: rounded(circle(time)) }
+  })
+
+  post_draft(upload_body(samples, "\"degree\":{degree},"))
+}
+
+test "at degree 20, it takes 41 positions to settle what lies between them" {
+  with_satellite(() => {
+    for refused in [post_circle(22, 5m, 20), post_circle(40, 3m, 20)] {
+      expect refused.status() == 422 and refused.text_at("error") == "too_sparse"
+      expect refused.text_at("message").contains(" 1/40 ")
+    }
+
+    expect approve(path_of(post_circle(41, 3m, 20))).status() == 200
+    expect fetch_spans().int_at("spans.size") == 1
+    for seconds in 0..7200 by 20 {
+      time = clock("00:00") + 1s * seconds
+      told = json.decode<Vector>(position_at(time).json_at("position"))
+      expect (told - circle(time)).length() <= 0.005
+    }
+  })
+}
+
+test "degree 12 takes 16 positions, and degree 10 takes 12" {
+  with_satellite(() => {
+    refused = post_circle(15, 5m, 12)
+    expect refused.status() == 422 and refused.text_at("error") == "too_sparse"
+    expect post_circle(16, 5m, 12).status() == 201
+    expect post_circle(12, 5m, 10).status() == 201
+  })
+}
+
+test "an end with too few positions for its degree joins the span before it" {
+  with_satellite(() => {
+    expect approve(path_of(post_circle(71, 3m, 20))).status() == 200
+    expect fetch_spans().int_at("spans.size") == 1
+    expect fetch_spans().json_at("spans.0.period")
+      == json.encode(Period { start: clock("00:00"), end: clock("03:30") })
   })
 }
 

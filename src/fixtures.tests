@@ -45,13 +45,24 @@ pub fn orbit_samples(period: Period, shift_m: F64 = 0.0) -> List<Sample> {
   })
 }
 
-// The orbit at any step, to the nearest millimeter, as prediction files give it.
+// To the nearest millimeter, as prediction files give it.
+pub fn rounded(position: Vector) -> Vector {
+  Vector { x, y, z } = position.scale(1000.0)
+  Vector { x: x.round(), y: y.round(), z: z.round() }.scale(0.001)
+}
+
+// The orbit at any step.
 pub fn rounded_samples(period: Period, step: Duration) -> List<Sample> {
   List.filled_by(period.length() / step + 1, i => {
     time = period.start + step * i
-    Vector { x, y, z } = orbit(time).scale(1000.0)
-    Sample { time, position: Vector { x: x.round(), y: y.round(), z: z.round() }.scale(0.001) }
+    Sample { time, position: rounded(orbit(time)) }
   })
+}
+
+// README.md's orbit.
+pub fn circle(time: Moment) -> Vector {
+  angle = (time - clock("00:00")).float_seconds() / 60.0 / 114.3
+  Vector { x: 26.56e6 * angle.cos(), y: 26.56e6 * angle.sin(), z: 0.0 }
 }
 
 // The orbit after a burn along x at hour 12.
