@@ -1,4 +1,4 @@
-import ./fixtures { hour, hours, on_x, orbit, orbit_samples, rounded_samples }
+import ./fixtures { hour, hours, on_x, orbit, orbit_samples, rounded, rounded_samples }
 import ./timeline { Timeline }
 import ./tolerance { Join }
 
@@ -52,6 +52,36 @@ test "a smooth orbit is released wherever it ends, and so is its sequel" (
   timeline.publish(first, 2h, 10)
   start = first[first.size - 1].time
   timeline.publish(rounded_samples(Period { start, end: start + 2h }, 5m), 2h, 10)
+}
+
+// The fit of as few of the first samples as are accepted.
+fn thinnest_fit(samples: [Sample], degree: Degree) -> Fit {
+  for count in 0..=samples.size {
+    prediction = Prediction { samples: samples[..count], span_length: 2h, degree }
+    return propose(prediction, limits, _ => Neighbors {}) catch _ { continue }
+  }
+
+  panic("these are enough for any degree")
+}
+
+type Jitter = Int where 0 <= it <= 2  // in fifths of a step
+
+test "the fewest positions that are accepted settle the path between them" (
+  degree: Degree,
+  jitters: [Jitter; 60]?,
+  start_minute: u16,
+) {
+  // Even a cubic follows the orbit for this minute, so any error comes from the rounding.
+  samples = List.filled_by(60, i => {
+    time = hour(0) + 1m * Int(start_minute) + 1s * i + 200ms * (jitters else [0; 60])[i]
+    Sample { time, position: rounded(orbit(time)) }
+  })
+
+  [curve] = thinnest_fit(samples, degree).spans else panic("it's one span")
+  for i in 0..=500 {
+    time = curve.period.start + curve.period.length() * i / 500
+    expect (curve.motion_at(time).position - orbit(time)).length() <= limits.position_m
+  }
 }
 
 // These follow two hours of the orbit to a millimeter.
