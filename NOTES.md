@@ -13,10 +13,8 @@
 - **May a draft leave a gap beside the released spans?** Yes, as around a burn. A gap isn't a join, so
   no jump is measured across it. The preview lists it, and it's unavailable. It needs no maneuver,
   but the break has to last a minute.
-- **Must a curve be right between the supplied positions?** Only those are measured. With barely more
-  positions than coefficients, their rounding can put it far off in between: 40 cm for 22 positions at
-  degree 20, with a preview of 0.1 mm. Asking for more positions would stop that, and refuse sparser
-  files.
+- **Must a curve be right between the supplied positions?** Only those are measured. An upload is
+  refused if they're too sparse for its degree to settle what lies between them.
 - **Does a draft that's uploaded after a maneuver's announcement allow for it?** That's left to the
   officer. The preview doesn't mention maneuvers, and the old prediction can be released again.
 - **How much notice do subscribers need?** A span counts as begun one minute before its start, so that

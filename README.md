@@ -61,8 +61,11 @@ header. If `revision` changes between two pages of spans, start again.
 spans, put those two on their boundaries. It has to be released over a minute before it starts. Each
 span ends at the last position within `span_seconds`. An end that has too few positions for a curve, or
 is under 1/(degree + 1) of the span before it, is added to that span. Positions have to be in order,
-and at most 1/(degree + 1) of their span apart. An upload has up to 50,000 of them in 16 MiB, with
-coordinates up to 10^10 m. A satellite has up to 50 open drafts, and 20,000 spans that haven't ended.
+and at most 1/N of their span apart, where N is the greater of degree + 1 and degree² / 10, rounded up.
+That's 11 at degree 10, 15 at degree 12 and 40 at degree 20. Sparser ones get 422 `too_sparse`, and the
+same N decides whether an end has too few. Only the supplied positions are measured against the
+tolerance. An upload has up to 50,000 of them in 16 MiB, with coordinates up to 10^10 m. A satellite has
+up to 50 open drafts, and 20,000 spans that haven't ended.
 
 **Breaks.** A break is the unavailable time, withdrawn or never released, between an end of a draft
 and the nearest available time beyond it. One that's under 60 seconds is the problem `break_too_short`,
@@ -122,4 +125,5 @@ preview's figures, paging of drafts and maneuvers, races, crashes and retries. s
 the server with a plain model, through restarts and changes of the clock. src/begun.tests races changes
 with the start of a span. test/receiver.py sends the largest uploads to the built server, and compares
 its curves with the true orbit. Between the supplied positions, blending is tested to add no more than
-about the tolerance to a curve's error, but nothing bounds that error itself.
+about the tolerance to a curve's error, and the thinnest upload of a smooth orbit in millimeters to stay
+within 5 cm. Nothing bounds that error for other positions.

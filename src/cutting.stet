@@ -43,8 +43,12 @@ fn next_size(rest: [Sample], span_length: Duration, degree: Degree) -> Int {
 // With fewer samples, or with a hole among them, a curve could match them all and still be far off
 // in between. Its errors would then tell the officer nothing.
 fn is_dense(samples: [Sample], degree: Degree) -> Bool {
-  longest_step = duration_of(samples) / (degree + 1)
+  longest_step = duration_of(samples) / min_steps(degree)
   every i in 1..samples.size { samples[i].time - samples[i - 1].time <= longest_step }
 }
+
+// A curve magnifies its samples' rounding near its ends. Keeping that small takes a number of steps
+// that grows with the square of the degree.
+pub fn min_steps(degree: Degree) -> Int { max(degree + 1, (degree * degree).ceil_div(10)) }
 
 fn duration_of(samples: [Sample]) -> Duration { samples[samples.size - 1].time - samples[0].time }

@@ -22,9 +22,19 @@ test "so does a sliver, however many samples it has" {
 test "a curve needs more samples than it has coefficients" {
   samples = orbit_samples(hours(0, 4))
   expect cut(samples[..each(0, 1, 11)], 2h, 10) fails :too_few
-  expect cut(samples, 1h, 11).size == 4
-  expect cut(samples, 1h, 12) fails e and e == :too_sparse(hours(0, 1))
+  expect cut(samples, 1h, 10).size == 4
+  expect cut(samples, 1h, each(11, 12)) fails e and e == :too_sparse(hours(0, 1))
   expect cut(samples, 1s, 3) fails :too_sparse(_)
+}
+
+test "each degree has its least number of steps, for a span and for an end" {
+  degree = each(3..=20)
+  steps = [4, 5, 6, 7, 8, 9, 10, 11, 13, 15, 17, 20, 23, 26, 29, 33, 37, 40][degree - 3]
+  samples = orbit_samples(hours(0, 7))
+  expect cut(samples[..steps], 5m * steps, degree) fails _
+  expect cut(samples[..steps + 1], 5m * steps, degree).size == 1
+  expect cut(samples[..2 * steps], 5m * steps, degree).size == 1
+  expect cut(samples[..2 * steps + 1], 5m * steps, degree).size == 2
 }
 
 test "a hole in the samples is refused" {

@@ -4,7 +4,7 @@ import json { Json }
 import server/http { Created, Request, Response, SignedIn }
 import server/verbs { Verbs }
 import ./access { Analyst }
-import ./cutting { Unfittable }
+import ./cutting { Unfittable, min_steps }
 import ./fit { Fit }
 import ./least_squares { Degree }
 import ./period { Period, PublishableTime }
@@ -127,7 +127,7 @@ fn refusal(reason: Unfittable, degree: Degree) -> error.Error {
     )
     :too_sparse(period) => error.new(
       422,
-      "the span from {period.start} to {period.end} needs positions at most 1/{degree + 1} of its length apart",
+      "the span from {period.start} to {period.end} needs positions at most 1/{min_steps(degree)} of its length apart",
       code: "too_sparse",
     )
   }

@@ -82,11 +82,11 @@ test "a short break that's already released stays, and only stops a draft beside
 test "a jump in velocity isn't hidden between a draft's first two positions" {
   with_satellite(() => {
     expect approve(upload_orbit(10, 12)).status() == 200
-    samples = orbit_samples(hours(12, 14))
-      .map(sample => Sample { ..sample, position: after_burn(sample.time, 0.1) })
+    samples = rounded_samples(hours(12, 14), 3m)
+      .map(sample => Sample { ..sample, position: after_burn(sample.time, 0.01) })
     draft = path_of(post_draft(upload_body(samples, `"degree":20,`)))
     shown = json.decode<Preview>(officer().get("{draft}/preview").body)
-    expect 0.099 < shown.joins[0].velocity_m_per_s < 0.101
+    expect 0.0099 < shown.joins[0].velocity_m_per_s < 0.0101
     expect refusal_of(approve(draft)) == "409 join_out_of_tolerance"
   })
 }

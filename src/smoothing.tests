@@ -86,7 +86,7 @@ test "the fewest positions that are accepted settle the path between them" (
 
 // These follow two hours of the orbit to a millimeter.
 type SmoothDegree = Int where 10 <= it <= 20
-type Spare = Int where 1 <= it <= 12     // how many more positions than coefficients
+type Spare = Int where 0 <= it <= 11     // how many more positions than the degree needs
 type Offset = Int where -30 <= it <= 30  // in centimeters
 type Halvings = Int where 0 <= it <= 16
 
@@ -98,7 +98,7 @@ test "blending keeps a curve near the predicted path, between the positions too"
   is_at_start: Bool,
 ) {
   // The neighbor is on a path that's off in position, and by up to 1 m/s in velocity.
-  (period, steps) = (hours(2, 4), degree + spare)
+  (period, steps) = (hours(2, 4), cutting.min_steps(degree) + spare)
   (beside, join) = if is_at_start { (hours(0, 2), hour(2)) } else { (hours(4, 6), hour(4)) }
   other_path = orbit_samples(beside, F64(offset) / 100.0).map(sample => {
     drift_m = 0.5.powi(halvings) * (sample.time - join).float_seconds()
@@ -132,13 +132,13 @@ test "blending keeps a curve near the predicted path, between the positions too"
   }
 }
 
-test "the wildest positions still give finite curves" (heights: [i8; 43], degree: Degree) {
+test "the wildest positions still give finite curves" (heights: [i8; 81], degree: Degree) {
   for step in [1us, 24h * 50_000] {
-    samples = List.filled_by(43, i => {
+    samples = List.filled_by(81, i => {
       Sample { time: hour(0) + step * i, position: on_x(F64(heights[i]) / 128.0 * 1e10) }
     })
 
-    prediction = Prediction { samples, span_length: step * (degree + 1), degree }
+    prediction = Prediction { samples, span_length: step * cutting.min_steps(degree), degree }
     expect propose(prediction, limits, _ => Neighbors {}).spans.all(span => span.is_finite())
   }
 }
