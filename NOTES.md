@@ -1,6 +1,9 @@
 # Notes
 
 ## Open questions about the spec
+There are none.
+
+## Decided by the owner
 - **What if a maneuver starts inside a span that has begun?** That span can't be rewritten, yet it
   will be wrong. Its curve is kept as it is, and it's unavailable from the maneuver's start to its own
   end. Nothing can replace that part.
@@ -16,14 +19,13 @@
 - **Must a curve be right between the supplied positions?** Only those are measured. An upload is
   refused if they're too sparse for its degree to settle what lies between them.
 - **Does a draft that's uploaded after a maneuver's announcement allow for it?** That's left to the
-  officer. The preview doesn't mention maneuvers, and the old prediction can be released again.
+  officer. The preview lists the maneuvers that bear on it, but they never refuse a release.
 - **How much notice do subscribers need?** A span counts as begun one minute before its start, so that
-  a change is saved before then. Receivers that fetch less often than that need longer.
+  a change is saved before then.
 - **What if the server's clock is set back?** It only remembers the time of each satellite's last
   release or withdrawal. If it goes back by over a minute, a span that began after that lies ahead
   again, and can be replaced. And after a release or withdrawal on a clock that's wrongly ahead,
-  nothing can be released for the time before that date. Saving the time more often would help the
-  first and worsen the second.
+  nothing can be released for the time before that date.
 - **Who may subscribe?** Anyone who can reach the service. Only staff sign in.
 - **Which frame and time scale?** Meters in any one Cartesian frame, and UTC with every day 86,400
   seconds long. Nothing is converted, and leap seconds aren't allowed for.
@@ -38,6 +40,7 @@
 6. A draft that was uploaded before a maneuver was announced never covers the time after its start.
 7. Only a duty officer changes what subscribers get.
 8. A time that's released and not withdrawn is available to me, from the span that has it.
+9. No preview leaves out a maneuver whose withdrawn time its release would bring back.
 
 ## Other rules
 - A draft that starts within a minute can't be released, even into time that has no span.

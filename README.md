@@ -16,6 +16,11 @@ NOTES.md has the rules, and what was decided where SPEC.md is silent.
 Each of those settings is a list of `name:token` pairs with commas between them, and nobody may be in
 both. `HOST`, `PORT` and `DATA` default to 127.0.0.1, 8080 and the folder data/.
 
+Keep the server's clock synchronized, as it decides which spans have begun. After one release or
+withdrawal on a clock that's wrongly ahead, nothing can be released for that satellite for the time
+before that date, even once the clock is right. No route undoes that. A clock that's set back by over a
+minute can let a span that has begun be replaced.
+
 Register a satellite, and upload six hours of a circular orbit:
 
     sat=http://127.0.0.1:8080/satellites/G07
