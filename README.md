@@ -54,7 +54,7 @@ Times are RFC 3339, and a period includes its start but not its end.
 | `POST /drafts` | analyst | Fits `positions`, with an optional `span_seconds` (7200) and `degree` (10, from 3 to 20) |
 | `GET /drafts?cursor=`, `GET /drafts/ID` | either role | Shows drafts, which are `open`, `released`, `discarded` or `voided` |
 | `DELETE /drafts/ID` | either role | Discards an open draft |
-| `GET /drafts/ID/preview` | either role | Shows each span's errors, each join, what it replaces, the gaps that it leaves, and the `problems` that would refuse it |
+| `GET /drafts/ID/preview` | either role | Shows each span's errors, each join, what it replaces, the gaps that it leaves, the `maneuvers` that bear on it, and the `problems` that would refuse it |
 | `POST /drafts/ID/release` | officer | Releases it, given the preview's `revision`. It gets 409 if there's a problem, or if the satellite has changed since |
 | `POST /maneuvers` | officer | Withdraws the spans from `start` on, and voids the open drafts that reach past it. It may have a `note`, and an `end` after which the released spans are still right |
 | `GET /maneuvers?cursor=` | either role | Lists the maneuvers |
@@ -76,6 +76,11 @@ up to 50 open drafts, and 20,000 spans that haven't ended.
 and the nearest available time beyond it. One that's under 60 seconds is the problem `break_too_short`,
 however close the curves are, and its `time` is the start of the earlier such break. An end doesn't
 have that problem if it's inside a released span, or has nothing available beyond it.
+
+**Maneuvers in a preview.** It lists each one that starts within the draft or the break before it, or
+at any earlier time if nothing is available before it. It also lists each one whose withdrawn time the
+release would bring back. They're in order of start, and then of announcement. They never refuse a
+release, so it's for the officer to judge whether the draft allows for them.
 
 **Using a span.** Its `x`, `y` and `z` are Chebyshev coefficients, in meters. For a time t from its
 start until `usable_until`, which is its end unless a maneuver has cut it short:
@@ -99,7 +104,8 @@ exact terms.
   short break that was already there, or that a maneuver leaves.
 - A maneuver withdraws the time from its start to its own end, if it has one, and on to the end of
   each span that it touches. If such a span hasn't begun, it withdraws all of it. Nothing else is ever
-  withdrawn, and withdrawn time comes back just when a draft is released for it.
+  withdrawn, and withdrawn time comes back just when a draft is released for it. Until then, it's
+  recorded against each maneuver that withdrew it.
 - A span only goes if a release replaces it or a maneuver touches it.
 - A maneuver leaves no draft open that reaches past its start. A closed draft never changes, and nor
   does a maneuver.
@@ -114,6 +120,8 @@ exact terms.
 - An open draft that's within tolerance is released, unless it has begun, splits a span, leaves a short
   break, is over the quota or comes with the wrong revision. A maneuver of a registered satellite is
   accepted unless it starts in the past. Either can still fail if it can't be saved.
+- A preview lists every maneuver whose withdrawn time its release would bring back. Which others it
+  lists, and their order, are only tested.
 - A fit keeps every uploaded position. It's saved whole, and only if the satellite's revision is still
   the one that the upload read. That the upload reads it before fitting is only tested.
 
@@ -126,9 +134,10 @@ position or measures an error or a jump.
 **Checked on every write,** and not proved: only an officer changes a satellite or its ended spans.
 
 **Only tested:** the cutting and the fit, that a valid upload is accepted, sign-in and roles, the
-preview's figures, paging of drafts and maneuvers, races, crashes and retries. src/model.tests compares
-the server with a plain model, through restarts and changes of the clock. src/begun.tests races changes
-with the start of a span. test/receiver.py sends the largest uploads to the built server, and compares
-its curves with the true orbit. Between the supplied positions, blending is tested to add no more than
-about the tolerance to a curve's error, and the thinnest upload of a smooth orbit in millimeters to stay
-within 5 cm. Nothing bounds that error for other positions.
+preview's figures, paging of drafts and maneuvers, races, crashes and retries. src/model.tests
+compares the server with a plain model, through restarts and changes of the clock. src/begun.tests
+races changes with the start of a span. src/breaks.tests compares a preview's short break with what
+subscribers are told. test/receiver.py sends the largest uploads to the built server, and compares its
+curves with the true orbit. Between the supplied positions, blending is tested to add no more than
+about the tolerance to a curve's error, and the thinnest upload of a smooth orbit in millimeters to
+stay within 5 cm. Nothing bounds that error for other positions.

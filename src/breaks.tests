@@ -2,8 +2,8 @@ import json
 import server/scenarios
 import ./fixtures { clock, on_x }
 import ./scenes {
-  approve, fetch_spans, officer, path_of, position_at, post_draft, upload_body, post_maneuver,
-  problems_of, refusal_of, set_clock, upload_resting, with_satellite,
+  approve, fetch_spans, maneuvers_of, officer, path_of, position_at, post_draft, upload_body,
+  post_maneuver, problems_of, refusal_of, set_clock, upload_resting, with_satellite,
 }
 import ./tolerance { Sample }
 
@@ -48,9 +48,11 @@ test "the withdrawn end of a span that has begun is part of a break" {
   with_satellite(() => {
     expect approve(near("00:00", "02:00")).status() == 200
     set_clock(clock("01:00"))
-    expect post_maneuver(clock("01:59:50")).status() == 201
-    expect_short_break(far("02:00", "04:00"), "01:59:50")
-    expect approve(far("02:00:50", "04:00")).status() == 200
+    announced = post_maneuver(clock("01:59:50"))
+    (early, late) = (far("02:00", "04:00"), far("02:00:50", "04:00"))
+    for draft in [early, late] { expect maneuvers_of(draft) == "[{announced.body}]" }
+    expect_short_break(early, "01:59:50")
+    expect approve(late).status() == 200
   })
 }
 

@@ -4,19 +4,20 @@ import json { Json }
 import server/http { Created, Request, Response, SignedIn }
 import server/verbs { Verbs }
 import ./access { Officer }
+import ./breaks
 import ./drafts { Paging }
 import ./period { Period }
 import ./rules
 import ./span { Span }
 import ./state { database, Maneuver, Plan, SatelliteName, Stamp, State }
-import ./timeline { Timeline, includes, is_withdrawn, spans_never_overlap }
+import ./timeline { Timeline, includes, is_withdrawn, is_withdrawn_by, spans_never_overlap }
 
 pub fn add_routes(edit router: http.Router<Text>) {
   router.write("POST /satellites/:name/maneuvers", announce)
   router.read("GET /satellites/:name/maneuvers", list)
 }
 
-data ManeuverView is Json { id: Text, plan: Plan, announced: Stamp, withdrawn: Period? }
+pub data ManeuverView is Json { id: Text, plan: Plan, announced: Stamp, withdrawn: Period? }
 
 fn view(id: Str, maneuver: Maneuver) -> ManeuverView {
   Maneuver { plan, announced, withdrawn } = maneuver
@@ -78,6 +79,14 @@ fn withdraw(
     is_withdrawn(timeline.withdrawals, time)
       == (is_withdrawn((old timeline).withdrawals, time)
         or (result is some(period) and period.has(time)))
+  }
+
+  claim every other: Text {
+    every time: Moment {
+      is_withdrawn_by(timeline.withdrawals, other, time)
+        == (is_withdrawn_by((old timeline).withdrawals, other, time)
+          or (other == id and result is some(period) and period.has(time)))
+    }
   }
 
   // That time never ends partway through a span.
@@ -207,4 +216,51 @@ fn list(_: SignedIn<Text>, request: Request, name: SatelliteName, paging: Paging
     page = newest_first.page(paging.cursor, 100, ((_, id), maneuver) => some(view(id, maneuver)))
     ManeuverPage { maneuvers: page.items, next: page.next }
   })
+}
+
+// The maneuvers that an officer has to know of before releasing a draft for this period.
+pub fn bearing_on(
+  state: State,
+  name: Str,
+  timeline: Timeline,
+  period: Period,
+) -> List<ManeuverView> {
+  claim every gone in timeline.withdrawals {
+    if gone.period.overlaps(period) and state.maneuvers.row((name, gone.maneuver)) is not none {
+      any shown in result { shown.id == gone.maneuver }
+    }
+  }
+
+  break_start = breaks.available_until(state, name, timeline, period.start)
+  brought_back = timeline.withdrawals.filter(gone => gone.period.overlaps(period))
+  undone = Set.of(brought_back.map(gone => gone.maneuver))
+
+  var listed = List<ManeuverView>()
+  rows = state.maneuvers.all().under(name).to_list()
+  for done, ((_, id), maneuver) in rows {
+    invariant every i in 0..done {
+      if undone.has(rows[i].0.1) {
+        any shown in listed { shown.id == rows[i].0.1 }
+      }
+    }
+
+    start = maneuver.plan.start
+    is_before_break = break_start is some(since) and start < since
+    if undone.has(id) or (start < period.end and not is_before_break) {
+      listed.push(view(id, maneuver))
+    }
+  }
+
+  prove every gone in timeline.withdrawals {
+    if gone.period.overlaps(period) { undone.has(gone.maneuver) }
+  }
+
+  prove every id: Text {
+    if undone.has(id) and state.maneuvers.row((name, id)) is not none {
+      any shown in listed { shown.id == id }
+    }
+  }
+
+  // Ids are in order of announcement, which the sort keeps for a tie.
+  listed.sorted_by(shown => shown.plan.start)
 }

@@ -1,8 +1,8 @@
 import server/scenarios { anonymous, move_clock, power_loss, start }
-import ./fixtures { hour, hours }
+import ./fixtures { clock, hour, hours }
 import ./scenes {
-  analyst, approve, availability, fetch_spans, officer, position_at, post_maneuver, refusal_of,
-  upload_orbit, with_satellite,
+  analyst, approve, availability, fetch_spans, maneuvers_of, officer, position_at, post_maneuver,
+  problems_of, refusal_of, upload_orbit, upload_resting, with_satellite,
 }
 
 with scenarios
@@ -103,5 +103,40 @@ test "only an officer announces a maneuver, and only for a period in the future"
     endless = `{"start":"2027-03-01T12:00:00Z","end":"9999-12-31T23:59:59-05:00"}`
     expect officer().post("/satellites/G07/maneuvers", endless).text_at("field") == "end"
     expect availability(10, 18) == "########"
+  })
+}
+
+fn draft_for(from: Str, until: Str) -> Text { upload_resting(clock(from), clock(until)) }
+
+test "a preview lists a maneuver whose time it brings back, or that starts within it" {
+  with_satellite(() => {
+    expect approve(draft_for("00:00", "12:00")).status() == 200
+    listed = "[{post_maneuver(clock("07:30")).body}]"
+    expect maneuvers_of(draft_for("00:00", "06:00")) == "[]"
+    expect maneuvers_of(draft_for("08:00", "12:00")) == listed
+
+    replacement = draft_for("06:00", "12:00")
+    expect maneuvers_of(replacement) == listed and approve(replacement).status() == 200
+    expect maneuvers_of(draft_for("08:00", "12:00")) == "[]"
+    expect maneuvers_of(draft_for("06:00", "08:00")) == listed
+  })
+}
+
+test "it lists those in the break before it too, in order of start" {
+  with_satellite(() => {
+    if each(true, false) { expect approve(draft_for("00:00", "04:00")).status() == 200 }
+    announced = ["07:00", "05:00", "08:00"].map(time => post_maneuver(clock(time)).body)
+    draft = draft_for("06:00", "08:00")
+    expect maneuvers_of(draft) == "[{announced[1]},{announced[0]}]"
+    expect problems_of(draft).is_empty()
+  })
+}
+
+test "a tie is listed in order of announcement, whatever the clock said" {
+  with_satellite(() => {
+    first = post_maneuver(clock("07:00")).body
+    move_clock(-1h)
+    second = post_maneuver(clock("07:00"), clock("07:30")).body
+    expect maneuvers_of(draft_for("06:00", "08:00")) == "[{first},{second}]"
   })
 }

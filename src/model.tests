@@ -1,12 +1,12 @@
 // Runs generated actions on the real server and on a plain model of the rules, hour by hour, and
-// compares all that a subscriber is told after each one, and what a preview says of the spans.
+// compares all that a subscriber is told after each one, and what a preview lists.
 import json
 import server/scenarios { Reply, move_clock, power_loss }
 import ./fixtures { hour, hours, on_x }
 import ./period { Period }
 import ./scenes {
-  approve, fetch_spans, officer, path_of, position_at, post_draft, post_maneuver, refusal_of,
-  upload_body, with_server,
+  approve, fetch_spans, maneuvers_of, officer, path_of, position_at, post_draft, post_maneuver,
+  refusal_of, upload_body, with_server,
 }
 import ./tolerance { Sample }
 
@@ -37,12 +37,14 @@ type Actions = List<Action> where it.size <= 12
 // Two-hour spans at x, between two hours.
 data Piece { start: Int, end: Int, x: Int }
 data Waiting { path: Text, piece: Piece, is_voided: Bool = false }
+data Burn { shown: Text, start: Int, withdrawn_hours: Set<Int> = Set() }
 
 data Model {
   now: Int = 9,  // The clock is always a little past this hour.
   last_change: Int = -100,
   spans: List<Piece> = [],
   withdrawn_hours: Set<Int> = Set(),
+  burns: List<Burn> = [],  // in order of announcement
   waiting: List<Waiting> = [],
   named_hours: Set<Int> = Set(),  // those in or beside any draft or maneuver
 }
@@ -74,23 +76,25 @@ fn Model.release(edit self, draft: Piece) -> Text {
   for at in start..end by 2 { @spans.push(Piece { start: at, end: at + 2, x }) }
   @spans.sort_by(span => span.start)
   @withdrawn_hours.retain(at => at < start or at >= end)
+  for edit burn in @burns { burn.withdrawn_hours.retain(at => at < start or at >= end) }
   @last_change = max(@last_change, @now)
   "done"
 }
 
-fn Model.announce(edit self, start: Int, planned_end: Int?) -> Text {
+fn Model.announce(edit self, start: Int, planned_end: Int?, shown: Str) -> Text {
   if start <= @now { return "409 already_begun" }
+  @burns.push(Burn { shown, start })
   for edit draft in @waiting {
     if draft.piece.end > start { draft.is_voided = true }
   }
 
   end = planned_end else @spans.last()?.end else start
   if end <= start { return "done" }
-  for at in start..end { @withdrawn_hours.add(at) }
+  for at in start..end { @withdraw(at) }
   for span in @spans.filter(span => span.start < end and start < span.end) {
     stays = @has_begun(span.start)
     for at in span.start..span.end {
-      if at >= start or not stays { @withdrawn_hours.add(at) }
+      if at >= start or not stays { @withdraw(at) }
     }
 
     if not stays { @spans.retain(other => other != span) }
@@ -98,6 +102,11 @@ fn Model.announce(edit self, start: Int, planned_end: Int?) -> Text {
 
   @last_change = max(@last_change, @now)
   "done"
+}
+
+fn Model.withdraw(edit self, at: Int) {
+  @withdrawn_hours.add(at)
+  @burns[@burns.size - 1].withdrawn_hours.add(at)
 }
 
 fn outcome_of(reply: Reply) -> Text {
@@ -117,6 +126,7 @@ fn Model.upload(edit self, lead: Lead, span_count: SpanCount, x: Meters) -> Wait
 
 fn Model.offer(edit self, draft: Waiting) {
   if not @has_begun(draft.piece.start) { @compare_preview(draft) }
+  @compare_maneuvers(draft)
   expect outcome_of(approve(draft.path)) == @release(draft.piece)
 }
 
@@ -140,6 +150,20 @@ fn Model.compare_preview(self, draft: Waiting) {
   }
 }
 
+fn Model.compare_maneuvers(self, draft: Waiting) {
+  Piece { start, end, x: _ } = draft.piece
+  listed = @burns.filter(burn => {
+    is_unavailable_since = every at in burn.start..start {
+      @span_at(at) is none or @withdrawn_hours.has(at)
+    }
+
+    (burn.start < end and is_unavailable_since) or burn.withdrawn_hours.any(at => start <= at < end)
+  })
+
+  shown = listed.sorted_by(burn => burn.start).map(burn => burn.shown)
+  expect maneuvers_of(draft.path) == "[{shown.join(",")}]"
+}
+
 fn Model.act(edit self, action: Action) {
   match action {
     :upload(lead, span_count, x) => @waiting.push(@upload(lead, span_count, x))
@@ -154,7 +178,7 @@ fn Model.act(edit self, action: Action) {
       end = length.map(count => start + count)
       for at in start - 1..=(end else start) { @named_hours.add(at) }
       reply = post_maneuver(hour(start), end.map(count => hour(count)))
-      expect outcome_of(reply) == @announce(start, end)
+      expect outcome_of(reply) == @announce(start, end, reply.body)
     }
     :time_passes(count) => @move_clocks(count)
     :clock_set_back(count) => @move_clocks(-count)
@@ -265,4 +289,14 @@ test "a change made while the clock is set back doesn't reopen the spans that ha
 
 test "a satellite with no spans left keeps its withdrawn time" {
   compare_with_model([:publish(1, 2, 0), :maneuver(1, none), :save_tolerances, :restart])
+}
+
+test "maneuvers are listed for the withdrawn time that's left beyond a replacement" {
+  compare_with_model([
+    :publish(1, 3, 0),
+    :maneuver(1, none),
+    :maneuver(2, each(2, 4)),
+    :publish(3, 1, 0),
+    :publish(5, 1, 0),
+  ])
 }

@@ -7,6 +7,7 @@ import ./access { Officer }
 import ./breaks
 import ./drafts
 import ./fit { Errors, Fit, each_moment_has_a_span }
+import ./maneuvers { ManeuverView }
 import ./period { Period }
 import ./rules
 import ./state { database, Satellite, SatelliteName, Stamp, State }
@@ -28,11 +29,25 @@ data Preview is Json {
   joins: List<Join>,
   replaces: List<Period>,
   gaps: List<Period>,
+  maneuvers: List<ManeuverView>,
 }
 
 fn preview(_: SignedIn<Text>, request: Request, name: SatelliteName, id: Str) -> Preview {
   now = Clock.now()
   database.read(request, state => {
+    // Rule 9: it lists every maneuver whose withdrawn time the release would bring back.
+    claim every maneuver: Text {
+      every time: Moment {
+        if succeeds
+            and state.open_fits.row((name, id)) is some(offered)
+            and offered.period().has(time)
+            and state.maneuvers.row((name, maneuver)) is not none
+            and rules.withholds_for(state, name, maneuver, time) {
+          any shown in result.maneuvers { shown.id == maneuver }
+        }
+      }
+    }
+
     fit = state.open_fit(name, id)
     Satellite { tolerance, timeline, revision } = state.satellite(name)
     beside = breaks.around(state, name, timeline, fit.period())
@@ -49,6 +64,7 @@ fn preview(_: SignedIn<Text>, request: Request, name: SatelliteName, id: Str) ->
         .map(span => span.period)
         .filter(period => period.overlaps(fit.period())),
       gaps: timeline.gaps_around(fit.period(), state.last_archived(name)),
+      maneuvers: maneuvers.bearing_on(state, name, timeline, fit.period()),
     }
   })
 }

@@ -4,7 +4,9 @@ import ./fit { Fit }
 import ./period { Period }
 import ./span { Span }
 import ./state { Archive, Plan, State }
-import ./timeline { Timeline, includes, is_smooth, is_withdrawn, is_withdrawn_up_to }
+import ./timeline {
+  Timeline, includes, is_smooth, is_withdrawn, is_withdrawn_by, is_withdrawn_up_to,
+}
 
 // ## Terms
 
@@ -21,6 +23,11 @@ pub spec fn is_archived(archive: Archive, name: Str, span: Span) -> Bool {
 pub spec fn withholds(state: State, name: Str, time: Moment) -> Bool {
   state.satellites.row(name) is some(satellite)
     and is_withdrawn(satellite.timeline.withdrawals, time)
+}
+
+pub spec fn withholds_for(state: State, name: Str, maneuver: Str, time: Moment) -> Bool {
+  state.satellites.row(name) is some(satellite)
+    and is_withdrawn_by(satellite.timeline.withdrawals, maneuver, time)
 }
 
 // Whether a subscriber should work out the position at a time from this span.
@@ -325,6 +332,23 @@ pub spec fn withdrawals_last_until_replaced(before: State, after: State, now: Mo
 
       withholds(after, name, time)
         == (is_taken or (withholds(before, name, time) and not is_replaced))
+    }
+  }
+}
+
+// Rule 9 depends on this: the time that a maneuver withdraws is kept under its id until that time
+// comes back, even where other maneuvers withdraw it too.
+pub spec fn withdrawals_keep_their_maneuvers(before: State, after: State) -> Bool {
+  every name: Text {
+    every id: Text {
+      every time: Moment {
+        is_taken = before.maneuvers.row((name, id)) is none
+          and after.maneuvers.row((name, id)) is some(maneuver)
+          and maneuver.withdrawn is some(period)
+          and period.has(time)
+        withholds_for(after, name, id, time)
+          == (is_taken or (withholds_for(before, name, id, time) and withholds(after, name, time)))
+      }
     }
   }
 }

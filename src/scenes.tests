@@ -73,6 +73,9 @@ pub fn problems_of(draft: Str) -> List<Problem> {
   json.decode<List<Problem>>(officer().get("{draft}/preview").json_at("problems"))
 }
 
+// The maneuvers that a draft's preview lists, as JSON.
+pub fn maneuvers_of(draft: Str) -> Text { officer().get("{draft}/preview").json_at("maneuvers") }
+
 // Previews a draft, and returns the body that releases it.
 pub fn approval_of(draft: Str) -> Text {
   json.object().put("revision", officer().get("{draft}/preview").int_at("revision")).finish()

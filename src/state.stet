@@ -288,6 +288,7 @@ pub State is saved_state.Stored {
       proved require if rules.is_valid(before) { rules.maneuvers_void_drafts(before, after) }
       proved require rules.changes_raise_revision(before, after)
       proved require rules.maneuvers_are_fixed(before, after)
+      proved require rules.withdrawals_keep_their_maneuvers(before, after)
     }
   }
 }

@@ -187,6 +187,10 @@ pub fn Timeline.release(edit self, fit: Fit, breaks: [Period], tolerance: Tolera
     }
   }
 
+  claim if succeeds {
+    keeps_maneuvers(old @withdrawals, @withdrawals, fit.period())
+  }
+
   proof spans_never_overlap(self)
   proof order_from_neighbors(fit.spans)
   if @problems(fit, breaks, tolerance, now).first() is some(problem) { fail problem }
@@ -204,6 +208,7 @@ fn left_outside(withdrawals: [Withdrawal], replaced: Period) -> List<Withdrawal>
     is_withdrawn(result, time) == (is_withdrawn(withdrawals, time) and not replaced.has(time))
   }
 
+  claim keeps_maneuvers(withdrawals, result, replaced)
   claim if is_withdrawn_up_to(withdrawals, replaced.start) {
     is_withdrawn_up_to(result, replaced.start)
   }
@@ -264,6 +269,8 @@ pub fn Timeline.withdraw(edit self, affected: Period, maneuver: Str, now: Moment
   claim every time: Moment {
     is_withdrawn(@withdrawals, time) == (is_withdrawn(old @withdrawals, time) or result.has(time))
   }
+
+  claim @withdrawals == old @withdrawals + [Withdrawal { period: result, maneuver }]
 
   proof spans_never_overlap(self)
   var period = affected
@@ -338,6 +345,21 @@ pub spec fn keeps_begun(before: Timeline, after: Timeline, now: Moment) -> Bool 
 
 pub spec fn is_withdrawn(withdrawals: [Withdrawal], time: Moment) -> Bool {
   any gone in withdrawals { gone.period.start <= time < gone.period.end }
+}
+
+pub spec fn is_withdrawn_by(withdrawals: [Withdrawal], maneuver: Str, time: Moment) -> Bool {
+  any gone in withdrawals {
+    gone.maneuver == maneuver and gone.period.start <= time < gone.period.end
+  }
+}
+
+pub spec fn keeps_maneuvers(before: [Withdrawal], after: [Withdrawal], replaced: Period) -> Bool {
+  every id: Text {
+    every time: Moment {
+      is_withdrawn_by(after, id, time)
+        == (is_withdrawn_by(before, id, time) and not replaced.has(time))
+    }
+  }
 }
 
 pub spec fn is_withdrawn_up_to(withdrawals: [Withdrawal], time: Moment) -> Bool {
