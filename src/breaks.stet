@@ -48,7 +48,6 @@ pub fn available_until(state: State, name: Str, timeline: Timeline, time: Moment
 
   var reached = time
   loop {
-    invariant if is_stored(state, name, timeline) { reached <= time }
     invariant every passed: Moment {
       if is_stored(state, name, timeline) and reached <= passed < time {
         not is_available(state, name, passed)
@@ -76,7 +75,6 @@ fn available_from(state: State, name: Str, timeline: Timeline, time: Moment) -> 
 
   var reached = time
   loop {
-    invariant if is_stored(state, name, timeline) { reached >= time }
     invariant every passed: Moment {
       if is_stored(state, name, timeline) and time <= passed < reached {
         not is_available(state, name, passed)

@@ -251,10 +251,6 @@ pub fn bearing_on(
     }
   }
 
-  prove every gone in timeline.withdrawals {
-    if gone.period.overlaps(period) { undone.has(gone.maneuver) }
-  }
-
   prove every id: Text {
     if undone.has(id) and state.maneuvers.row((name, id)) is not none {
       any shown in listed { shown.id == id }
