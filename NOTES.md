@@ -55,7 +55,9 @@ There are none.
 - An upload gets 409 if its satellite changes while it's being fitted, and has to be sent again.
 - A span needn't meet the one before it if at least the last minute before it is unavailable.
 - Breaks of under a minute that are already in the data stay, and a maneuver can still leave one. A
-  draft that starts or ends at one is refused, even if it only replaces the span that's there.
+  draft that starts or ends at one is refused, even if it only replaces the span that's there. The
+  break has to be filled, or lengthened by another maneuver.
+- An upload of fewer than degree + 2 positions gets `too_few_positions`, and not `too_sparse`.
 - A maneuver can't start in the past, and can't be canceled. To undo one, upload and release the old
   prediction again.
 - Withdrawn time that's never replaced stays withdrawn, even once it's past. Ended spans are kept for
