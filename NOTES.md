@@ -1,7 +1,13 @@
 # Notes
 
 ## Open questions about the spec
-There are none.
+- **May a splice end at the start of a span that a maneuver has cut short?** The ticket's rule for the
+  end allows it, as the span is available there, but rule 11 forbids borrowing from it. So it's an end
+  only if a position was supplied for that time. This can only come up after the clock is set back.
+- **What's the time of an upload that takes seconds to fit?** For a splice, it's the moment at which
+  its place is looked for, just before the fit. Its `uploaded.at` is that moment, and rule 10 and the
+  default `not_before` go by it. So a draft that starts barely a minute ahead may have begun by the time
+  it's saved. Other drafts are stamped when they're saved.
 
 ## Decided by the owner
 - **What if a maneuver starts inside a span that has begun?** That span can't be rewritten, yet it
@@ -26,6 +32,8 @@ There are none.
   release or withdrawal. If it goes back by over a minute, a span that began after that lies ahead
   again, and can be replaced. And after a release or withdrawal on a clock that's wrongly ahead,
   nothing can be released for the time before that date.
+- **Is a span's own start or end inside it?** No. "Inside a released span" means strictly inside.
+- **May a maneuver leave a break of under a minute?** Yes, and it may stay.
 - **Who may subscribe?** Anyone who can reach the service. Only staff sign in.
 - **Which frame and time scale?** Meters in any one Cartesian frame, and UTC with every day 86,400
   seconds long. Nothing is converted, and leap seconds aren't allowed for.
@@ -33,7 +41,8 @@ There are none.
 ## Rules that must always hold
 1. I'm never given two spans of one satellite for the same moment.
 2. Once a span has begun, its times and coefficients never change.
-3. No draft is released if a curve misses a position that I supplied by more than the tolerance.
+3. Every position that I supplied from a draft's start to its end, inclusive, is held to the tolerance.
+   Only a splice skips any, and it counts them all.
 4. No release makes my receiver jump by more than the tolerance, unless the satellite is unavailable
    for at least a minute in between.
 5. A withdrawn period is reported as unavailable until a replacement for it is released.
@@ -41,6 +50,9 @@ There are none.
 7. Only a duty officer changes what subscribers get.
 8. A time that's released and not withdrawn is available to me, from the span that has it.
 9. No preview leaves out a maneuver whose withdrawn time its release would bring back.
+10. A spliced draft never starts before `not_before`. As things stand at its upload, it hasn't begun,
+    splits no span and leaves no short break.
+11. No position is ever borrowed from a span that a maneuver has cut short.
 
 ## Other rules
 - A draft that starts within a minute can't be released, even into time that has no span.
@@ -57,7 +69,11 @@ There are none.
 - Breaks of under a minute that are already in the data stay, and a maneuver can still leave one. A
   draft that starts or ends at one is refused, even if it only replaces the span that's there. The
   break has to be filled, or lengthened by another maneuver.
-- An upload of fewer than degree + 2 positions gets `too_few_positions`, and not `too_sparse`.
+- An upload of fewer than degree + 2 positions gets `too_few_positions`, and not `too_sparse`. Its
+  message gives the number that one span really needs, such as 41 at degree 20.
+- A `splice` or a `not_before` that's null counts as left out, as a maneuver's `end` does.
+- A borrowed position counts among a span's `positions` in the preview's errors.
+- A later start that can't be fitted still counts as one of a splice's 12.
 - A maneuver can't start in the past, and can't be canceled. To undo one, upload and release the old
   prediction again.
 - Withdrawn time that's never replaced stays withdrawn, even once it's past. Ended spans are kept for
