@@ -117,7 +117,7 @@ fn refusal(reason: Unfittable, degree: Degree) -> error.Error {
   match reason {
     :too_few => error.new(
       422,
-      "degree {degree} needs at least {degree + 2} positions",
+      "degree {degree} needs at least {min_steps(degree) + 1} positions",
       code: "too_few_positions",
     )
     :out_of_order(time) => error.new(

@@ -96,6 +96,16 @@ test "degree 12 takes 16 positions, and degree 10 takes 12" {
   })
 }
 
+test "an upload with too few positions is told how many are enough" {
+  with_satellite(() => {
+    (degree, needed) = each((3, 5), (10, 12), (12, 16), (20, 41))
+    refused = post_circle(degree + 1, 3m, degree)
+    expect refusal_of(refused) == "422 too_few_positions"
+    expect refused.text_at("message") == "degree {degree} needs at least {needed} positions"
+    expect post_circle(needed, 3m, degree).status() == 201
+  })
+}
+
 test "an end with too few positions for its degree joins the span before it" {
   with_satellite(() => {
     expect approve(path_of(post_circle(71, 3m, 20))).status() == 200
