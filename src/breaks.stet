@@ -4,7 +4,7 @@ import ./period { Period }
 import ./rules { is_available }
 import ./span { Span }
 import ./state { State }
-import ./timeline { Timeline, are_long, is_smooth, spans_never_overlap }
+import ./timeline { Timeline, are_long, is_smooth, min_break, spans_never_overlap }
 
 spec fn is_stored(state: State, name: Str, timeline: Timeline) -> Bool {
   rules.has_timeline(state, name, timeline) and rules.withdrawals_reach_span_ends(state, name)
@@ -31,6 +31,20 @@ pub fn around(state: State, name: Str, timeline: Timeline, period: Period) -> Li
   }
 
   breaks
+}
+
+// Whether a draft that starts at a time would neither split a span there nor leave a short break.
+pub fn can_start_at(state: State, name: Str, timeline: Timeline, time: Moment) -> Bool {
+  if is_inside_span(state, name, timeline, time) { return false }
+  until = available_until(state, name, timeline, time) else return true
+  until == time or time - until >= min_break
+}
+
+// The same for a draft that ends there.
+pub fn can_end_at(state: State, name: Str, timeline: Timeline, time: Moment) -> Bool {
+  if is_inside_span(state, name, timeline, time) { return false }
+  from = available_from(state, name, timeline, time) else return true
+  from == time or from - time >= min_break
 }
 
 // The start of the break that leads up to a time, which is that time if there's no break. It's none

@@ -15,7 +15,7 @@ const max_live_spans = 20_000
 const head_start = 1m
 
 // No jump is measured across a break, so it has to be long enough for a receiver to notice.
-const min_break = 1m
+pub const min_break = 1m
 
 // A period that's unavailable, and the id of the maneuver that made it so.
 pub data Withdrawal is Json { period: Period, maneuver: Text }
@@ -53,8 +53,11 @@ pub type ProblemKind =
 // A reason to refuse a release, and the first time at which it applies.
 pub data Problem is Json { kind: ProblemKind, time: Moment }
 
+// The latest start that counts as begun.
+pub fn Timeline.begun_through(self, now: Moment) -> Moment { max(now + head_start, @changed_at) }
+
 pub fn Timeline.has_begun(self, period: Period, now: Moment) -> Bool {
-  period.start <= max(now + head_start, @changed_at)
+  period.start <= @begun_through(now)
 }
 
 pub fn Timeline.neighbors(self, period: Period) -> Neighbors {
@@ -311,6 +314,10 @@ pub fn Timeline.usable_until(self, period: Period) -> Moment {
   }
 
   until
+}
+
+pub fn Timeline.is_usable_to_end(self, span: Span) -> Bool {
+  @usable_until(span.period) == span.period.end
 }
 
 // Takes out the spans that have ended, for the archive, so that a timeline stays small.
