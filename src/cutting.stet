@@ -11,11 +11,7 @@ pub type Unfittable = too_few | out_of_order(Moment) | too_sparse(Period)
 // Each stretch ends at the last sample within `span_length` of its start. If what's left at the end
 // is too short for a curve, it's added to the stretch before it.
 pub fn cut(samples: [Sample], span_length: Duration, degree: Degree) -> List<Stretch> {
-  if samples.size < degree + 2 { fail Unfittable.too_few }
-  for i in 1..samples.size {
-    if samples[i].time <= samples[i - 1].time { fail Unfittable.out_of_order(samples[i].time) }
-  }
-
+  check_count_and_order(samples, degree)
   var stretches = List<Stretch>(), first = 0
   while first < samples.size - 1 {
     rest = samples[first..]
@@ -27,6 +23,13 @@ pub fn cut(samples: [Sample], span_length: Duration, degree: Degree) -> List<Str
   }
 
   stretches
+}
+
+pub fn check_count_and_order(samples: [Sample], degree: Degree) {
+  if samples.size < degree + 2 { fail Unfittable.too_few }
+  for i in 1..samples.size {
+    if samples[i].time <= samples[i - 1].time { fail Unfittable.out_of_order(samples[i].time) }
+  }
 }
 
 fn next_size(rest: [Sample], span_length: Duration, degree: Degree) -> Int {

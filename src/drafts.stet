@@ -8,13 +8,18 @@ import ./cutting { Unfittable, min_steps }
 import ./fit { Fit }
 import ./least_squares { Degree }
 import ./period { Period, PublishableTime }
+import ./placement
 import ./smoothing { Prediction }
 import ./span { Vector }
+import ./splicing { Splice, Spliced }
 import ./state { database, Draft, DraftStatus, Satellite, SatelliteName, Stamp }
 import ./tolerance { Sample }
 
 const max_positions = 50_000
 const max_open_drafts = 50
+
+// Unless a splice says otherwise, it leaves the officer this long to preview it.
+const time_to_preview = 15m
 
 pub fn add_routes(edit router: http.Router<Text>) {
   router.with(http.Options { max_body: 16 << 20, cpu: 5s }, group => {
@@ -32,7 +37,25 @@ type SpanSeconds = Int where it >= 1
 
 data Position { time: PublishableTime, x: Coordinate, y: Coordinate, z: Coordinate }
 type Positions = List<Position> where it.size <= max_positions
-data Upload is Json { positions: Positions, span_seconds: SpanSeconds = 7200, degree: Degree = 10 }
+data SpliceOptions { not_before: PublishableTime? = none }
+
+data Upload is Json {
+  positions: Positions,
+  span_seconds: SpanSeconds = 7200,
+  degree: Degree = 10,
+  splice: SpliceOptions? = none,
+}
+
+fn Upload.prediction(self) -> Prediction {
+  Prediction {
+    samples: @positions.map(at => Sample {
+      time: at.time,
+      position: Vector { x: at.x, y: at.y, z: at.z },
+    }),
+    span_length: Duration.from_seconds(@span_seconds),
+    degree: @degree,
+  }
+}
 
 fn Upload.fit(self, satellite: Satellite) -> Fit {
   // A position that was dropped or moved here would never be held to the tolerance.
@@ -45,19 +68,36 @@ fn Upload.fit(self, satellite: Satellite) -> Fit {
     }
   }
 
-  prediction = Prediction {
-    samples: @positions.map(at => Sample {
-      time: at.time,
-      position: Vector { x: at.x, y: at.y, z: at.z },
-    }),
-    span_length: Duration.from_seconds(@span_seconds),
-    degree: @degree,
-  }
-
   Satellite { tolerance, timeline, revision: _ } = satellite
-  smoothing.propose(prediction, tolerance, period => timeline.neighbors(period)) catch e {
+  smoothing.propose(@prediction(), tolerance, period => timeline.neighbors(period)) catch e {
     fail refusal(e, @degree)
   }
+}
+
+fn Upload.fit_spliced(
+  self,
+  request: Request,
+  name: Str,
+  satellite: Satellite,
+  now: Moment,
+) -> Spliced {
+  prediction = @prediction()
+  cutting.check_count_and_order(prediction.samples, @degree) catch e { fail refusal(e, @degree) }
+
+  not_before = @splice?.not_before else now + time_to_preview
+  found = database.read(request, state => {
+    placement.widest_period(state, name, satellite.timeline, prediction.samples, not_before, now)
+  })
+
+  period = found else fail error.new(
+    422,
+    "the positions have no place to start that's before a place to end",
+    code: "nothing_to_splice",
+  )
+
+  request.compute(() => {
+    splicing.fit_within(prediction, period, satellite) catch e { fail refusal(e, @degree) }
+  })
 }
 
 pub data DraftView is Json {
@@ -66,17 +106,24 @@ pub data DraftView is Json {
   period: Period,
   uploaded: Stamp,
   closed: Stamp?,
+  splice: Splice?,
 }
 
 pub fn view(id: Str, draft: Draft) -> DraftView {
-  Draft { status, period, uploaded, closed } = draft
-  DraftView { id, status, period, uploaded, closed }
+  Draft { status, period, uploaded, closed, splice } = draft
+  DraftView { id, status, period, uploaded, closed, splice }
 }
 
 fn upload(analyst: Analyst, request: Request, name: SatelliteName, given: Upload) -> Response {
   satellite = database.read(request, state => state.satellite(name))
   revision = satellite.revision
-  fit = request.compute(() => given.fit(satellite))
+  now = Moment.from_ms(Clock.now().ms())  // in whole milliseconds, as `tx.now` is
+  (fit, splice): (Fit, Splice?) = if given.splice is none {
+    (request.compute(() => given.fit(satellite)), none)
+  } else {
+    spliced = given.fit_spliced(request, name, satellite, now)
+    (spliced.fit, some(spliced.splice))
+  }
 
   database.write(request, analyst.caller, (state, tx) => {
     claim if succeeds { (old state).satellites.row(name)?.revision == revision }
@@ -105,8 +152,10 @@ fn upload(analyst: Analyst, request: Request, name: SatelliteName, given: Upload
       )
     }
 
+    // A fit can take seconds, so a splice is stamped with the time that it was placed at (rule 10).
+    uploaded = if splice is none { Stamp.of(tx) } else { Stamp { by: tx.user_id, at: now } }
     id = tx.new_id()
-    draft = Draft { period: fit.period(), uploaded: Stamp.of(tx) }
+    draft = Draft { period: fit.period(), uploaded, splice }
     state.drafts.insert((name, id), draft)
     state.open_fits.insert((name, id), fit)
     Created(view(id, draft)).respond()

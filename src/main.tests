@@ -128,6 +128,8 @@ fn set_up_staff(_name: Str) -> Customer {
   expect officer().post("/satellites/G07/maneuvers", plan).status() == 201
   body = upload_body(orbit_samples(hours(12, 14)), `"span_seconds":7200,"degree":10,`)
   expect post_draft(body).status() == 201
+  splice = `"splice":{"not_before":"2027-03-01T11:00:00Z"},`
+  expect post_draft(upload_body(orbit_samples(hours(11, 13)), splice)).status() == 201
   Customer {
     people: [officer(), analyst()],
     refused: [

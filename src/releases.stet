@@ -10,6 +10,7 @@ import ./fit { Errors, Fit, each_moment_has_a_span }
 import ./maneuvers { ManeuverView }
 import ./period { Period }
 import ./rules
+import ./splicing { Splice }
 import ./state { database, Satellite, SatelliteName, Stamp, State }
 import ./timeline { Problem, is_releasable }
 import ./tolerance { Join, Tolerance }
@@ -30,6 +31,7 @@ data Preview is Json {
   replaces: List<Period>,
   gaps: List<Period>,
   maneuvers: List<ManeuverView>,
+  splice: Splice?,
 }
 
 fn preview(_: SignedIn<Text>, request: Request, name: SatelliteName, id: Str) -> Preview {
@@ -65,6 +67,7 @@ fn preview(_: SignedIn<Text>, request: Request, name: SatelliteName, id: Str) ->
         .filter(period => period.overlaps(fit.period())),
       gaps: timeline.gaps_around(fit.period(), state.last_archived(name)),
       maneuvers: maneuvers.bearing_on(state, name, timeline, fit.period()),
+      splice: state.open_draft(name, id).splice,
     }
   })
 }

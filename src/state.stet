@@ -9,6 +9,7 @@ import ./fit { Fit }
 import ./period { Period, PublishableTime }
 import ./rules
 import ./span { Span, is_in_order }
+import ./splicing { Splice }
 import ./timeline { Timeline, includes, spans_never_overlap }
 import ./tolerance { Tolerance }
 
@@ -31,6 +32,7 @@ pub data Draft {
   uploaded: Stamp,
   status: DraftStatus = :open,
   closed: Stamp? = none,
+  splice: Splice? = none,
 }
 
 // `end` is when the released spans can be trusted again. Most maneuvers have none.

@@ -1,0 +1,206 @@
+import server/scenarios { Reply }
+import ./fixtures { circle, clock, on_x, rounded }
+import ./scenes {
+  analyst, approve, fetch_spans, officer, path_of, position_at, post_draft, post_maneuver,
+  problems_of, refusal_of, set_clock, upload_body, with_satellite,
+}
+import ./span { Vector }
+
+with scenarios
+
+fn path_between(
+  start: Moment,
+  end: Moment,
+  step: Duration,
+  at: fn(Moment) -> Vector,
+) -> List<Sample> {
+  List.filled_by((end - start) / step + 1, i => {
+    time = start + step * i
+    Sample { time, position: rounded(at(time)) }
+  })
+}
+
+fn still(start: Str, end: Str, step: Duration = 5m) -> List<Sample> {
+  path_between(clock(start), clock(end), step, _ => on_x(26_000_000.0))
+}
+
+fn release(samples: [Sample], options: Str = "") {
+  expect approve(path_of(post_draft(upload_body(samples, options)))).status() == 200
+}
+
+fn with_half_day(scene: fn()) {
+  with_satellite(() => {
+    release(still("00:00", "12:00"))
+    scene()
+  })
+}
+
+const soon = `"splice":{},`
+fn not_before(time: Str) -> Text { "\"splice\":\{\"not_before\":\"{clock(time)}\"}," }
+fn post(samples: [Sample], options: Str) -> Reply { post_draft(upload_body(samples, options)) }
+
+// A time as `clock` reads it, with its date too unless it's on January 1.
+fn reading(time: Moment) -> Text { "{time}".trim_prefix("2040-01-01T").trim_suffix(":00.000Z") }
+
+// A draft's period, what it skips and borrows, and its problems.
+fn summary(uploaded: Reply) -> Text {
+  period = json.decode<Period>(uploaded.json_at("period"))
+  splice = json.decode<Splice>(uploaded.json_at("splice"))
+  var text = "{reading(period.start)} to {reading(period.end)}"
+  text += ", skips {splice.skipped_before} and {splice.skipped_after}"
+  for time in splice.borrowed { text += ", borrows {reading(time)}" }
+  for problem in problems_of(path_of(uploaded)) { text += ", {problem.kind}" }
+  text
+}
+
+test "a splice starts at the first handover that isn't before `not_before`" {
+  with_half_day(() => {
+    (limit, expected) = each(
+      ("03:00", "04:00 to 16:00, skips 48 and 0"),
+      ("04:00", "04:00 to 16:00, skips 48 and 0"),
+      ("04:00:00.001", "06:00 to 16:00, skips 72 and 0"),
+    )
+
+    expect summary(post(still("00:00", "16:00"), not_before(limit))) == expected
+  })
+}
+
+test "a spliced draft shows its counts everywhere, however it's closed, and after a restart" {
+  with_half_day(() => {
+    counts = `{"skipped_before":12,"skipped_after":12,"borrowed":[]}`
+    uploaded = post(still("01:00", "09:00"), soon)
+    draft = path_of(uploaded)
+    expect summary(uploaded) == "02:00 to 08:00, skips 12 and 12"
+    expect officer().get("{draft}/preview").json_at("splice") == counts
+
+    status = each("released", "discarded", "voided")
+    match status {
+      "released" => expect approve(draft).json_at("splice") == counts
+      "discarded" => expect analyst().delete(draft).status() == 204
+      else => expect post_maneuver(clock("07:00")).status() == 201
+    }
+
+    scenarios.power_loss()
+    scenarios.start([])
+    shown = analyst().get(draft)
+    expect shown.text_at("status") == status and shown.json_at("splice") == counts
+    expect analyst().get("/satellites/G07/drafts").json_at("drafts.0.splice") == counts
+  })
+}
+
+test "other drafts have no `splice`" {
+  with_satellite(() => {
+    uploaded = post(still("00:00", "02:00"), each("", `"splice":null,`))
+    draft = path_of(uploaded)
+    for reply in [
+      uploaded,
+      officer().get("{draft}/preview"),
+      approve(draft),
+      officer().get(draft),
+    ] {
+      expect reply.status() < 300 and not reply.body.contains("splice")
+    }
+  })
+}
+
+test "positions that miss the boundaries borrow one at each end" {
+  with_satellite(() => {
+    release(path_between(clock("00:00"), clock("12:00"), 5m, circle))
+    uploaded = post(path_between(clock("01:02"), clock("09:02"), 5m, circle), soon)
+    expect summary(uploaded) == "02:00 to 08:00, skips 12 and 13, borrows 02:00, borrows 08:00"
+    expect officer().get("{path_of(uploaded)}/preview").int_at("spans.size") == 3
+    expect approve(path_of(uploaded)).status() == 200
+    for minutes in 0..720 {
+      time = clock("00:00") + 1m * minutes
+      told = json.decode<Vector>(position_at(time).json_at("position"))
+      expect (told - circle(time)).length() <= 0.005
+    }
+  })
+}
+
+test "a daily file reaches back by one step to close the night's hole" {
+  with_satellite(() => {
+    three_hours = `"span_seconds":10800,`
+    release(path_between(clock("00:00"), clock("23:45"), 15m, circle), three_hours)
+    next_day = path_between(clock("00:00") + 24h, clock("23:45") + 24h, 15m, circle)
+    expect summary(post(next_day[1..], soon + three_hours))
+      == "2040-01-02T00:15 to 2040-01-02T23:45, skips 0 and 0"
+
+    uploaded = post(next_day, soon + three_hours)
+    expect summary(uploaded) == "23:45 to 2040-01-02T23:45, skips 0 and 0, borrows 23:45"
+    expect approve(path_of(uploaded)).status() == 200
+    expect fetch_spans("from={clock("23:45")}").int_at("spans.size") == 8
+    expect position_at(clock("23:50")).text_at("status") == "available"
+  })
+}
+
+test "a span that a maneuver cuts short has no handover, and gets a minute's break" {
+  with_satellite(() => {
+    release(still("00:00", "02:00"))
+    set_clock(clock("01:00"))
+    samples = still("00:00", "06:00", 30s)
+    expect summary(post(samples, soon)) == "02:00 to 06:00, skips 240 and 0"
+
+    expect post_maneuver(clock("01:59:50")).status() == 201
+    uploaded = post(samples, soon)
+    expect summary(uploaded) == "02:01 to 06:00, skips 242 and 0"
+    expect approve(path_of(uploaded)).status() == 200
+  })
+}
+
+test "a splice leaves 15 minutes for the preview unless it says otherwise, and hasn't begun" {
+  with_satellite(() => {
+    set_clock(clock("01:01"))
+    samples = still("00:00", "06:00")
+    expect summary(post(samples, soon)) == "01:20 to 06:00, skips 16 and 0"
+    expect summary(post(samples, not_before("00:00"))) == "01:05 to 06:00, skips 13 and 0"
+
+    set_clock(clock("01:04:59"))
+    expect summary(post(samples, soon)) == "01:20 to 06:00, skips 16 and 0"
+    set_clock(clock("01:05:01"))
+    expect summary(post(samples, soon)) == "01:25 to 06:00, skips 17 and 0"
+  })
+}
+
+test "a spliced draft is never moved, and is checked again at its release" {
+  with_half_day(() => {
+    uploaded = post(still("01:00", "09:00"), soon)
+    set_clock(clock("01:59:30"))
+    expect refusal_of(approve(path_of(uploaded))) == "409 already_begun"
+    expect officer().get(path_of(uploaded)).body == uploaded.body
+  })
+}
+
+test "a splice that can't be placed or fitted is refused, and nothing is saved" {
+  with_half_day(() => {
+    whole = still("00:00", "16:00")
+    (samples, limit, code) = each(
+      (still("02:30", "03:30"), "00:00", "nothing_to_splice"),
+      (whole, "16:00", "nothing_to_splice"),
+      (List<Sample>(), "00:00", "too_few_positions"),
+      (still("02:30", "03:20"), "00:00", "too_few_positions"),
+      (still("00:00", "12:30"), "11:00", "too_few_positions"),
+      (still("00:00", "00:00") + whole, "03:00", "out_of_order"),
+      (whole.reversed(), "16:00", "out_of_order"),
+      (still("00:00", "04:30") + still("05:00", "16:00"), "03:00", "too_sparse"),
+    )
+
+    expect refusal_of(post(samples, not_before(limit))) == "422 {code}"
+    expect analyst().get("/satellites/G07/drafts").int_at("drafts.size") == 1
+  })
+}
+
+test "a hole among the skipped positions doesn't matter" {
+  with_half_day(() => {
+    expect summary(post(still("00:00", "00:00") + still("02:00", "16:00"), not_before("03:00")))
+      == "04:00 to 16:00, skips 25 and 0"
+  })
+}
+
+test "a malformed `splice` gets 400" {
+  with_satellite(() => {
+    for given in [`true`, `[]`, `"soon"`, `{"not_before":"soon"}`, `{"not_before":0}`, `{"at":0}`] {
+      expect post(still("00:00", "02:00"), "\"splice\":{given},").status() == 400
+    }
+  })
+}
