@@ -89,14 +89,14 @@ fn Upload.fit_spliced(
     placement.widest_period(state, name, satellite.timeline, prediction.samples, not_before, now)
   })
 
-  period = found else fail error.new(
+  widest = found else fail error.new(
     422,
     "the positions have no place to start that's before a place to end",
     code: "nothing_to_splice",
   )
 
   request.compute(() => {
-    splicing.fit_within(prediction, period, satellite) catch e { fail refusal(e, @degree) }
+    splicing.best_draft(prediction, widest, satellite, now) catch e { fail refusal(e, @degree) }
   })
 }
 

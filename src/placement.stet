@@ -5,6 +5,8 @@ import ./state { State }
 import ./timeline { Timeline }
 import ./tolerance { Sample }
 
+const max_starts = 12
+
 // From the earliest start to the latest end. There have to be two or more samples, in order.
 pub fn widest_period(
   state: State,
@@ -53,4 +55,19 @@ fn latest_end(state: State, name: Str, timeline: Timeline, samples: [Sample]) ->
 
   free = samples.last_where(sample => breaks.can_end_at(state, name, timeline, sample.time))?.time
   max(rejoin else return free, free else return rejoin)
+}
+
+// The handovers that a splice may wait for, if it doesn't join well at the start of its widest
+// period.
+pub fn later_starts(timeline: Timeline, widest: Period) -> List<Moment> {
+  var starts = List<Moment>(), reached = widest.start
+  first = timeline.spans.partition_point(span => span.period.start < widest.start)
+  for span in timeline.spans[first..].first_items(max_starts - 1) {
+    is_available = span.period.start == reached and timeline.is_usable_to_end(span)
+    if not is_available or span.period.end >= widest.end { break }
+    reached = span.period.end
+    starts.push(reached)
+  }
+
+  starts
 }

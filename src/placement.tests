@@ -79,10 +79,19 @@ fn World.widest(self, times: [Int], not_before: Int, now: Int) -> (Int, Int)? {
   if first < final { (first, final) } else { none }
 }
 
+fn World.later(self, start: Int, end: Int) -> List<Int> {
+  @handovers().filter(at => start < at < end and @is_available(start, at))
+}
+
 fn World.compare(self, times: [Int], not_before: Int, now: Int) -> Period? {
   samples = times.map(at => Sample { time: tick(at), position: on_x(0.0) })
   found = widest_period(@state, "G07", @timeline, samples, tick(not_before), tick(now))
-  expect found == @widest(times, not_before, now).map(((start, end)) => ticks(start, end))
+  expected = @widest(times, not_before, now)
+  expect found == expected.map(((start, end)) => ticks(start, end))
+  if expected is some((start, end)) {
+    expect later_starts(@timeline, ticks(start, end)) == @later(start, end).map(at => tick(at))
+  }
+
   found
 }
 

@@ -1,11 +1,13 @@
 // Fits the part of a prediction that belongs in the place that was found for it.
 import json { Json }
+import ./cutting { Unfittable }
 import ./fit { Fit }
 import ./period { Period }
+import ./placement
 import ./smoothing { Prediction }
 import ./span { Span }
 import ./state { Satellite }
-import ./timeline { Timeline }
+import ./timeline { ProblemKind, Timeline }
 import ./tolerance { Sample }
 
 // How a spliced draft's positions differ from those that were uploaded.
@@ -13,8 +15,34 @@ pub data Splice is Json { skipped_before: Int, skipped_after: Int, borrowed: Lis
 
 pub data Spliced { fit: Fit, splice: Splice }
 
-// The period has to come from `placement`.
-pub fn fit_within(prediction: Prediction, period: Period, satellite: Satellite) -> Spliced {
+// The draft for `placement.widest_period`, unless only its joins are wrong and a later start mends
+// them.
+pub fn best_draft(
+  prediction: Prediction,
+  widest: Period,
+  satellite: Satellite,
+  now: Moment,
+) -> Spliced {
+  earliest = fit_within(prediction, widest, satellite)
+  if problem_kinds(earliest.fit, satellite, now) is not [:join_out_of_tolerance] { return earliest }
+
+  for start in placement.later_starts(satellite.timeline, widest) {
+    later = fit_within(prediction, Period { ..widest, start }, satellite) catch Unfittable(_) {
+      continue
+    }
+
+    if problem_kinds(later.fit, satellite, now).is_empty() { return later }
+  }
+
+  earliest
+}
+
+// A placed draft leaves no short break, so its breaks needn't be looked up.
+fn problem_kinds(fit: Fit, satellite: Satellite, now: Moment) -> List<ProblemKind> {
+  satellite.timeline.problems(fit, [], satellite.tolerance, now).map(problem => problem.kind)
+}
+
+fn fit_within(prediction: Prediction, period: Period, satellite: Satellite) -> Spliced {
   Satellite { tolerance, timeline, revision: _ } = satellite
   (samples, splice) = trim(prediction.samples, period, timeline)
   trimmed = Prediction { ..prediction, samples }

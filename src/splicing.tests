@@ -1,8 +1,8 @@
 import server/scenarios { Reply }
 import ./fixtures { circle, clock, on_x, rounded }
 import ./scenes {
-  analyst, approve, fetch_spans, officer, path_of, position_at, post_draft, post_maneuver,
-  problems_of, refusal_of, set_clock, upload_body, with_satellite,
+  analyst, approve, fetch_spans, maneuvers_of, officer, path_of, position_at, post_draft,
+  post_maneuver, problems_of, refusal_of, set_clock, upload_body, with_satellite,
 }
 import ./span { Vector }
 
@@ -202,5 +202,84 @@ test "a malformed `splice` gets 400" {
     for given in [`true`, `[]`, `"soon"`, `{"not_before":"soon"}`, `{"not_before":0}`, `{"at":0}`] {
       expect post(still("00:00", "02:00"), "\"splice\":{given},").status() == 400
     }
+  })
+}
+
+// An update from 00:00 that drifts by 4 cm an hour, and crosses the released path at an hour.
+fn crossing_at(hour: Int, length: Duration = 16h) -> List<Sample> {
+  path_between(clock("00:00"), clock("00:00") + length, 5m, time => {
+    on_x(26_000_000.0 + 0.04 * (clock("00:00") + 1h * hour - time).float_seconds() / 3600.0)
+  })
+}
+
+test "a drifting update waits for a handover where it joins, if that's all that's wrong" {
+  with_half_day(() => {
+    (outlier, expected): (Str?, Str) = each(
+      (none, "06:00 to 16:00, skips 72 and 0"),
+      ("01:30", "06:00 to 16:00, skips 72 and 0"),
+      ("03:00", "02:00 to 16:00, skips 24 and 0, position_out_of_tolerance, join_out_of_tolerance"),
+    )
+
+    var samples = crossing_at(6)
+    if outlier is some(time) {
+      samples[(clock(time) - clock("00:00")) / 5m].position.x += 1.0
+    }
+
+    expect summary(post(samples, not_before("01:00"))) == expected
+  })
+}
+
+test "of two handovers where it joins, it takes the first" {
+  with_half_day(() => {
+    expect summary(post(crossing_at(7), not_before("01:00"))) == "06:00 to 16:00, skips 72 and 0"
+    expect summary(post(crossing_at(7), not_before("07:00"))) == "08:00 to 16:00, skips 96 and 0"
+  })
+}
+
+test "an update that joins nowhere keeps its earliest start, even if a later one can't be fitted" {
+  with_half_day(() => {
+    end = each("16:00", "12:30")
+    far = path_between(clock("00:00"), clock(end), 5m, _ => on_x(26_005_000.0))
+    uploaded = post(far, not_before("01:00"))
+    expect summary(uploaded) == "02:00 to {end}, skips 24 and 0, join_out_of_tolerance"
+    expect refusal_of(approve(path_of(uploaded))) == "409 join_out_of_tolerance"
+  })
+}
+
+test "it goes on past a start that can't be fitted" {
+  with_satellite(() => {
+    release(still("00:00", "12:00"), `"span_seconds":3600,`)
+
+    // From 05:00, a span ends at 10:50, and is too short for the step of 10.5 minutes after 10:00.
+    var samples = crossing_at(7).filter(sample => reading(sample.time) is not "10:05" | "10:55")
+    for edit sample in samples {
+      if reading(sample.time) is "10:10" | "11:00" { sample.time += 30s }
+    }
+
+    expect refusal_of(post(samples, not_before("05:00"))) == "422 too_sparse"
+    expect summary(post(samples, not_before("04:00"))) == "06:00 to 16:00, skips 72 and 0"
+  })
+}
+
+test "it tries twelve starts in all" {
+  with_satellite(() => {
+    release(path_between(clock("00:00"), clock("00:00") + 30h, 5m, _ => on_x(26_000_000.0)))
+    expect summary(post(crossing_at(24, 32h), not_before("01:00")))
+      == "2040-01-02T00:00 to 2040-01-02T08:00, skips 288 and 0"
+    expect summary(post(crossing_at(26, 32h), not_before("01:00")))
+      == "02:00 to 2040-01-02T08:00, skips 24 and 0, join_out_of_tolerance"
+  })
+}
+
+test "it never passes over withdrawn time" {
+  with_half_day(() => {
+    first = post(crossing_at(8), not_before("01:00"))
+    expect summary(first) == "08:00 to 16:00, skips 96 and 0"
+    announced = post_maneuver(clock("04:30"), clock("05:00"))
+    expect officer().get(path_of(first)).text_at("status") == "voided"
+
+    again = post(crossing_at(8), not_before("01:00"))
+    expect summary(again) == "02:00 to 16:00, skips 24 and 0, join_out_of_tolerance"
+    expect maneuvers_of(path_of(again)) == "[{announced.body}]"
   })
 }
