@@ -121,7 +121,11 @@ fn upload(analyst: Analyst, request: Request, name: SatelliteName, given: Upload
   (fit, splice): (Fit, Splice?) = if given.splice is none {
     (request.compute(() => given.fit(satellite)), none)
   } else {
-    spliced = given.fit_spliced(request, name, satellite, now)
+    spliced = given.fit_spliced(request, name, satellite, now) catch e {
+      // The same splice may have been accepted earlier. Only `write` gives a retry that reply.
+      return database.write(request, analyst.caller, (_, _) => fail e)
+    }
+
     (spliced.fit, some(spliced.splice))
   }
 

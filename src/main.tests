@@ -47,7 +47,7 @@ test "a release that races a maneuver never brings back the withdrawn time" {
 test "an upload is refused if a maneuver is saved while it's being fitted" {
   with_satellite(() => {
     if each(false, true) { expect approve(upload_orbit(10, 14)).status() == 200 }
-    body = upload_body(orbit_samples(hours(12, 14)))
+    body = upload_body(orbit_samples(hours(12, 14)), each("", `"splice":{},`))
     listed = analyst().get("/satellites/G07/drafts").body
 
     // The upload reads the satellite while the maneuver waits for the disk, and is saved after it.

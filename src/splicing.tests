@@ -1,3 +1,4 @@
+import tasks
 import server/scenarios { Reply }
 import ./fixtures { circle, clock, on_x, rounded }
 import ./scenes {
@@ -281,5 +282,36 @@ test "it never passes over withdrawn time" {
     again = post(crossing_at(8), not_before("01:00"))
     expect summary(again) == "02:00 to 16:00, skips 24 and 0, join_out_of_tolerance"
     expect maneuvers_of(path_of(again)) == "[{announced.body}]"
+  })
+}
+
+test "a retry gets its first reply, even once there's nothing left to splice" {
+  with_half_day(() => {
+    body = upload_body(still("01:00", "09:00"), soon)
+    careful = analyst().with_header("idempotency-key", "update-1")
+    set_clock(clock("00:00"))
+    first = careful.post("/satellites/G07/drafts", body)
+    set_clock(clock("07:00"))
+    expect refusal_of(post_draft(body)) == "422 nothing_to_splice"
+    retry = careful.post("/satellites/G07/drafts", body)
+    expect retry.status() == 201 and retry.body == first.body
+  })
+}
+
+test "a splice that waits to be saved is stamped with the time that it was placed at" {
+  with_half_day(() => {
+    body = upload_body(still("01:00", "09:00"), soon)
+    set_clock(clock("01:44:58"))
+    scenarios.set_disk_fault(:slow(4s))
+    (_, uploaded) = tasks.all(
+      () => post_draft(body),
+      () => {
+        scenarios.wait(1s)
+        post_draft(body)
+      },
+    )
+
+    expect summary(uploaded) == "02:00 to 08:00, skips 12 and 12"
+    expect json.decode<Moment>(uploaded.json_at("uploaded.at")) <= clock("01:45")
   })
 }
