@@ -230,6 +230,22 @@ test "a drifting update waits for a handover where it joins, if that's all that'
   })
 }
 
+test "a borrowed position is held to the tolerance, so one that's far off stops the waiting" {
+  with_half_day(() => {
+    samples = crossing_at(10).map(sample => Sample { ..sample, time: sample.time + 1s })
+    expect summary(post(samples, not_before("01:00")))
+      .ends_with("skips 24 and 0, borrows 02:00, position_out_of_tolerance, join_out_of_tolerance")
+  })
+}
+
+test "a later start borrows a position of its own" {
+  with_half_day(() => {
+    samples = crossing_at(6).map(sample => Sample { ..sample, time: sample.time + 2m })
+    expect summary(post(samples, not_before("01:00")))
+      == "06:00 to 16:02, skips 72 and 0, borrows 06:00"
+  })
+}
+
 test "of two handovers where it joins, it takes the first" {
   with_half_day(() => {
     expect summary(post(crossing_at(7), not_before("01:00"))) == "06:00 to 16:00, skips 72 and 0"
