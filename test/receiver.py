@@ -62,17 +62,41 @@ def all_spans(satellite):
         query = f"&from={page['next']}"
 
 
-def publish(satellite, step, span_seconds, degree):
-    call("PUT", satellite, OFFICER, {"tolerance": TOLERANCE})
-    positions = [
-        {"time": timestamp(t), **{axis: round(meters, 3) for axis, meters in zip("xyz", orbit(t))}}
-        for t in range(0, MAX_POSITIONS * step, step)
-    ]
-    upload = {"positions": positions, "span_seconds": span_seconds, "degree": degree}
+def positions_at(times, shift_m=lambda seconds: 0):
+    def position_at(seconds):
+        x, y, z = orbit(seconds)
+        x += shift_m(seconds)
+        return {"time": timestamp(seconds), "x": round(x, 3), "y": round(y, 3), "z": round(z, 3)}
+
+    return [position_at(seconds) for seconds in times]
+
+
+def release(satellite, upload):
     draft = f"{satellite}/drafts/" + call("POST", f"{satellite}/drafts", ANALYST, upload)["id"]
     preview = call("GET", f"{draft}/preview", OFFICER)
     assert preview["problems"] == [], preview["problems"]
-    call("POST", f"{draft}/release", OFFICER, {"revision": preview["revision"]})
+    return call("POST", f"{draft}/release", OFFICER, {"revision": preview["revision"]})
+
+
+def publish(satellite, step, span_seconds, degree):
+    call("PUT", satellite, OFFICER, {"tolerance": TOLERANCE})
+    positions = positions_at(range(0, MAX_POSITIONS * step, step))
+    release(satellite, {"positions": positions, "span_seconds": span_seconds, "degree": degree})
+
+
+def splice_at_twelfth_start(satellite, step, span_seconds, degree):
+    """The update drifts, and only crosses the released orbit at the twelfth handover."""
+    publish(satellite, step, span_seconds, degree)
+    crossing = 12 * span_seconds
+    positions = positions_at(
+        range(span_seconds, span_seconds + MAX_POSITIONS * step, step),
+        lambda seconds: 0.1 * (crossing - seconds) / span_seconds,
+    )
+    upload = {"positions": positions, "span_seconds": span_seconds, "degree": degree, "splice": {}}
+    draft = release(satellite, upload)
+    assert seconds_of(draft["period"]["start"]) == crossing, draft
+    skipped = 11 * span_seconds // step
+    assert draft["splice"] == {"skipped_before": skipped, "skipped_after": 0, "borrowed": []}, draft
 
 
 def check_curves(satellite, last_second):
@@ -106,6 +130,8 @@ server = start_server()
 try:
     publish("/satellites/MOST-SPANS", step=10, span_seconds=40, degree=3)
     publish("/satellites/TOP-DEGREE", step=300, span_seconds=14_400, degree=20)
+    splice_at_twelfth_start("/satellites/MANY-SPLICED", step=10, span_seconds=50, degree=3)
+    splice_at_twelfth_start("/satellites/TOP-SPLICED", step=300, span_seconds=12_300, degree=20)
     server.kill()
     server.wait()
     server = start_server()
