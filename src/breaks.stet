@@ -6,7 +6,7 @@ import ./span { Span }
 import ./state { State }
 import ./timeline { Timeline, are_long, is_smooth, min_break, spans_never_overlap }
 
-spec fn is_stored(state: State, name: Str, timeline: Timeline) -> Bool {
+pub spec fn is_stored(state: State, name: Str, timeline: Timeline) -> Bool {
   rules.has_timeline(state, name, timeline) and rules.withdrawals_reach_span_ends(state, name)
 }
 
@@ -35,6 +35,12 @@ pub fn around(state: State, name: Str, timeline: Timeline, period: Period) -> Li
 
 // Whether a draft that starts at a time would neither split a span there nor leave a short break.
 pub fn can_start_at(state: State, name: Str, timeline: Timeline, time: Moment) -> Bool {
+  claim if is_stored(state, name, timeline) {
+    result
+      == not (rules.splits_span(state, name, time)
+        or rules.has_short_break_before(state, name, time))
+  }
+
   if is_inside_span(state, name, timeline, time) { return false }
   until = available_until(state, name, timeline, time) else return true
   until == time or time - until >= min_break
@@ -42,6 +48,12 @@ pub fn can_start_at(state: State, name: Str, timeline: Timeline, time: Moment) -
 
 // The same for a draft that ends there.
 pub fn can_end_at(state: State, name: Str, timeline: Timeline, time: Moment) -> Bool {
+  claim if is_stored(state, name, timeline) {
+    result
+      == not (rules.splits_span(state, name, time)
+        or rules.has_short_break_after(state, name, time))
+  }
+
   if is_inside_span(state, name, timeline, time) { return false }
   from = available_from(state, name, timeline, time) else return true
   from == time or from - time >= min_break
@@ -141,6 +153,19 @@ pub proof fn release_makes_no_jump(before: State, after: State, name: Str, perio
   require not rules.splits_span(before, name, period.start)
   require not rules.splits_span(before, name, period.end)
   claim rules.receivers_never_jump(before, after)
+
+  // With no break, a receiver is crossing a join.
+  prove every earlier: Span {
+    every later: Span {
+      every last: Moment {
+        every first: Moment {
+          if rules.hands_over(after, name, earlier, last, later, first) and first - last == 1us {
+            later.period.start == first and rules.has_join(after, name, earlier, later)
+          }
+        }
+      }
+    }
+  }
 }
 
 pub spec fn fills(before: State, after: State, name: Str, period: Period) -> Bool {

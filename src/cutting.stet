@@ -11,9 +11,22 @@ pub type Unfittable = too_few | out_of_order(Moment) | too_sparse(Period)
 // Each stretch ends at the last sample within `span_length` of its start. If what's left at the end
 // is too short for a curve, it's added to the stretch before it.
 pub fn cut(samples: [Sample], span_length: Duration, degree: Degree) -> List<Stretch> {
+  claim if succeeds {
+    result.first()?.period.start == samples[0].time
+      and result.last()?.period.end == samples[samples.size - 1].time
+  }
+
   check_count_and_order(samples, degree)
   var stretches = List<Stretch>(), first = 0
   while first < samples.size - 1 {
+    invariant 0 <= first < samples.size
+    invariant if stretches.is_empty() {
+      first == 0
+    } else {
+      stretches[0].period.start == samples[0].time
+        and stretches.last()?.period.end == samples[first].time
+    }
+
     rest = samples[first..]
     own = rest[..next_size(rest, span_length, degree)]
     period = Period { start: own[0].time, end: own[own.size - 1].time }

@@ -47,6 +47,12 @@ data Upload is Json {
 }
 
 fn Upload.prediction(self) -> Prediction {
+  claim result.samples.size == @positions.size
+  claim every i, given in @positions {
+    Sample { time, position: at } = result.samples[i]
+    time == given.time and identical((at.x, at.y, at.z), (given.x, given.y, given.z))
+  }
+
   Prediction {
     samples: @positions.map(at => Sample {
       time: at.time,

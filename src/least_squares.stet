@@ -14,6 +14,8 @@ const zero = Vector { x: 0.0, y: 0.0, z: 0.0 }
 
 // The curve that's closest to the samples, which have to be spread over the period.
 pub fn fit_free(period: Period, samples: [Sample], degree: Degree) -> Span {
+  claim result.period == period
+
   shapes = List.filled_by(degree + 1, k => single_term(k))
   improved(Span { period, coefficients: List.filled(degree + 1, zero) }, shapes, samples)
 }
@@ -26,6 +28,8 @@ pub fn fit_pinned(
   first: Motion,
   last: Motion,
 ) -> Span {
+  claim result.period == period
+
   var coefficients = hermite_cubic(period, first, last)
   coefficients.grow_to(degree + 1, zero)
   shapes = List.filled_by(degree - 3, k => flat_at_ends(k))

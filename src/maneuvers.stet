@@ -203,6 +203,7 @@ spec fn only_voids(before: State, after: State, name: Str, start: Moment) -> Boo
         and after.drafts.row(key) is some(draft)
         and draft.status is :voided
         and draft.period == was.period
+        and draft.splice == was.splice
         and after.open_fits.row(key) is none)
   }
 }

@@ -1,8 +1,9 @@
 // Finds the place for a splice among the released spans. It goes by times alone, and fits nothing.
 import ./breaks
 import ./period { Period }
+import ./rules
 import ./state { State }
-import ./timeline { Timeline }
+import ./timeline { Timeline, is_intact, spans_never_overlap }
 import ./tolerance { Sample }
 
 const max_starts = 12
@@ -16,6 +17,26 @@ pub fn widest_period(
   not_before: Moment,
   now: Moment,
 ) -> Period? {
+  // Rule 10, for whichever start is taken.
+  claim every period: Period {
+    if result is some(widest) and is_choice(timeline, widest, period) {
+      period.start >= not_before and period.start > max(now + 1m, timeline.changed_at)
+    }
+  }
+
+  claim every period: Period {
+    if breaks.is_stored(state, name, timeline)
+        and result is some(widest)
+        and is_choice(timeline, widest, period) {
+      not rules.splits_span(state, name, period.start)
+        and not rules.splits_span(state, name, period.end)
+        and not rules.leaves_short_break(state, name, period)
+    }
+  }
+
+  claim if result is some(widest) { is_anchored(timeline, samples, widest) }
+
+  proof intact_spans_can_be_joined(state, name, timeline)
   start = try earliest_start(state, name, timeline, samples, not_before, now)
   end = try latest_end(state, name, timeline, samples)
   if start < end { Period { start, end } } else { none }
@@ -60,6 +81,10 @@ fn latest_end(state: State, name: Str, timeline: Timeline, samples: [Sample]) ->
 // The handovers that a splice may wait for, if it doesn't join well at the start of its widest
 // period.
 pub fn later_starts(timeline: Timeline, widest: Period) -> List<Moment> {
+  claim every start in result {
+    widest.start < start < widest.end and is_handover(timeline, start)
+  }
+
   var starts = List<Moment>(), reached = widest.start
   first = timeline.spans.partition_point(span => span.period.start < widest.start)
   for span in timeline.spans[first..].first_items(max_starts - 1) {
@@ -70,4 +95,41 @@ pub fn later_starts(timeline: Timeline, widest: Period) -> List<Moment> {
   }
 
   starts
+}
+
+// A draft that meets either end of an intact span splits nothing there, and leaves no break.
+proof fn intact_spans_can_be_joined(state: State, name: Str, timeline: Timeline) {
+  claim every span in timeline.spans {
+    Period { start, end } = span.period
+    if breaks.is_stored(state, name, timeline) and is_intact(timeline, span) {
+      not rules.splits_span(state, name, start)
+        and not rules.splits_span(state, name, end)
+        and rules.is_available(state, name, start)
+        and rules.is_available(state, name, end - 1us)
+    }
+  }
+
+  spans_never_overlap(timeline)
+}
+
+// The terms that the claims use.
+
+pub spec fn is_handover(timeline: Timeline, time: Moment) -> Bool {
+  any span in timeline.spans { span.period.end == time and is_intact(timeline, span) }
+}
+
+// Each end has a sample, or a span to borrow one from.
+pub spec fn is_anchored(timeline: Timeline, samples: [Sample], period: Period) -> Bool {
+  Period { start, end } = period
+  can_rejoin = any span in timeline.spans { span.period.start == end and is_intact(timeline, span) }
+  (is_handover(timeline, start) or any sample in samples { sample.time == start })
+    and (can_rejoin or any sample in samples { sample.time == end })
+}
+
+// The widest period, or the rest of it from a handover on.
+pub spec fn is_choice(timeline: Timeline, widest: Period, period: Period) -> Bool {
+  period == widest
+    or (period.end == widest.end
+      and period.start > widest.start
+      and is_handover(timeline, period.start))
 }

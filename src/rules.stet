@@ -48,12 +48,18 @@ pub spec fn splits_span(state: State, name: Str, time: Moment) -> Bool {
 // Whether the time just beyond one of a period's ends is unavailable, but for less than a minute.
 pub spec fn leaves_short_break(state: State, name: Str, period: Period) -> Bool {
   Period { start, end } = period
-  at_start = not is_available(state, name, start - 1us)
+  (has_short_break_before(state, name, start) and not splits_span(state, name, start))
+    or (has_short_break_after(state, name, end) and not splits_span(state, name, end))
+}
+
+pub spec fn has_short_break_before(state: State, name: Str, start: Moment) -> Bool {
+  not is_available(state, name, start - 1us)
     and any time: Moment { 0s < start - time <= 1m and is_available(state, name, time) }
-  at_end = not is_available(state, name, end)
+}
+
+pub spec fn has_short_break_after(state: State, name: Str, end: Moment) -> Bool {
+  not is_available(state, name, end)
     and any time: Moment { 0s < time - end < 1m and is_available(state, name, time) }
-  (at_start and not splits_span(state, name, start))
-    or (at_end and not splits_span(state, name, end))
 }
 
 // A span counts as begun a minute early, which leaves time for a change to be saved. The
@@ -249,11 +255,12 @@ pub spec fn spans_come_from_releases(before: State, after: State) -> Bool {
   }
 }
 
-// A draft keeps the period, positions and curves that it was uploaded with.
+// A draft keeps the period, splice, positions and curves that it was uploaded with.
 pub spec fn drafts_are_fixed(before: State, after: State) -> Bool {
   every key: (Text, Text) {
     if before.drafts.row(key) is some(draft) {
       after.drafts.row(key)?.period == draft.period
+        and after.drafts.row(key)?.splice == draft.splice
         and (after.open_fits.row(key) is none
           or identical(after.open_fits.row(key), before.open_fits.row(key)))
     }

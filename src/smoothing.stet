@@ -22,6 +22,12 @@ pub fn propose(
   // No supplied position is dropped, so a release checks them all.
   claim if succeeds { identical(result.samples, prediction.samples) }
 
+  // It runs from the first of them to the last.
+  claim if succeeds {
+    prediction.samples.first()?.time == result.period().start
+      and prediction.samples.last()?.time == result.period().end
+  }
+
   Prediction { samples, span_length, degree } = prediction
   stretches = cutting.cut(samples, span_length, degree)
   alone = stretches.map(stretch => least_squares.fit_free(stretch.period, stretch.samples, degree))

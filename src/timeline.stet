@@ -317,6 +317,8 @@ pub fn Timeline.usable_until(self, period: Period) -> Moment {
 }
 
 pub fn Timeline.is_usable_to_end(self, span: Span) -> Bool {
+  claim result == is_intact(self, span)
+
   @usable_until(span.period) == span.period.end
 }
 
@@ -352,6 +354,13 @@ pub spec fn keeps_begun(before: Timeline, after: Timeline, now: Moment) -> Bool 
 
 pub spec fn is_withdrawn(withdrawals: [Withdrawal], time: Moment) -> Bool {
   any gone in withdrawals { gone.period.start <= time < gone.period.end }
+}
+
+// No maneuver has cut the span short.
+pub spec fn is_intact(timeline: Timeline, span: Span) -> Bool {
+  every time: Moment {
+    if span.period.has(time) { not is_withdrawn(timeline.withdrawals, time) }
+  }
 }
 
 pub spec fn is_withdrawn_by(withdrawals: [Withdrawal], maneuver: Str, time: Moment) -> Bool {
