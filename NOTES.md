@@ -1,6 +1,10 @@
 # Notes
 
 ## Open questions about the spec
+- **Should a splice wait for a better join if only a borrowed position spoils its fit?** By the ticket
+  it doesn't. That position is on the old curve, so if the update is well off there, the earliest draft
+  also has `position_out_of_tolerance`, and is kept. The same update with positions on the handovers
+  would wait, and might be released. For now, send it again with a later `not_before`.
 - **May a splice end at the start of a span that a maneuver has cut short?** The ticket's rule for the
   end allows it, as the span is available there, but rule 11 forbids borrowing from it. So it's an end
   only if a position was supplied for that time. This can only come up after the clock is set back.

@@ -27,16 +27,28 @@ Register a satellite, and upload six hours of a circular orbit:
     as() { token=$1; shift; curl -s -H "authorization: Bearer $token" "$@"; }
     as $OFFICER -X PUT $sat --json '{"tolerance":
       {"position_m": 0.05, "join_position_m": 0.001, "join_velocity_m_per_s": 0.0001}}'
-    id=$(python3 -c 'import json, math; print(json.dumps({"positions": [
+    orbit() { python3 -c 'import json, math, sys; print(json.dumps([
       {"time": f"2040-01-01T{m // 60:02}:{m % 60:02}:00Z",
        "x": 26.56e6 * math.cos(m / 114.3), "y": 26.56e6 * math.sin(m / 114.3), "z": 0}
-      for m in range(0, 361, 5)]}))' | as $ANALYST $sat/drafts --json @- | cut -d'"' -f4)
+      for m in range(int(sys.argv[1]), int(sys.argv[2]) + 1, 5)]))' "$@"; }
+    upload() { as $ANALYST $sat/drafts --json "$1" | cut -d'"' -f4; }
+    id=$(upload '{"positions": '"$(orbit 0 360)"'}')
 
-Preview it, release it and fetch it. Then announce a maneuver:
+Preview it, release it and fetch it:
 
     as $OFFICER $sat/drafts/$id/preview
     as $OFFICER $sat/drafts/$id/release --json '{"revision": 1}'
     curl -s $sat/spans
+
+For a routine update, send the whole of the new prediction with `splice`, and the service finds its
+place. This one runs from 01:02 to 09:02, and takes over at 02:00, where a released span ends:
+
+    id=$(upload '{"splice": {}, "positions": '"$(orbit 62 542)"'}')
+    as $OFFICER $sat/drafts/$id/preview
+    as $OFFICER $sat/drafts/$id/release --json '{"revision": 2}'
+
+Then announce a maneuver:
+
     as $OFFICER $sat/maneuvers --json '{"start": "2040-01-01T03:00:00Z"}'
     curl -s "$sat/position?at=2040-01-01T03:30:00Z"
 
@@ -51,7 +63,7 @@ Times are RFC 3339, and a period includes its start but not its end.
 | `PUT /satellites/NAME` | officer | Registers one, or changes its `tolerance` |
 | `GET /spans?from=&limit=` | anyone | Gives the `spans` and the withdrawn periods (`unavailable`) from a time on, by default now. Pass `next` as `from` for more. A page has 100 spans, or up to 1,000 |
 | `GET /position?at=` | anyone | Its `status` is `available`, with a position and a velocity, or `unavailable`, with the reason `withdrawn` or `not_released` |
-| `POST /drafts` | analyst | Fits `positions`, with an optional `span_seconds` (7200) and `degree` (10, from 3 to 20) |
+| `POST /drafts` | analyst | Fits `positions`, with an optional `span_seconds` (7200), `degree` (10, from 3 to 20) and `splice` |
 | `GET /drafts?cursor=`, `GET /drafts/ID` | either role | Shows drafts, which are `open`, `released`, `discarded` or `voided` |
 | `DELETE /drafts/ID` | either role | Discards an open draft |
 | `GET /drafts/ID/preview` | either role | Shows each span's errors, each join, what it replaces, the gaps that it leaves, the `maneuvers` that bear on it, and the `problems` that would refuse it |
@@ -62,15 +74,36 @@ Times are RFC 3339, and a period includes its start but not its end.
 A refusal is `{"error": CODE, "message": …}`. A write can be retried safely with an `idempotency-key`
 header. If `revision` changes between two pages of spans, start again.
 
-**Uploading.** A draft runs from its first position to its last. So to continue or replace released
-spans, put those two on their boundaries. It has to be released over a minute before it starts. Each
-span ends at the last position within `span_seconds`. An end that has too few positions for a curve, or
-is under 1/(degree + 1) of the span before it, is added to that span. Positions have to be in order,
-and at most 1/N of their span apart, where N is the greater of degree + 1 and degree² / 10, rounded up.
-That's 11 at degree 10, 15 at degree 12 and 40 at degree 20. Sparser ones get 422 `too_sparse`, and the
-same N decides whether an end has too few. Only the supplied positions are measured against the
-tolerance. An upload has up to 50,000 of them in 16 MiB, with coordinates up to 10^10 m. A satellite has
-up to 50 open drafts, and 20,000 spans that haven't ended.
+**Uploading.** Without `splice`, a draft runs from its first position to its last. So to continue or
+replace released spans, put those two on their boundaries. It has to be released over a minute before
+it starts. Each span ends at the last position within `span_seconds`. An end that has too few positions
+for a curve, or is under 1/(degree + 1) of the span before it, is added to that span. Positions have to
+be in order, and at most 1/N of their span apart, where N is the greater of degree + 1 and degree² /
+10, rounded up. That's 11 at degree 10, 15 at degree 12 and 40 at degree 20. Sparser ones get 422
+`too_sparse`, and the same N decides whether an end has too few. Only the supplied positions are
+measured against the tolerance. An upload has up to 50,000 of them in 16 MiB, with coordinates up to
+10^10 m. A satellite has up to 50 open drafts, and 20,000 spans that haven't ended.
+
+**Splicing.** With `"splice": {"not_before": TIME}`, the service chooses the draft's period. With
+`"splice": {}`, that time is 15 minutes after the upload. A *handover* is the end of a released span
+that's usable to its end, and a position is *free* if it isn't strictly inside a released span.
+- The start is the earliest handover, or free position with no short break before it, that's at or
+  after `not_before` and doesn't count as begun. A handover may be before the first position by up to
+  the time between the first two.
+- The end is the latest start of a released span that's usable to its end, or free position with no
+  short break after it. That start may be after the last position by up to the time between the last
+  two.
+- Positions outside that period are *skipped*. Where an end has no position, one is *borrowed* from the
+  released curve. It counts as supplied, even for the tolerance, but not against the 50,000.
+- If the draft's only problem would be `join_out_of_tolerance`, the later handovers are tried in order,
+  up to 12 starts in all, and never past unavailable time. The first with no problem is taken.
+  Otherwise the earliest draft is kept for the officer to see. **An update that's too far off at every
+  handover still can't be released.**
+- The whole upload can get 422 `too_few_positions` or `out_of_order`, and then `nothing_to_splice` if
+  there's no start before an end. Then the earliest draft can get `too_few_positions` or `too_sparse`.
+
+A spliced draft has `"splice": {"skipped_before": COUNT, "skipped_after": COUNT, "borrowed": [TIMES]}`
+in its preview and wherever it's shown. It's placed once, at the upload, and is then an ordinary draft.
 
 **Breaks.** A break is the unavailable time, withdrawn or never released, between an end of a draft
 and the nearest available time beyond it. One that's under 60 seconds is the problem `break_too_short`,
@@ -98,7 +131,7 @@ exact terms.
   change that takes over a minute to save. If the clock is set back by more than a minute, it still
   holds up to the satellite's last release or withdrawal, but not for a span that began after that.
 - A span goes out only when its draft is released, and a draft is released only if its curves are
-  within tolerance of every position in it. A draft's curves and positions never change.
+  within tolerance of every position in it. A draft's curves, positions and `splice` never change.
 - Wherever a receiver goes from one span to the next, and a release has just given it either of them,
   they join within tolerance or at least a minute is unavailable between them. This says nothing of a
   short break that was already there, or that a maneuver leaves.
@@ -122,8 +155,14 @@ exact terms.
   accepted unless it starts in the past. Either can still fail if it can't be saved.
 - A preview lists every maneuver whose withdrawn time its release would bring back. Which others it
   lists, and their order, are only tested.
-- A fit keeps every uploaded position. It's saved whole, and only if the satellite's revision is still
-  the one that the upload read. That the upload reads it before fitting is only tested.
+- Without `splice`, a fit keeps every uploaded position. A splice keeps every one from its start to
+  its end, inclusive, and counts those before and after. Any other position in it is from the curve of a
+  span that no maneuver has cut short.
+- Whichever start a splice takes, it isn't before `not_before`. When it's placed, it hasn't begun,
+  splits no span and leaves no short break. That it takes the right start and end, or finds any, is only
+  tested. So is that the route passes on the positions, the times, the place and the counts as they are.
+- A fit is saved whole, and only if the satellite's revision is still the one that the upload read.
+  That the upload reads it before fitting is only tested.
 
 **Where the proofs stop.** They take the store library at its word, and say nothing of a request that
 panics. They hold for data that the routes have saved, starting from none, and aren't tested against
@@ -134,10 +173,11 @@ position or measures an error or a jump.
 **Checked on every write,** and not proved: only an officer changes a satellite or its ended spans.
 
 **Only tested:** the cutting and the fit, that a valid upload is accepted, sign-in and roles, the
-preview's figures, paging of drafts and maneuvers, races, crashes and retries. src/model.tests
-compares the server with a plain model, through restarts and changes of the clock. src/begun.tests
-races changes with the start of a span. src/breaks.tests compares a preview's short break with what
-subscribers are told. test/receiver.py sends the largest uploads to the built server, and compares its
-curves with the true orbit. Between the supplied positions, blending is tested to add no more than
-about the tolerance to a curve's error, and the thinnest upload of a smooth orbit in millimeters to
-stay within 5 cm. Nothing bounds that error for other positions.
+preview's figures, paging of drafts and maneuvers, races, crashes and retries. src/model.tests compares
+the server with a plain model, through restarts and changes of the clock. src/begun.tests races changes
+with the start of a span. src/breaks.tests compares a preview's short break with what subscribers are
+told. src/placement.tests compares a splice's possible starts and its end with a plain model.
+test/receiver.py sends the largest uploads to the built server, including splices that try 12 starts,
+and compares its curves with the true orbit. Between the supplied positions, blending is tested to add
+no more than about the tolerance to a curve's error, and the thinnest upload of a smooth orbit in
+millimeters to stay within 5 cm. Nothing bounds that error for other positions.
