@@ -19,7 +19,6 @@ pub fn cut(samples: [Sample], span_length: Duration, degree: Degree) -> List<Str
   check_count_and_order(samples, degree)
   var stretches = List<Stretch>(), first = 0
   while first < samples.size - 1 {
-    invariant 0 <= first < samples.size
     invariant if stretches.is_empty() {
       first == 0
     } else {
