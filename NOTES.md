@@ -1,17 +1,11 @@
 # Notes
 
 ## Open questions about the spec
-- **Should a splice wait for a better join if only a borrowed position spoils its fit?** By the ticket
-  it doesn't. That position is on the old curve, so if the update is well off there, the earliest draft
-  also has `position_out_of_tolerance`, and is kept. The same update with positions on the handovers
-  would wait, and might be released. For now, send it again with a later `not_before`.
-- **May a splice end at the start of a span that a maneuver has cut short?** The ticket's rule for the
-  end allows it, as the span is available there, but rule 11 forbids borrowing from it. So it's an end
-  only if a position was supplied for that time. This can only come up after the clock is set back.
-- **What's the time of an upload that takes seconds to fit?** For a splice, it's the moment at which
-  its place is looked for, just before the fit. Its `uploaded.at` is that moment, and rule 10 and the
-  default `not_before` go by it. So a draft that starts barely a minute ahead may have begun by the time
-  it's saved. Other drafts are stamped when they're saved.
+- **May a discarded draft be restored after a maneuver that it reaches past?** The ticket names only
+  another discard as ending its chance. But it was uploaded before the maneuver was announced, so rule
+  6 forbids it: its release would publish the orbit without the burn. So a maneuver that would have
+  voided it, had it been open, ends its chance. It's still shown as `discarded`, and gets
+  `not_restorable`. One that ends by the maneuver's start can still be restored.
 
 ## Decided by the owner
 - **What if a maneuver starts inside a span that has begun?** That span can't be rewritten, yet it
@@ -41,6 +35,13 @@
 - **Who may subscribe?** Anyone who can reach the service. Only staff sign in.
 - **Which frame and time scale?** Meters in any one Cartesian frame, and UTC with every day 86,400
   seconds long. Nothing is converted, and leap seconds aren't allowed for.
+- **Should a splice wait for a better join if only a borrowed position spoils its fit?** No. The
+  earliest draft is kept, with `position_out_of_tolerance`, and the analyst can try a later `not_before`.
+- **May a splice end at the start of a span that a maneuver has cut short?** Only if a position was
+  supplied for that time, since none is borrowed from such a span.
+- **What's the time of an upload that takes seconds to fit?** For a splice, it's when it's placed, just
+  before the fit. Its `uploaded.at`, rule 10 and the default `not_before` go by that, so it may have
+  begun by the time it's saved. Other drafts are stamped when they're saved.
 
 ## Rules that must always hold
 1. I'm never given two spans of one satellite for the same moment.
@@ -57,6 +58,9 @@
 10. A spliced draft never starts before `not_before`. As things stand at its upload, it hasn't begun,
     splits no span and leaves no short break.
 11. No position is ever borrowed from a span that a maneuver has cut short.
+12. A restored draft has exactly the positions and curves that it had at its upload.
+13. Discarding and restoring never change what subscribers get.
+14. A released or voided draft never changes.
 
 ## Other rules
 - A draft that starts within a minute can't be released, even into time that has no span.
@@ -82,7 +86,9 @@
   prediction again.
 - Withdrawn time that's never replaced stays withdrawn, even once it's past. Ended spans are kept for
   good.
-- A closed draft keeps who uploaded and closed it, but not its positions or its preview.
+- A closed draft keeps who uploaded and closed it, and has no preview. Its positions are kept only
+  while it can be restored. Once it's restored, it doesn't show who discarded or restored it.
+- A draft can be restored even if it has begun, though it then can't be released.
 - A maneuver keeps a span that starts within a minute, as it does one that has begun.
 - If the clock is set back, time up to a satellite's last release or withdrawal still counts as begun.
   A maneuver withdraws the spans in that time too, though nothing can replace them.

@@ -99,6 +99,8 @@ that's usable to its end, and a position is *free* if it isn't strictly inside a
   up to 12 starts in all, and never past unavailable time. The first with no problem is taken.
   Otherwise the earliest draft is kept for the officer to see. **An update that's too far off at every
   handover still can't be released.**
+- A borrowed position that's out of tolerance stops that waiting, since the draft then has
+  `position_out_of_tolerance` too. If that happens, send the update again with a later `not_before`.
 - The whole upload can get 422 `too_few_positions` or `out_of_order`, and then `nothing_to_splice` if
   there's no start before an end. Then the earliest draft can get `too_few_positions` or `too_sparse`.
 
