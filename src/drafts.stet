@@ -141,8 +141,8 @@ fn upload(analyst: Analyst, request: Request, name: SatelliteName, given: Upload
     // The fit is saved whole, since a release only checks the positions that it finds there.
     claim if succeeds {
       any id: Text {
-        (old state).open_fits.row((name, id)) is none
-          and state.open_fits.row((name, id)) is some(saved)
+        (old state).fits.row((name, id)) is none
+          and state.fits.row((name, id)) is some(saved)
           and identical(saved, fit)
       }
     }
@@ -155,7 +155,7 @@ fn upload(analyst: Analyst, request: Request, name: SatelliteName, given: Upload
       )
     }
 
-    if state.open_fits.count_under(name) >= max_open_drafts {
+    if state.fits.count_under(name) >= max_open_drafts {
       fail error.conflict(
         "a satellite can have {max_open_drafts} open drafts",
         code: "too_many_drafts",
@@ -167,7 +167,7 @@ fn upload(analyst: Analyst, request: Request, name: SatelliteName, given: Upload
     id = tx.new_id()
     draft = Draft { period: fit.period(), uploaded, splice }
     state.drafts.insert((name, id), draft)
-    state.open_fits.insert((name, id), fit)
+    state.fits.insert((name, id), fit)
     Created(view(id, draft)).respond()
   })
 }

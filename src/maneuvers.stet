@@ -167,22 +167,22 @@ fn void_drafts(edit state: State, name: Str, start: Moment, stamp: Stamp) {
   claim only_voids(old state, state, name, start)
   claim if succeeds {
     every id: Text {
-      if state.open_fits.row((name, id)) is not none {
+      if state.fits.row((name, id)) is not none {
         state.drafts.row((name, id)) is some(draft) and draft.period.end <= start
       }
     }
   }
 
-  keys = state.open_fits.all().under(name).keys()
+  keys = state.fits.all().under(name).keys()
   for done, (_, id) in keys {
     invariant every other: Text {
-      if state.open_fits.row((name, other)) is not none {
+      if state.fits.row((name, other)) is not none {
         (any i in done..keys.size { keys[i].1 == other })
           or (state.drafts.row((name, other)) is some(draft) and draft.period.end <= start)
       }
     }
 
-    invariant every i in done..keys.size { state.open_fits.row(keys[i]) is not none }
+    invariant every i in done..keys.size { state.fits.row(keys[i]) is not none }
 
     if state.open_draft(name, id).period.end > start {
       _ = state.close_draft(name, id, :voided, stamp)
@@ -194,7 +194,7 @@ fn void_drafts(edit state: State, name: Str, start: Moment, stamp: Stamp) {
 spec fn only_voids(before: State, after: State, name: Str, start: Moment) -> Bool {
   every key: (Text, Text) {
     is_unchanged = identical(after.drafts.row(key), before.drafts.row(key))
-      and identical(after.open_fits.row(key), before.open_fits.row(key))
+      and identical(after.fits.row(key), before.fits.row(key))
     is_unchanged
       or (key.0 == name
         and before.drafts.row(key) is some(was)
@@ -204,7 +204,7 @@ spec fn only_voids(before: State, after: State, name: Str, start: Moment) -> Boo
         and draft.status is :voided
         and draft.period == was.period
         and draft.splice == was.splice
-        and after.open_fits.row(key) is none)
+        and after.fits.row(key) is none)
   }
 }
 

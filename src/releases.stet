@@ -41,7 +41,7 @@ fn preview(_: SignedIn<Text>, request: Request, name: SatelliteName, id: Str) ->
     claim every maneuver: Text {
       every time: Moment {
         if succeeds
-            and state.open_fits.row((name, id)) is some(offered)
+            and state.fits.row((name, id)) is some(offered)
             and offered.period().has(time)
             and state.maneuvers.row((name, maneuver)) is not none
             and rules.withholds_for(state, name, maneuver, time) {
@@ -86,7 +86,7 @@ fn release(
     // A draft that meets the rules isn't turned down.
     claim if rules.is_valid(old state) {
       succeeds
-        == ((old state).open_fits.row((name, id)) is some(offered)
+        == ((old state).fits.row((name, id)) is some(offered)
           and (old state).satellites.row(name) is some(current)
           and current.revision == approval.revision
           and is_releasable(current.timeline, offered, current.tolerance, tx.now)

@@ -184,9 +184,9 @@ pub spec fn withdrawals_reach_span_ends(state: State, name: Str) -> Bool {
 pub spec fn fits_match_drafts(state: State) -> Bool {
   every key: (Text, Text) {
     if state.drafts.row(key) is some(draft) and draft.status is :open {
-      state.open_fits.row(key) is some(fit) and has_period(fit, draft.period)
+      state.fits.row(key) is some(fit) and has_period(fit, draft.period)
     } else {
-      state.open_fits.row(key) is none
+      state.fits.row(key) is none
     }
   }
 }
@@ -231,7 +231,7 @@ pub spec fn releases_are_within_tolerance(before: State, after: State) -> Bool {
   every name: Text {
     every id: Text {
       if releases(before, after, name, id) {
-        before.open_fits.row((name, id)) is some(fit)
+        before.fits.row((name, id)) is some(fit)
           and before.satellites.row(name) is some(satellite)
           and fit.is_within(satellite.tolerance)
           and every span in fit.spans { publishes(after, name, span) }
@@ -247,7 +247,7 @@ pub spec fn spans_come_from_releases(before: State, after: State) -> Bool {
       if publishes(after, name, span) and not publishes(before, name, span) {
         any id: Text {
           releases(before, after, name, id)
-            and before.open_fits.row((name, id)) is some(fit)
+            and before.fits.row((name, id)) is some(fit)
             and includes(fit.spans, span)
         }
       }
@@ -261,8 +261,7 @@ pub spec fn drafts_are_fixed(before: State, after: State) -> Bool {
     if before.drafts.row(key) is some(draft) {
       after.drafts.row(key)?.period == draft.period
         and after.drafts.row(key)?.splice == draft.splice
-        and (after.open_fits.row(key) is none
-          or identical(after.open_fits.row(key), before.open_fits.row(key)))
+        and (after.fits.row(key) is none or identical(after.fits.row(key), before.fits.row(key)))
     }
   }
 }
@@ -333,7 +332,7 @@ pub spec fn withdrawals_last_until_replaced(before: State, after: State, now: Mo
 
       is_replaced = any id: Text {
         releases(before, after, name, id)
-          and before.open_fits.row((name, id)) is some(fit)
+          and before.fits.row((name, id)) is some(fit)
           and fit.period().has(time)
       }
 
@@ -368,7 +367,7 @@ pub spec fn no_span_is_lost(before: State, after: State) -> Bool {
         any id: Text {
           (announced(before, after, name, id) is some(plan) and touches(plan, span))
             or (releases(before, after, name, id)
-              and before.open_fits.row((name, id)) is some(fit)
+              and before.fits.row((name, id)) is some(fit)
               and fit.period().covers(span.period))
         }
       }

@@ -66,11 +66,11 @@ pub type State {
   pub satellites: store.Table<Text, Satellite> = store.Table(),
   pub ended_spans: Archive = store.Table(),
   pub drafts: store.Table<(Text, Text), Draft> = store.Table(),
-  pub open_fits: store.Table<(Text, Text), Fit> = store.Table(),  // kept until its draft is closed
+  pub fits: store.Table<(Text, Text), Fit> = store.Table(),  // kept until its draft is closed
   pub maneuvers: store.Table<(Text, Text), Maneuver> = store.Table(),
 }
 
-pub State is store.Tables
+pub State is store.Tables { fits as "open_fits" }
 
 pub const database = saved_state.Database<State>.new()
 
@@ -226,7 +226,7 @@ pub fn State.open_draft(self, name: Str, id: Str) -> Draft {
 
 pub fn State.open_fit(self, name: Str, id: Str) -> Fit {
   _ = @open_draft(name, id)
-  @open_fits.get((name, id)) else panic("an open draft has its fit")
+  @fits.get((name, id)) else panic("an open draft has its fit")
 }
 
 pub fn State.close_draft(
@@ -238,7 +238,7 @@ pub fn State.close_draft(
 ) -> Draft {
   draft = Draft { ..@open_draft(name, id), status, closed: stamp }
   @drafts.put((name, id), draft)
-  @open_fits.remove((name, id))
+  @fits.remove((name, id))
   draft
 }
 
@@ -249,7 +249,7 @@ fn State.has_span(self, name: Str, span: Span) -> Bool {
 
 pub State is saved_state.Stored {
   fn rules(before: State, after: State, edit tx: Tx) {
-    State { satellites, ended_spans, drafts, open_fits: _, maneuvers: _ } = after
+    State { satellites, ended_spans, drafts, fits: _, maneuvers: _ } = after
 
     by_officer = tx.role == access.officer_role
       or (satellites.all_changes(before.satellites, (_, _, _) => false)
