@@ -155,7 +155,7 @@ fn upload(analyst: Analyst, request: Request, name: SatelliteName, given: Upload
       )
     }
 
-    if state.fits.count_under(name) >= max_open_drafts {
+    if state.count_open_drafts(name) >= max_open_drafts {
       fail error.conflict(
         "a satellite can have {max_open_drafts} open drafts",
         code: "too_many_drafts",
@@ -205,7 +205,7 @@ fn list(_: SignedIn<Text>, request: Request, name: SatelliteName, paging: Paging
 }
 
 fn show(_: SignedIn<Text>, request: Request, name: SatelliteName, id: Str) -> DraftView {
-  view(id, error.found(database.read(request, state => state.drafts.get((name, id)))))
+  view(id, database.read(request, state => state.draft(name, id)))
 }
 
 fn discard(staff: SignedIn<Text>, request: Request, name: SatelliteName, id: Str) -> Response {

@@ -1,8 +1,8 @@
 import server/scenarios { Reply, anonymous }
-import ./fixtures { circle, clock, hours, orbit_samples, rounded }
+import ./fixtures { circle, clock, hour, hours, orbit_samples, rounded }
 import ./scenes {
-  analyst, approve, fetch_spans, officer, path_of, position_at, post_draft, refusal_of, register,
-  upload_body, upload_orbit, with_satellite,
+  analyst, approve, fetch_spans, officer, path_of, position_at, post_draft, post_maneuver,
+  refusal_of, register, upload_body, upload_orbit, with_satellite,
 }
 
 with scenarios
@@ -122,5 +122,19 @@ test "a satellite has room for fifty open drafts" {
     expect refusal_of(post_draft(body)) == "409 too_many_drafts"
     _ = officer().delete(paths[0])
     expect post_draft(body).status() == 201
+  })
+}
+
+fn stored_fit_count() -> Int { scenarios.stored_rows("open_fits").size }
+
+test "only the last discarded draft keeps its positions, until it reaches past a maneuver" {
+  with_satellite(() => {
+    for end in [16, 14, 12] {
+      expect analyst().delete(upload_orbit(10, end)).status() == 204
+      expect stored_fit_count() == 1
+    }
+
+    expect post_maneuver(hour(12)).status() == 201 and stored_fit_count() == 1
+    expect post_maneuver(hour(11)).status() == 201 and stored_fit_count() == 0
   })
 }

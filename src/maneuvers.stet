@@ -162,6 +162,7 @@ fn affected_period(state: State, name: Str, timeline: Timeline, plan: Plan) -> P
 }
 
 // An open draft may have been predicted without the maneuver, so it can't cover the time after it.
+// Nor can one that's restored later (rule 6).
 fn void_drafts(edit state: State, name: Str, start: Moment, stamp: Stamp) {
   claim if rules.fits_match_drafts(old state) { succeeds and rules.fits_match_drafts(state) }
   claim only_voids(old state, state, name, start)
@@ -184,7 +185,10 @@ fn void_drafts(edit state: State, name: Str, start: Moment, stamp: Stamp) {
 
     invariant every i in done..keys.size { state.fits.row(keys[i]) is not none }
 
-    if state.open_draft(name, id).period.end > start {
+    if state.draft(name, id).period.end <= start { continue }
+    if state.is_restorable(name, id) {
+      state.forget_restorable(name)
+    } else {
       _ = state.close_draft(name, id, :voided, stamp)
     }
   }

@@ -66,8 +66,12 @@ pub type State {
   pub satellites: store.Table<Text, Satellite> = store.Table(),
   pub ended_spans: Archive = store.Table(),
   pub drafts: store.Table<(Text, Text), Draft> = store.Table(),
-  pub fits: store.Table<(Text, Text), Fit> = store.Table(),  // kept until its draft is closed
+  pub fits: store.Table<(Text, Text), Fit> = store.Table(),  // of open and restorable drafts
   pub maneuvers: store.Table<(Text, Text), Maneuver> = store.Table(),
+
+  // The id of the discarded draft that can still be restored. Its fit stays in `fits`, so that a
+  // discard is small enough to be saved when the disk is full.
+  pub restorable: store.Table<Text, Text> = store.Table(),
 }
 
 pub State is store.Tables { fits as "open_fits" }
@@ -215,8 +219,16 @@ pub fn State.last_archived_by(self, name: Str, time: Moment) -> Span? {
   @ended_spans.get(try keys.first())
 }
 
+pub fn State.draft(self, name: Str, id: Str) -> Draft { error.found(@drafts.get((name, id))) }
+
+pub fn State.is_restorable(self, name: Str, id: Str) -> Bool { @restorable.get(name) == id }
+
+pub fn State.count_open_drafts(self, name: Str) -> Int {
+  @fits.count_under(name) - if @restorable.has(name) { 1 } else { 0 }
+}
+
 pub fn State.open_draft(self, name: Str, id: Str) -> Draft {
-  draft = error.found(@drafts.get((name, id)))
+  draft = @draft(name, id)
   if draft.status is not :open {
     fail error.conflict("the draft was {draft.status}", code: "draft_closed")
   }
@@ -238,8 +250,21 @@ pub fn State.close_draft(
 ) -> Draft {
   draft = Draft { ..@open_draft(name, id), status, closed: stamp }
   @drafts.put((name, id), draft)
-  @fits.remove((name, id))
+  if status is :discarded {
+    @forget_restorable(name)
+    @restorable.put(name, id)
+  } else {
+    @fits.remove((name, id))
+  }
+
   draft
+}
+
+// Leaves a satellite's restorable draft discarded for good, if it has one.
+pub fn State.forget_restorable(edit self, name: Str) {
+  id = @restorable.get(name) else return
+  @fits.remove((name, id))
+  @restorable.remove(name)
 }
 
 fn State.has_span(self, name: Str, span: Span) -> Bool {
@@ -249,7 +274,7 @@ fn State.has_span(self, name: Str, span: Span) -> Bool {
 
 pub State is saved_state.Stored {
   fn rules(before: State, after: State, edit tx: Tx) {
-    State { satellites, ended_spans, drafts, fits: _, maneuvers: _ } = after
+    State { satellites, ended_spans, drafts, fits: _, maneuvers: _, restorable: _ } = after
 
     by_officer = tx.role == access.officer_role
       or (satellites.all_changes(before.satellites, (_, _, _) => false)
