@@ -29,6 +29,7 @@ pub fn add_routes(edit router: http.Router<Text>) {
   router.read("GET /satellites/:name/drafts", list)
   router.read("GET /satellites/:name/drafts/:id", show)
   router.write("DELETE /satellites/:name/drafts/:id", discard)
+  router.write("POST /satellites/:name/drafts/:id/restore", restore)
 }
 
 // In meters. The limit is far beyond the Moon, and keeps a fit's arithmetic finite.
@@ -155,12 +156,7 @@ fn upload(analyst: Analyst, request: Request, name: SatelliteName, given: Upload
       )
     }
 
-    if state.count_open_drafts(name) >= max_open_drafts {
-      fail error.conflict(
-        "a satellite can have {max_open_drafts} open drafts",
-        code: "too_many_drafts",
-      )
-    }
+    if state.count_open_drafts(name) >= max_open_drafts { fail too_many_drafts() }
 
     // A fit can take seconds, so a splice is stamped with the time that it was placed at (rule 10).
     uploaded = if splice is none { Stamp.of(tx) } else { Stamp { by: tx.user_id, at: now } }
@@ -170,6 +166,10 @@ fn upload(analyst: Analyst, request: Request, name: SatelliteName, given: Upload
     state.fits.insert((name, id), fit)
     Created(view(id, draft)).respond()
   })
+}
+
+fn too_many_drafts() -> error.Error {
+  error.conflict("a satellite can have {max_open_drafts} open drafts", code: "too_many_drafts")
 }
 
 fn refusal(reason: Unfittable, degree: Degree) -> error.Error {
@@ -213,5 +213,13 @@ fn discard(staff: SignedIn<Text>, request: Request, name: SatelliteName, id: Str
     tx.allow_when_full()
     _ = state.close_draft(name, id, :discarded, Stamp.of(tx))
     http.empty(204)
+  })
+}
+
+fn restore(staff: SignedIn<Text>, request: Request, name: SatelliteName, id: Str) -> Response {
+  database.write(request, staff, (state, _) => {
+    draft = state.restore_draft(name, id)
+    if state.count_open_drafts(name) > max_open_drafts { fail too_many_drafts() }
+    http.json_of(200, view(id, draft))
   })
 }

@@ -121,7 +121,8 @@ test "a maneuver that can't be saved is refused, and can be sent again" {
   })
 }
 
-// Leaves released spans, a withdrawn period and an open draft for the search to start from.
+// Leaves released spans, withdrawn time, and open and discarded drafts for the search to start
+// from.
 fn set_up_staff(_name: Str) -> Customer {
   expect approve(upload_orbit(10, 14)).status() == 200
   plan = `{"start":"2027-03-01T13:00:00Z","note":"station keeping"}`
@@ -130,12 +131,13 @@ fn set_up_staff(_name: Str) -> Customer {
   expect post_draft(body).status() == 201
   splice = `"splice":{"not_before":"2027-03-01T11:00:00Z"},`
   expect post_draft(upload_body(orbit_samples(hours(11, 13)), splice)).status() == 201
+  expect officer().delete(upload_orbit(14, 16)).status() == 204
   Customer {
     people: [officer(), analyst()],
     refused: [
       (
         analyst(),
-        "POST PUT PATCH DELETE /* except /satellites/:name/drafts /satellites/:name/drafts/:id",
+        "POST PUT PATCH DELETE /* except /satellites/:name/drafts /satellites/:name/drafts/:id /satellites/:name/drafts/:id/restore",
       ),
       (officer(), "POST /satellites/:name/drafts"),
       (anonymous(), "POST PUT PATCH DELETE /*"),

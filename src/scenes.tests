@@ -83,6 +83,14 @@ pub fn approval_of(draft: Str) -> Text {
 
 pub fn approve(draft: Str) -> Reply { officer().post("{draft}/release", approval_of(draft)) }
 
+pub fn discard(draft: Str, by: TestClient = officer()) { expect by.delete(draft).status() == 204 }
+
+pub fn post_restore(draft: Str, by: TestClient = officer()) -> Reply {
+  by.post("{draft}/restore", "")
+}
+
+pub fn status_of(draft: Str) -> Text { officer().get(draft).text_at("status") }
+
 pub fn fetch_spans(query: Str = "") -> Reply { anonymous().get("/satellites/G07/spans?{query}") }
 
 pub fn position_at(time: Moment) -> Reply { anonymous().get("/satellites/G07/position?at={time}") }

@@ -35,6 +35,8 @@ pub data Draft {
   splice: Splice? = none,
 }
 
+fn Draft.reopened(self) -> Draft { Draft { ..self, status: :open, closed: none } }
+
 // `end` is when the released spans can be trusted again. Most maneuvers have none.
 pub data Plan is Json { start: PublishableTime, end: PublishableTime? = none, note: Text? = none }
   where end is not some(time) or start < time, "must end after it starts"
@@ -260,6 +262,20 @@ pub fn State.close_draft(
   draft
 }
 
+pub fn State.restore_draft(edit self, name: Str, id: Str) -> Draft {
+  draft = @draft(name, id).reopened()
+  if not @is_restorable(name, id) {
+    fail error.conflict(
+      "only the draft that was last discarded can be restored, and not if it reaches past the start of a maneuver announced since",
+      code: "not_restorable",
+    )
+  }
+
+  @drafts.put((name, id), draft)
+  @restorable.remove(name)
+  draft
+}
+
 // Leaves a satellite's restorable draft discarded for good, if it has one.
 pub fn State.forget_restorable(edit self, name: Str) {
   id = @restorable.get(name) else return
@@ -293,8 +309,16 @@ pub State is saved_state.Stored {
     kept_archive = tx.keeps_rule("an archived span never changes", only_added)
     proved require kept_archive
 
-    was_open = drafts.all_old_rows(before.drafts, draft => draft.status is :open)
-    kept_closed = tx.keeps_rule("a closed draft never changes", was_open)
+    closed_stay = drafts.all_changes(before.drafts, ((name, id), was, saved) => {
+      draft = was else return true
+      match draft.status {
+        :open => true
+        :discarded => before.is_restorable(name, id) and saved == draft.reopened()
+        :released | :voided => false
+      }
+    })
+
+    kept_closed = tx.keeps_rule("a closed draft only changes if its discard is undone", closed_stay)
     proved require kept_closed
 
     // These are proved and never run, so they cost a write nothing.

@@ -9,7 +9,7 @@ fn timeline_of(start: Int, end: Int, x: F64 = 0.0) -> Timeline {
   timeline
 }
 
-fn starting_state() -> State {
+fn starting_state(last_closed_as: DraftStatus) -> State {
   var state = State {}
   state.save_satellite("G07", Satellite {
     tolerance: limits,
@@ -19,13 +19,20 @@ fn starting_state() -> State {
 
   state.ended_spans.insert(("G07", hour(2)), resting(0, 2, 0.0).spans[0])
   uploaded = Stamp { by: "ann", at: hour(9) }
-  state.drafts.insert(("G07", "a"), Draft { period: hours(10, 12), uploaded, status: :discarded })
+  draft = Draft { period: hours(10, 12), uploaded, status: :discarded }
+  state.drafts.insert(("G07", "a"), draft)
+  state.drafts.insert(("G07", "last"), Draft { ..draft, status: last_closed_as })
+  state.restorable.put("G07", "last")
   state
 }
 
 // The name of the rule that refuses an edit at hour 14, or "" if they all allow it.
-fn broken_rule(role: Int = access.officer_role, make_edit: fn(edit State)) -> Text {
-  before = starting_state()
+fn broken_rule(
+  role: Int = access.officer_role,
+  last_closed_as: DraftStatus = :discarded,
+  make_edit: fn(edit State),
+) -> Text {
+  before = starting_state(last_closed_as)
   var after = copy before, tx = saved_state.fake_tx("someone", hour(14), role)
   make_edit(edit after)
   saved_state.run_rules(before, after, edit tx)
@@ -54,6 +61,28 @@ test "only a duty officer adds to the archive, which subscribers read too" {
 test "a closed draft isn't opened again" {
   broken = broken_rule(state => {
     _ = state.drafts.update(("G07", "a"), draft => { draft.status = :open })
+  })
+
+  expect broken.contains("a closed draft")
+}
+
+test "a released or voided draft isn't opened again, even if it's marked as restorable" {
+  status = each(DraftStatus.discarded, :released, :voided)
+  broken = broken_rule(last_closed_as: status, state => {
+    _ = state.drafts.update(("G07", "last"), draft => { draft.status = :open })
+  })
+
+  expect broken.contains("a closed draft") == (status is not :discarded)
+}
+
+test "a restorable draft isn't changed in any other way" {
+  expect broken_rule(state => state.drafts.remove(("G07", "last"))).contains("a closed draft")
+  (status, end) = each((DraftStatus.released, 12), (:voided, 12), (:open, 14))
+  broken = broken_rule(state => {
+    _ = state.drafts.update(("G07", "last"), draft => {
+      draft.status = status
+      draft.period = hours(10, end)
+    })
   })
 
   expect broken.contains("a closed draft")
