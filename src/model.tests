@@ -5,8 +5,8 @@ import server/scenarios { Reply, move_clock, power_loss }
 import ./fixtures { hour, hours, on_x }
 import ./period { Period }
 import ./scenes {
-  approve, fetch_spans, maneuvers_of, officer, path_of, position_at, post_draft, post_maneuver,
-  refusal_of, upload_body, with_server,
+  approve, discard, fetch_spans, maneuvers_of, officer, path_of, position_at, post_draft,
+  post_maneuver, post_restore, refusal_of, upload_body, with_server,
 }
 import ./tolerance { Sample }
 
@@ -21,11 +21,14 @@ type Hours = Int where 1 <= it <= 5
 type Lead = Int where 0 <= it <= 5  // in hours from now
 type SpanCount = Int where 1 <= it <= 3
 type Meters = Int where 0 <= it <= 2
+type Age = Int where 0 <= it <= 2  // how many places from the end of a list, going round
 
 type Action =
   | upload(Lead, SpanCount, Meters)
   | publish(Lead, SpanCount, Meters)
   | release_oldest
+  | discard(Age)
+  | restore(Age)
   | maneuver(Lead, Hours?)
   | time_passes(Hours)
   | clock_set_back(Hours)
@@ -37,6 +40,7 @@ type Actions = List<Action> where it.size <= 12
 // Two-hour spans at x, between two hours.
 data Piece { start: Int, end: Int, x: Int }
 data Waiting { path: Text, piece: Piece, is_voided: Bool = false }
+data Discarded { draft: Waiting, has_chance: Bool = true }
 data Burn { shown: Text, start: Int, withdrawn_hours: Set<Int> = Set() }
 
 data Model {
@@ -46,6 +50,7 @@ data Model {
   withdrawn_hours: Set<Int> = Set(),
   burns: List<Burn> = [],  // in order of announcement
   waiting: List<Waiting> = [],
+  discarded: List<Discarded> = [],
   named_hours: Set<Int> = Set(),  // those in or beside any draft or maneuver
 }
 
@@ -88,6 +93,10 @@ fn Model.announce(edit self, start: Int, planned_end: Int?, shown: Str) -> Text 
     if draft.piece.end > start { draft.is_voided = true }
   }
 
+  for edit gone in @discarded {
+    if gone.draft.piece.end > start { gone.has_chance = false }
+  }
+
   end = planned_end else @spans.last()?.end else start
   if end <= start { return "done" }
   for at in start..end { @withdraw(at) }
@@ -128,6 +137,28 @@ fn Model.offer(edit self, draft: Waiting) {
   if not @has_begun(draft.piece.start) { @compare_preview(draft) }
   @compare_maneuvers(draft)
   expect outcome_of(approve(draft.path)) == @release(draft.piece)
+}
+
+fn Model.discard(edit self, age: Age) {
+  if @waiting.is_empty() { return }
+  at = (-1 - age).floor_mod(@waiting.size)
+  if @waiting[at].is_voided {
+    expect refusal_of(officer().delete(@waiting[at].path)) == "409 draft_closed"
+    return
+  }
+
+  discard(@waiting[at].path)
+  for edit earlier in @discarded { earlier.has_chance = false }
+  @discarded.push(Discarded { draft: @waiting.remove(at) })
+}
+
+fn Model.restore(edit self, age: Age) {
+  if @discarded.is_empty() { return }
+  at = (-1 - age).floor_mod(@discarded.size)
+  Discarded { draft, has_chance } = @discarded[at]
+  expect outcome_of(post_restore(draft.path))
+    == if has_chance { "done" } else { "409 not_restorable" }
+  if has_chance { @waiting.push(@discarded.remove(at).draft) }
 }
 
 fn Model.compare_preview(self, draft: Waiting) {
@@ -173,6 +204,8 @@ fn Model.act(edit self, action: Action) {
       expect (officer().get(draft.path).text_at("status") == "voided") == draft.is_voided
       if not draft.is_voided { @offer(draft) }
     }
+    :discard(age) => @discard(age)
+    :restore(age) => @restore(age)
     :maneuver(lead, length) => {
       start = @now + lead
       end = length.map(count => start + count)
@@ -253,6 +286,17 @@ test "it also agrees once all the spans have been archived" (actions: FewActions
   set_time_limit(120s)
   archiving: List<Action> = [:publish(1, 1, 0), :time_passes(4), :maneuver(1, 1)]
   compare_with_model(archiving + actions + [Action.publish(lead, 1, 0)])
+}
+
+test "it also agrees whatever comes between a discard and a restore" (
+  actions: FewActions,
+  lead: Lead,
+  x: Meters,
+) {
+  set_time_limit(120s)
+  discarding: List<Action> = [:publish(1, 2, 0), :upload(3, 1, 0), :upload(lead, 1, x), :discard(0)]
+  restoring: List<Action> = [:restore(1), :restore(0), :release_oldest, :release_oldest]
+  compare_with_model(discarding + actions + restoring)
 }
 
 test "a maneuver withdraws archived spans that lie ahead again, once the clock is set back" {

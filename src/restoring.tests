@@ -1,5 +1,6 @@
 // Undoing a discard, through the routes.
 import json
+import tasks
 import server/scenarios { anonymous }
 import ./fixtures { clock, on_x }
 import ./period { Period }
@@ -192,5 +193,56 @@ test "there's no time limit, but a restored draft that has begun can't be releas
     set_clock(clock("12:00"))
     expect post_restore(draft).status() == 200
     expect refusal_of(approve(draft)) == "409 already_begun"
+  })
+}
+
+test "a restore that races a maneuver never leaves the draft open" {
+  with_satellite(() => {
+    draft = upload()
+    discard(draft)
+    (restored, announced) = simulate(only: [], () => {
+      tasks.all(() => post_restore(draft, analyst()), () => post_maneuver(clock("03:00")))
+    })
+
+    expect announced.status() == 201
+    expect (restored.status(), status_of(draft)) is (200, "voided") | (409, "discarded")
+    expect_refused(draft, "not_restorable")
+  })
+}
+
+test "of two restores and an upload that race for the last place, only one gets it" {
+  with_satellite(() => {
+    body = still("00:00", "00:20", `"degree":3,`)
+    drafts = List.filled_by(50, _ => path_of(post_draft(body)))
+    discard(drafts[0])
+    statuses = simulate(only: [], () => {
+      tasks.map_index(3, i => match i {
+        0 => post_restore(drafts[0]).status()
+        1 => post_restore(drafts[0], analyst()).status()
+        else => post_draft(body).status()
+      })
+    })
+
+    expect statuses.sorted() == [if status_of(drafts[0]) == "open" { 200 } else { 201 }, 409, 409]
+  })
+}
+
+test "whatever fails, a discard or a restore loses no draft, and a retry doesn't repeat it" {
+  set_time_limit(120s)
+  with_satellite(() => {
+    uploaded = post_draft(still("00:00", "02:00"))
+    draft = path_of(uploaded)
+    preview = officer().get("{draft}/preview").body
+    discarder = officer().with_header("idempotency-key", "discard")
+    restorer = officer().with_header("idempotency-key", "restore")
+    simulate(() => {
+      if discarder.delete(draft).end is :status(204) { _ = post_restore(draft, restorer) }
+    })
+
+    for _ in 0..2 {
+      discard(draft, discarder)
+      expect post_restore(draft, restorer).body == uploaded.body
+      expect officer().get("{draft}/preview").body == preview
+    }
   })
 }
