@@ -6,12 +6,13 @@ import ./main
 import ./timeline { Problem }
 import ./tolerance { Sample }
 
-pub fn with_server(scene: fn()) {
+pub fn with_server(files: [(Str, [u8])] = [], scene: fn()) {
   scenarios.run(
     main.main,
     settings: [
       "ANALYST_TOKENS=ann:ann-token-0123456789", "OFFICER_TOKENS=otto:otto-token-0123456789",
     ],
+    files: files,
     scene,
   )
 }

@@ -23,7 +23,7 @@ def call(method, path, token=None, body=None):
     request = urllib.request.Request(os.environ["URL"] + path, data, headers, method=method)
     try:
         with urllib.request.urlopen(request, timeout=60) as reply:
-            return json.load(reply)
+            return None if reply.status == 204 else json.load(reply)
     except urllib.error.HTTPError as refusal:
         raise AssertionError(f"{method} {path}: {refusal.code} {refusal.read()}")
 
@@ -99,6 +99,17 @@ def splice_at_twelfth_start(satellite, step, span_seconds, degree):
     assert draft["splice"] == {"skipped_before": skipped, "skipped_after": 0, "borrowed": []}, draft
 
 
+def undo_discard(satellite, step, span_seconds, degree):
+    positions = positions_at(range(0, MAX_POSITIONS * step, step))
+    upload = {"positions": positions, "span_seconds": span_seconds, "degree": degree}
+    uploaded = call("POST", f"{satellite}/drafts", ANALYST, upload)
+    draft = f"{satellite}/drafts/{uploaded['id']}"
+    preview = call("GET", f"{draft}/preview", OFFICER)
+    call("DELETE", draft, OFFICER)
+    assert call("POST", f"{draft}/restore", OFFICER) == uploaded
+    assert call("GET", f"{draft}/preview", OFFICER) == preview
+
+
 def check_curves(satellite, last_second):
     reached, previous = 0, None
     for span in all_spans(satellite):
@@ -132,6 +143,7 @@ try:
     publish("/satellites/TOP-DEGREE", step=300, span_seconds=14_400, degree=20)
     splice_at_twelfth_start("/satellites/MANY-SPLICED", step=10, span_seconds=50, degree=3)
     splice_at_twelfth_start("/satellites/TOP-SPLICED", step=300, span_seconds=12_300, degree=20)
+    undo_discard("/satellites/MOST-SPANS", step=10, span_seconds=40, degree=3)
     server.kill()
     server.wait()
     server = start_server()
