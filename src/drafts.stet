@@ -9,6 +9,7 @@ import ./fit { Fit }
 import ./least_squares { Degree }
 import ./period { Period, PublishableTime }
 import ./placement
+import ./rules
 import ./smoothing { Prediction }
 import ./span { Vector }
 import ./splicing { Splice, Spliced }
@@ -218,6 +219,14 @@ fn discard(staff: SignedIn<Text>, request: Request, name: SatelliteName, id: Str
 
 fn restore(staff: SignedIn<Text>, request: Request, name: SatelliteName, id: Str) -> Response {
   database.write(request, staff, (state, _) => {
+    // A draft that still has its chance is turned down just if there's no room for it.
+    claim if rules.is_valid(old state) {
+      succeeds
+        == (rules.can_restore(old state, name, id) and (old state).count_open_drafts(name) < 50)
+    }
+
+    claim if succeeds { rules.is_open(state, name, id) }
+
     draft = state.restore_draft(name, id)
     if state.count_open_drafts(name) > max_open_drafts { fail too_many_drafts() }
     http.json_of(200, view(id, draft))

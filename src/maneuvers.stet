@@ -9,7 +9,7 @@ import ./drafts { Paging }
 import ./period { Period }
 import ./rules
 import ./span { Span }
-import ./state { database, Maneuver, Plan, SatelliteName, Stamp, State }
+import ./state { database, Draft, Maneuver, Plan, SatelliteName, Stamp, State }
 import ./timeline { Timeline, includes, is_withdrawn, is_withdrawn_by, spans_never_overlap }
 
 pub fn add_routes(edit router: http.Router<Text>) {
@@ -176,6 +176,8 @@ fn void_drafts(edit state: State, name: Str, start: Moment, stamp: Stamp) {
 
   keys = state.fits.all().under(name).keys()
   for done, (_, id) in keys {
+    invariant if rules.fits_match_drafts(old state) { rules.fits_match_drafts(state) }
+    invariant only_voids(old state, state, name, start)
     invariant every other: Text {
       if state.fits.row((name, other)) is not none {
         (any i in done..keys.size { keys[i].1 == other })
@@ -194,21 +196,25 @@ fn void_drafts(edit state: State, name: Str, start: Moment, stamp: Stamp) {
   }
 }
 
-// The only drafts that changed were this satellite's, were open and reached past the start.
+// The only drafts that changed were this satellite's, and reached past the start. Each was open and
+// is voided, or can no longer be restored.
 spec fn only_voids(before: State, after: State, name: Str, start: Moment) -> Bool {
   every key: (Text, Text) {
     is_unchanged = identical(after.drafts.row(key), before.drafts.row(key))
       and identical(after.fits.row(key), before.fits.row(key))
+      and rules.can_restore(after, key.0, key.1) == rules.can_restore(before, key.0, key.1)
     is_unchanged
       or (key.0 == name
         and before.drafts.row(key) is some(was)
-        and was.status is :open
         and was.period.end > start
         and after.drafts.row(key) is some(draft)
-        and draft.status is :voided
-        and draft.period == was.period
-        and draft.splice == was.splice
-        and after.fits.row(key) is none)
+        and after.fits.row(key) is none
+        and not rules.can_restore(after, name, key.1)
+        and if rules.can_restore(before, name, key.1) {
+          draft == was
+        } else {
+          was.status is :open and draft == Draft { ..was, status: :voided, closed: draft.closed }
+        })
   }
 }
 

@@ -86,7 +86,8 @@ fn release(
     // A draft that meets the rules isn't turned down.
     claim if rules.is_valid(old state) {
       succeeds
-        == ((old state).fits.row((name, id)) is some(offered)
+        == (rules.is_open(old state, name, id)
+          and (old state).fits.row((name, id)) is some(offered)
           and (old state).satellites.row(name) is some(current)
           and current.revision == approval.revision
           and is_releasable(current.timeline, offered, current.tolerance, tx.now)

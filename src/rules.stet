@@ -80,6 +80,23 @@ pub spec fn releases(before: State, after: State, name: Str, id: Str) -> Bool {
     and before.drafts.row((name, id))?.status != :released
 }
 
+pub spec fn is_open(state: State, name: Str, id: Str) -> Bool {
+  state.drafts.row((name, id))?.status == :open
+}
+
+pub spec fn is_discarded(state: State, name: Str, id: Str) -> Bool {
+  state.drafts.row((name, id))?.status == :discarded
+}
+
+pub spec fn can_restore(state: State, name: Str, id: Str) -> Bool {
+  state.restorable.row(name) == id
+}
+
+// Whether this change discards a draft.
+pub spec fn discards(before: State, after: State, name: Str, id: Str) -> Bool {
+  is_discarded(after, name, id) and not is_discarded(before, name, id)
+}
+
 // A maneuver's plan, if this change is the one that announces it.
 pub spec fn announced(before: State, after: State, name: Str, id: Str) -> Plan? {
   if before.maneuvers.row((name, id)) is none {
@@ -179,15 +196,22 @@ pub spec fn withdrawals_reach_span_ends(state: State, name: Str) -> Bool {
   }
 }
 
-// Just the open drafts have fits, and their periods agree. A maneuver looks at the draft's period,
-// while a release uses the fit's.
+// Just the open and restorable drafts have fits, and their periods agree. A maneuver looks at the
+// draft's period, while a release uses the fit's.
 pub spec fn fits_match_drafts(state: State) -> Bool {
-  every key: (Text, Text) {
-    if state.drafts.row(key) is some(draft) and draft.status is :open {
+  only_discards_are_restorable(state) and every key: (Text, Text) {
+    if state.drafts.row(key) is some(draft)
+        and (draft.status is :open or can_restore(state, key.0, key.1)) {
       state.fits.row(key) is some(fit) and has_period(fit, draft.period)
     } else {
       state.fits.row(key) is none
     }
+  }
+}
+
+pub spec fn only_discards_are_restorable(state: State) -> Bool {
+  every name: Text {
+    if state.restorable.row(name) is some(id) { is_discarded(state, name, id) }
   }
 }
 
@@ -255,13 +279,46 @@ pub spec fn spans_come_from_releases(before: State, after: State) -> Bool {
   }
 }
 
-// A draft keeps the period, splice, positions and curves that it was uploaded with.
+// Rule 12: a draft keeps the period, stamp, splice, positions and curves that it was uploaded with.
+// A fit that has gone never comes back, and `fits_match_drafts` says that an open draft has one.
 pub spec fn drafts_are_fixed(before: State, after: State) -> Bool {
   every key: (Text, Text) {
     if before.drafts.row(key) is some(draft) {
       after.drafts.row(key)?.period == draft.period
+        and after.drafts.row(key)?.uploaded == draft.uploaded
         and after.drafts.row(key)?.splice == draft.splice
         and (after.fits.row(key) is none or identical(after.fits.row(key), before.fits.row(key)))
+    }
+  }
+}
+
+// Rule 13: a change that discards or restores a draft leaves alone all that subscribers read.
+pub spec fn discards_and_restores_are_private(before: State, after: State) -> Bool {
+  every name: Text {
+    every id: Text {
+      if is_discarded(before, name, id) != is_discarded(after, name, id) {
+        identical(after.satellites, before.satellites)
+          and identical(after.ended_spans, before.ended_spans)
+      }
+    }
+  }
+}
+
+// A draft can be restored from its discard until its satellite has another, or has a maneuver that
+// the draft reaches past.
+pub spec fn last_discard_is_restorable(before: State, after: State) -> Bool {
+  every name: Text {
+    every id: Text {
+      loses_chance = any other: Text {
+        discards(before, after, name, other)
+          or (announced(before, after, name, other) is some(plan)
+            and before.drafts.row((name, id)) is some(draft)
+            and draft.period.end > plan.start)
+      }
+
+      can_restore(after, name, id)
+        == (discards(before, after, name, id)
+          or (can_restore(before, name, id) and is_discarded(after, name, id) and not loses_chance))
     }
   }
 }
@@ -375,14 +432,17 @@ pub spec fn no_span_is_lost(before: State, after: State) -> Bool {
   }
 }
 
-// Rule 6: a draft that reaches past a maneuver's start is neither left open nor released with it.
+// Rule 6: a draft that reaches past a maneuver's start isn't left open or restorable, or released
+// with it.
 pub spec fn maneuvers_void_drafts(before: State, after: State) -> Bool {
   every name: Text {
     every maneuver: Text {
       every id: Text {
         if announced(before, after, name, maneuver) is some(plan)
             and after.drafts.row((name, id)) is some(draft)
-            and (draft.status is :open or releases(before, after, name, id)) {
+            and (draft.status is :open
+              or can_restore(after, name, id)
+              or releases(before, after, name, id)) {
           draft.period.end <= plan.start
         }
       }

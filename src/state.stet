@@ -263,17 +263,18 @@ pub fn State.close_draft(
 }
 
 pub fn State.restore_draft(edit self, name: Str, id: Str) -> Draft {
-  draft = @draft(name, id).reopened()
-  if not @is_restorable(name, id) {
+  draft = @draft(name, id)
+  if draft.status is not :discarded or not @is_restorable(name, id) {
     fail error.conflict(
       "only the draft that was last discarded can be restored, and not if it reaches past the start of a maneuver announced since",
       code: "not_restorable",
     )
   }
 
-  @drafts.put((name, id), draft)
+  restored = draft.reopened()
+  @drafts.put((name, id), restored)
   @restorable.remove(name)
-  draft
+  restored
 }
 
 // Leaves a satellite's restorable draft discarded for good, if it has one.
@@ -327,6 +328,8 @@ pub State is saved_state.Stored {
       proved require rules.begun_spans_are_fixed(before, after, tx.now)
       proved require rules.time_of_change_is_kept(before, after, tx.now)
       proved require rules.drafts_are_fixed(before, after)
+      proved require rules.discards_and_restores_are_private(before, after)
+      proved require if rules.is_valid(before) { rules.last_discard_is_restorable(before, after) }
       proved require rules.releases_are_within_tolerance(before, after)
       proved require rules.spans_come_from_releases(before, after)
       proved require if rules.is_valid(before) { rules.no_span_is_lost(before, after) }
