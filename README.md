@@ -66,6 +66,7 @@ Times are RFC 3339, and a period includes its start but not its end.
 | `POST /drafts` | analyst | Fits `positions`, with an optional `span_seconds` (7200), `degree` (10, from 3 to 20) and `splice` |
 | `GET /drafts?cursor=`, `GET /drafts/ID` | either role | Shows drafts, which are `open`, `released`, `discarded` or `voided` |
 | `DELETE /drafts/ID` | either role | Discards an open draft |
+| `POST /drafts/ID/restore` | either role | Makes the satellite's most recently discarded draft open again. It takes no body |
 | `GET /drafts/ID/preview` | either role | Shows each span's errors, each join, what it replaces, the gaps that it leaves, the `maneuvers` that bear on it, and the `problems` that would refuse it |
 | `POST /drafts/ID/release` | officer | Releases it, given the preview's `revision`. It gets 409 if there's a problem, or if the satellite has changed since |
 | `POST /maneuvers` | officer | Withdraws the spans from `start` on, and voids the open drafts that reach past it. It may have a `note`, and an `end` after which the released spans are still right |
@@ -107,6 +108,13 @@ that's usable to its end, and a position is *free* if it isn't strictly inside a
 A spliced draft has `"splice": {"skipped_before": COUNT, "skipped_after": COUNT, "borrowed": [TIMES]}`
 in its preview and wherever it's shown. It's placed once, at the upload, and is then an ordinary draft.
 
+**Undoing a discard.** A restored draft is just as it was uploaded. It isn't fitted or placed again,
+and the revision doesn't change. There's no time limit, but its chance ends for good once another of the
+satellite's drafts is discarded, **or a maneuver is announced that starts before the draft's end.**
+Drafts that were discarded before the service had this route can't be restored. After 404, the refusals
+are 409 `not_restorable`, for a draft that isn't discarded or whose chance has gone, and then 409
+`too_many_drafts` if 50 are open. A discarded draft doesn't count among those.
+
 **Breaks.** A break is the unavailable time, withdrawn or never released, between an end of a draft
 and the nearest available time beyond it. One that's under 60 seconds is the problem `break_too_short`,
 however close the curves are, and its `time` is the start of the earlier such break. An end doesn't
@@ -133,7 +141,8 @@ exact terms.
   change that takes over a minute to save. If the clock is set back by more than a minute, it still
   holds up to the satellite's last release or withdrawal, but not for a span that began after that.
 - A span goes out only when its draft is released, and a draft is released only if its curves are
-  within tolerance of every position in it. A draft's curves, positions and `splice` never change.
+  within tolerance of every position in it. A draft's curves, positions, period, `uploaded` and
+  `splice` never change, even if it's discarded and restored.
 - Wherever a receiver goes from one span to the next, and a release has just given it either of them,
   they join within tolerance or at least a minute is unavailable between them. This says nothing of a
   short break that was already there, or that a maneuver leaves.
@@ -142,8 +151,11 @@ exact terms.
   withdrawn, and withdrawn time comes back just when a draft is released for it. Until then, it's
   recorded against each maneuver that withdrew it.
 - A span only goes if a release replaces it or a maneuver touches it.
-- A maneuver leaves no draft open that reaches past its start. A closed draft never changes, and nor
-  does a maneuver.
+- A maneuver leaves no draft open or restorable that reaches past its start. A released or voided draft
+  never changes, and nor does a maneuver.
+- A discarded draft only changes by being restored. It has that chance just until another of its
+  satellite's drafts is discarded, or a maneuver is announced that it reaches past.
+- Discarding and restoring change no satellite's tolerance, spans, withdrawals or revision.
 - Every maneuver, and every change to a satellite's tolerance, live spans or withdrawals, raises its
   revision.
 
@@ -155,6 +167,8 @@ exact terms.
 - An open draft that's within tolerance is released, unless it has begun, splits a span, leaves a short
   break, is over the quota or comes with the wrong revision. A maneuver of a registered satellite is
   accepted unless it starts in the past. Either can still fail if it can't be saved.
+- A draft that still has its chance is restored, unless 50 are open or the change can't be saved.
+  Counting the open drafts is only tested.
 - A preview lists every maneuver whose withdrawn time its release would bring back. Which others it
   lists, and their order, are only tested.
 - Without `splice`, a fit keeps every uploaded position. A splice keeps every one from its start to
@@ -179,6 +193,7 @@ preview's figures, paging of drafts and maneuvers, races, crashes and retries. s
 the server with a plain model, through restarts and changes of the clock. src/begun.tests races changes
 with the start of a span. src/breaks.tests compares a preview's short break with what subscribers are
 told. src/placement.tests compares a splice's possible starts and its end with a plain model.
+src/restoring.tests starts the server on data that was saved before drafts could be restored.
 test/receiver.py sends the largest uploads to the built server, including splices that try 12 starts,
 and compares its curves with the true orbit. Between the supplied positions, blending is tested to add
 no more than about the tolerance to a curve's error, and the thinnest upload of a smooth orbit in

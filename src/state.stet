@@ -72,7 +72,7 @@ pub type State {
   pub maneuvers: store.Table<(Text, Text), Maneuver> = store.Table(),
 
   // The id of the discarded draft that can still be restored. Its fit stays in `fits`, so that a
-  // discard is small enough to be saved when the disk is full.
+  // discard is small enough for the store's reserve, however large the draft.
   pub restorable: store.Table<Text, Text> = store.Table(),
 }
 
