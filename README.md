@@ -133,28 +133,32 @@ start until `usable_until`, which is its end unless a maneuver has cut it short:
 
 ## What's proved, and what's tested
 
+Below, a span or a draft has *begun* from a minute before its start, by the server's clock when a change
+is decided. If the clock is set back, all that starts by the satellite's last release or withdrawal
+still counts as begun.
+
 **Proved of what every route saves,** including any route that's added later. src/rules.stet has the
 exact terms.
 - A satellite never has two spans for the same moment, whether or not they've ended.
-- No span that has begun is changed, dropped or added. Here and below, a span counts as begun from a
-  minute before its start, by the server's clock when the change is decided. So this doesn't cover a
-  change that takes over a minute to save. If the clock is set back by more than a minute, it still
-  holds up to the satellite's last release or withdrawal, but not for a span that began after that.
+- No span that has begun is changed, dropped or added. A span in use could still be replaced if a change
+  takes over a minute to save, or if the clock is set back by over a minute.
 - A span goes out only when its draft is released, and a draft is released only if its curves are
-  within tolerance of every position in it. A draft's curves, positions, period, `uploaded` and
-  `splice` never change, even if it's discarded and restored.
-- Wherever a receiver goes from one span to the next, and a release has just given it either of them,
-  they join within tolerance or at least a minute is unavailable between them. This says nothing of a
-  short break that was already there, or that a maneuver leaves.
-- A maneuver withdraws the time from its start to its own end, if it has one, and on to the end of
-  each span that it touches. If such a span hasn't begun, it withdraws all of it. Nothing else is ever
-  withdrawn, and withdrawn time comes back just when a draft is released for it. Until then, it's
-  recorded against each maneuver that withdrew it.
-- A span only goes if a release replaces it or a maneuver touches it.
+  within tolerance of every position in it.
+- A draft's curves, positions, period, `uploaded` and `splice` never change, even if it's discarded and
+  restored.
+- Each span that a release adds joins the spans on either side within tolerance, or else at least a
+  minute is unavailable between them. This says nothing of a short break that was already there, or
+  that a maneuver leaves.
+- A maneuver withdraws the time from its start to its `end`, or if it has none, to the end of the last
+  released span. Of each span that overlaps that time, it withdraws the rest too, or the whole if the
+  span hasn't begun. Nothing else is ever withdrawn.
+- Withdrawn time comes back just when a draft is released for it. Until then, it's recorded against each
+  maneuver that withdrew it.
+- A span only goes if a release replaces it or a maneuver withdraws it.
 - A maneuver leaves no draft open or restorable that reaches past its start. A released or voided draft
   never changes, and nor does a maneuver.
 - A discarded draft only changes by being restored. It has that chance just until another of its
-  satellite's drafts is discarded, or a maneuver is announced that it reaches past.
+  satellite's drafts is discarded, or a maneuver is announced that starts before the draft's end.
 - Discarding and restoring change no satellite's tolerance, spans, withdrawals or revision.
 - Every maneuver, and every change to a satellite's tolerance, live spans or withdrawals, raises its
   revision.
@@ -164,9 +168,10 @@ exact terms.
   that has it. It's reported as withdrawn just if it is.
 - A page of spans has released spans with their own coefficients, in order, and leaves out none that's
   usable between `from` and `next`. Its `usable_until` and `unavailable` mark just the withdrawn time.
-- An open draft that's within tolerance is released, unless it has begun, splits a span, leaves a short
-  break, is over the quota or comes with the wrong revision. A maneuver of a registered satellite is
-  accepted unless it starts in the past. Either can still fail if it can't be saved.
+- An open draft whose positions and joins are within tolerance can be released, unless it has begun,
+  splits a span, leaves a short break, would make over 20,000 spans or comes with the wrong revision. A
+  maneuver of a registered satellite is accepted unless it starts in the past. Either can still fail if
+  it can't be saved.
 - A draft that still has its chance is restored, unless 50 are open or the change can't be saved.
   Counting the open drafts is only tested.
 - A preview lists every maneuver whose withdrawn time its release would bring back. Which others it
@@ -176,15 +181,20 @@ exact terms.
   span that no maneuver has cut short.
 - Whichever start a splice takes, it isn't before `not_before`. When it's placed, it hasn't begun,
   splits no span and leaves no short break. That it takes the right start and end, or finds any, is only
-  tested. So is that the route passes on the positions, the times, the place and the counts as they are.
-- A fit is saved whole, and only if the satellite's revision is still the one that the upload read.
-  That the upload reads it before fitting is only tested.
+  tested. So is the code that takes a splice from the request, through placing and fitting, to its draft.
+- An upload's curves and positions are saved whole, and only if the satellite's revision hasn't changed
+  since the upload read it. That it's read before the fit is only tested.
 
 **Where the proofs stop.** They take the store library at its word, and say nothing of a request that
 panics. They hold for data that the routes have saved, starting from none, and aren't tested against
 a store that was edited by other means. Reading a request, and writing the reply as JSON, are only
 tested. So are counting spans against the quota, and the floating-point arithmetic that works out a
-position or measures an error or a jump.
+position or measures an error or a jump. The rules go by the saved tolerance and a draft's saved status.
+That `PUT` saves the tolerance that it's given, and that `DELETE` marks a draft as discarded, are only
+tested.
+
+**Nothing bounds a curve's error between the supplied positions.** With the fewest positions that are
+accepted, a smooth orbit has been released 1.2 m off while its preview showed 3 cm (REVIEWS.md).
 
 **Checked on every write,** and not proved: only an officer changes a satellite or its ended spans.
 
@@ -196,5 +206,5 @@ told. src/placement.tests compares a splice's possible starts and its end with a
 src/restoring.tests starts the server on data that was saved before drafts could be restored.
 test/receiver.py sends the largest uploads to the built server, including splices that try 12 starts,
 and compares its curves with the true orbit. Between the supplied positions, blending is tested to add
-no more than about the tolerance to a curve's error, and the thinnest upload of a smooth orbit in
-millimeters to stay within 5 cm. Nothing bounds that error for other positions.
+no more than about the tolerance to a curve's error. The thinnest upload is tested to stay within 5 cm
+only over a span of under a minute, where the error comes from rounding to millimeters.
