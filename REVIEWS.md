@@ -1,5 +1,65 @@
 # Reviews
 
+## 2027-01-08, of d1e59e1
+A second look at the same code, where the review below didn't go. It found one small bug. That review's
+bug and its six questions are still open.
+
+### Bug: a time's digits past the microsecond are dropped, so a position out of tolerance is released
+**Input.** Register a satellite with README.md's tolerance, but with `position_m` 0.001. Upload with the
+default options, preview and release. The positions are README.md's circle, unrounded, at times that
+are given in nanoseconds:
+
+    [{"time": f"2040-01-01T{m // 60:02}:{m % 60:02}:00.000000900Z",
+      "x": 26.56e6 * math.cos((60 * m + 9e-7) / 6858),
+      "y": 26.56e6 * math.sin((60 * m + 9e-7) / 6858), "z": 0} for m in range(0, 361, 5)]
+
+**Right answer.** A refusal, or curves within 1 mm of each position at the time that was supplied, by
+SPEC.md and rule 3. README.md accepts any RFC 3339 time, and gives no limit on its digits.
+
+**What it did.** The preview had no problems and a `max_m` under 0.000001, and the release got 200. By
+README.md's formula, the published curves are 3.5 mm from the supplied positions. With whole seconds,
+they're within 0.001 mm.
+
+It also goes the other way. Times that have been through a floating-point Julian date look like
+`00:04:59.999999721Z`. Exact positions at such times got `position_out_of_tolerance`, with a `max_m` of
+0.0016. The error is under 4 mm at this orbit's speed, so it matters little at a tolerance of 5 cm.
+
+### For the owner to decide
+Each of these was seen, and could hurt a user.
+1. **A retry after a day is done again.** README.md calls a retry with an `idempotency-key` safe, and
+   gives no time limit. Announce a maneuver with a key, and release its replacement. A repeat after 23
+   hours changed nothing, but one after 25 hours withdrew the replacement.
+2. **An officer can't withdraw "from now".** A maneuver whose `start` was the current second got 409
+   `already_begun` 20 times out of 20. NOTES.md rules out a start in the past, so after an unplanned burn
+   the officer has to pick a time a little ahead. Should a start that's just past count as now?
+3. **A stalled save replaces a span that has begun,** as README.md warns. A release 63 s before the
+   span's start took 80 s to save, and got 200. A subscriber who asked 5 s before the start was 5 km from
+   one who asked after it. Also, no position was served for the last 20 s of the stall.
+4. **On a full disk, maneuvers soon get 507 if the satellite has many spans,** and the spans stay
+   available. With 2,000 spans, a discard, a release and one maneuver were saved, and the next nine
+   maneuvers weren't. With 100 spans, all ten were.
+5. **An open draft in old data isn't held to today's spacing.** The first version, c146073, accepted 22
+   positions 5 minutes apart at degree 20. Today's program released that draft with no problem, 93 cm
+   from the orbit between its positions. This only matters if such drafts are still open.
+
+### What else was tried
+It was on the built server, with slow and failing disk calls injected by strace. Items 1 and 4 ran on a
+simulated clock and disk.
+- Data from c146073 and 83bb359, each built, used and killed. Spans, drafts, maneuvers and retries were
+  the same after the upgrade, and the rules on restoring and short breaks held. With a restorable draft
+  in the data, the old programs refused to start, and nothing was lost.
+- A maneuver whose write or sync fails, and then a restart and a retry. It was saved just once.
+- 20,000 spans that have all ended since the last release, at degrees 3, 10 and 20. A scratch copy that
+  allows past dates made that data. **This is a near miss:** a `PUT`, or a maneuver that withdraws
+  nothing, took up to 0.5 s, against a CPU limit of 250 ms. The built server still accepted every one,
+  even under load, but a simulation stopped the `PUT`. Archiving them all took about 0.1 s.
+- 16,000 reads on 16 connections, each just after a release or a maneuver. None was stale.
+- 100 uploads that raced a maneuver, and 20 keys that were each sent eight times at once.
+- Times with offsets and in other forms, repeated fields and parameters, JSON that's cut short or
+  doubled, odd text in a note, and malformed or overlapping lists of tokens.
+
+Not tried: a real disk that fills up, and restoring from a backup.
+
 ## 2027-01-08, of aa4d6e6
 One bug, in the fit. None was found in discarding and restoring. Times are on 2040-01-01, UTC, and the
 tolerance is README.md's, with 5 cm for a position.
