@@ -65,6 +65,32 @@ pub fn circle(time: Moment) -> Vector {
   Vector { x: 26.56e6 * angle.cos(), y: 26.56e6 * angle.sin(), z: 0.0 }
 }
 
+// A Keplerian orbit that's lowest at 00:00. By default it's the one in REVIEWS.md.
+pub fn ellipse(time: Moment, eccentricity: F64 = 0.16) -> Vector {
+  axis = 27.977e6
+  mean_anomaly = (time - clock("00:00")).float_seconds() * (3.986004418e14 / axis.powi(3)).sqrt()
+  var anomaly = mean_anomaly
+  for _ in 0..50 { anomaly = mean_anomaly + eccentricity * anomaly.sin() }
+  Vector {
+    x: axis * (anomaly.cos() - eccentricity),
+    y: axis * (1.0 - eccentricity * eccentricity).sqrt() * anomaly.sin(),
+    z: 0.0,
+  }
+}
+
+// A path at any step, in millimeters.
+pub fn path_between(
+  start: Moment,
+  end: Moment,
+  step: Duration,
+  at: fn(Moment) -> Vector,
+) -> List<Sample> {
+  List.filled_by((end - start) / step + 1, i => {
+    time = start + step * i
+    Sample { time, position: rounded(at(time)) }
+  })
+}
+
 // The orbit after a burn along x at hour 12.
 pub fn after_burn(time: Moment, m_per_s: F64) -> Vector {
   orbit(time) + on_x(m_per_s * (time - hour(12)).float_seconds())

@@ -1,6 +1,6 @@
 import tasks
 import server/scenarios { Reply }
-import ./fixtures { circle, clock, on_x, rounded }
+import ./fixtures { circle, clock, on_x, path_between }
 import ./scenes {
   analyst, approve, fetch_spans, maneuvers_of, officer, path_of, position_at, post_draft,
   post_maneuver, problems_of, refusal_of, set_clock, upload_body, with_satellite,
@@ -8,18 +8,6 @@ import ./scenes {
 import ./span { Vector }
 
 with scenarios
-
-fn path_between(
-  start: Moment,
-  end: Moment,
-  step: Duration,
-  at: fn(Moment) -> Vector,
-) -> List<Sample> {
-  List.filled_by((end - start) / step + 1, i => {
-    time = start + step * i
-    Sample { time, position: rounded(at(time)) }
-  })
-}
 
 fn still(start: Str, end: Str, step: Duration = 5m) -> List<Sample> {
   path_between(clock(start), clock(end), step, _ => on_x(26_000_000.0))

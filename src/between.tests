@@ -1,0 +1,106 @@
+// The estimate of a curve's error between the supplied positions, through the routes.
+import json
+import server/scenarios
+import ./fixtures { circle, clock, ellipse, path_between }
+import ./scenes {
+  approve, officer, path_of, position_at, post_draft, post_restore, problems_of, refusal_of,
+  status_of, upload_body, usual_settings, with_satellite, with_server,
+}
+
+with scenarios
+
+fn upload_ellipse(end: Str, step: Duration, options: Str = "") -> Text {
+  samples = path_between(clock("00:00"), clock(end), step, time => ellipse(time))
+  path_of(post_draft(upload_body(samples, options)))
+}
+
+fn upload_circle(start: Moment, end: Moment, step: Duration, options: Str) -> Text {
+  path_of(post_draft(upload_body(path_between(start, end, step, circle), options)))
+}
+
+// One figure from the errors of each span in a preview.
+fn figures(draft: Str, name: Str) -> List<F64> {
+  preview = json.parse(officer().get("{draft}/preview").body)
+  preview.at("spans").items().map(span => span.at("errors").at(name).float())
+}
+
+fn rounded_figures(draft: Str, name: Str) -> List<Text> {
+  figures(draft, name).map(meters => meters.to_fixed(3))
+}
+
+fn expect_unsettled(draft: Str, start: Moment) {
+  expect problems_of(draft).map(problem => "{problem.kind} {problem.time}")
+    == ["between_out_of_tolerance {start}"]
+  expect refusal_of(approve(draft)) == "409 between_out_of_tolerance"
+  expect status_of(draft) == "open"
+  expect position_at(start + 4m).text_at("reason") == "not_released"
+}
+
+fn set_position_tolerance(meters: Str) {
+  expect officer().put("/satellites/G07", usual_settings.replace("0.05", meters)).status() == 200
+}
+
+test "a curve that matches its positions is refused if they don't settle what lies between them" {
+  with_satellite(() => {
+    draft = upload_ellipse("02:45", 15m)
+    expect_unsettled(draft, clock("00:00"))
+    expect rounded_figures(draft, "max_m") == ["0.032"]
+    expect rounded_figures(draft, "between_m") == ["0.880"]
+
+    set_position_tolerance("0.01")
+    expect problems_of(draft).map(problem => problem.kind) == [:position_out_of_tolerance]
+    set_position_tolerance("1")
+    expect approve(draft).status() == 200
+  })
+}
+
+test "more positions aren't always enough" {
+  with_satellite(() => {
+    draft = upload_ellipse("02:30", 10m)
+    expect_unsettled(draft, clock("00:00"))
+    expect rounded_figures(draft, "between_m") == ["0.199"]
+  })
+}
+
+test "shorter spans settle the ellipse, and the defaults settle the circle" {
+  with_satellite(() => {
+    (draft, span_count) = if each(true, false) {
+      (upload_ellipse("02:45", 5m, `"span_seconds":3600,`), 2)
+    } else {
+      (upload_circle(clock("00:00"), clock("06:00"), 10m, ""), 3)
+    }
+
+    estimates = figures(draft, "between_m")
+    expect estimates.size == span_count and estimates.all(meters => meters < 0.003)
+    expect approve(draft).status() == 200
+  })
+}
+
+test "the problem's time is the start of the span that isn't settled" {
+  with_satellite(() => {
+    draft = upload_circle(clock("00:15") + 24h, clock("23:45") + 24h, 15m, `"span_seconds":10800,`)
+    expect_unsettled(draft, clock("18:15") + 24h)
+    expect rounded_figures(draft, "between_m")[6..] == ["0.074"]
+  })
+}
+
+// A store that was written before there was an estimate, less its journal's padding. G07 has the
+// ellipse every 15 minutes from 00:00 to 02:45 in two drafts, of which the newer is discarded.
+const old_start: [u8] = embed "../test/before_estimating/state.0"
+const old_journal: [u8] = embed "../test/before_estimating/state.1"
+const old_end: [u8] = embed "../test/before_estimating/state.end"
+
+test "open and restorable drafts in old data are held to the estimate" {
+  with_server(
+    [("data/state.0", old_start), ("data/state.1", old_journal), ("data/state.end", old_end)],
+    () => {
+      listed = officer().get("/satellites/G07/drafts")
+      drafts = [0, 1].map(i => "/satellites/G07/drafts/{listed.text_at("drafts.{i}.id")}")
+      expect post_restore(drafts[0]).status() == 200
+      for draft in drafts {
+        expect_unsettled(draft, clock("00:00"))
+        expect rounded_figures(draft, "between_m") == ["0.880"]
+      }
+    },
+  )
+}
