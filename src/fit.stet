@@ -1,5 +1,6 @@
 // A prediction's curves, kept with the positions that they have to match.
 import json { Json }
+import ./least_squares
 import ./period { Period }
 import ./span { Span }
 import ./tolerance { Sample, Tolerance }
@@ -72,16 +73,31 @@ pub fn Fit.first_miss(self, tolerance: Tolerance) -> Moment? {
   none
 }
 
-pub data Errors is Json { positions: Int, rms_m: F64, max_m: F64, max_at: Moment }
+// An estimate, and no bound, of how far a span is from the path between its samples. It goes by the
+// samples alone, so blending doesn't change it.
+pub fn Fit.between_m(self, span: Span) -> F64 {
+  least_squares.distance_to_next_degree(span.period, @samples_of(span), span.coefficients.size - 1)
+}
+
+pub spec fn Fit.is_settled(self, tolerance: Tolerance) -> Bool {
+  every span in @spans { @between_m(span) <= tolerance.position_m }
+}
+
+// The error at each of a span's samples.
+pub fn Fit.errors_m(self, span: Span) -> List<F64> {
+  @samples_of(span).map(sample => sample.error_m(span))
+}
+
+pub data Errors is Json { positions: Int, rms_m: F64, max_m: F64, max_at: Moment, between_m: F64 }
 
 pub fn Fit.errors_of(self, span: Span) -> Errors {
-  samples = @samples_of(span)
-  errors = samples.map(sample => sample.error_m(span))
+  errors = @errors_m(span)
   worst = errors.find_max_by(error_m => error_m) else panic("a span has a sample at each end")
   Errors {
-    positions: samples.size,
+    positions: errors.size,
     rms_m: (errors.sum(error_m => error_m * error_m) / F64(errors.size)).sqrt(),
     max_m: errors[worst],
-    max_at: samples[worst].time,
+    max_at: @samples_of(span)[worst].time,
+    between_m: @between_m(span),
   }
 }

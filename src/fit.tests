@@ -24,6 +24,9 @@ test "a position on a join has to suit both spans" {
 
 test "a span's errors are summed up from its own positions" {
   fit = stepped([9.0, 9.0, 2.0, -4.0, 0.0])
-  expect fit.errors_of(fit.spans[1])
-    == Errors { positions: 3, rms_m: 3.0, max_m: 5.0, max_at: hour(3) }
+  errors = fit.errors_of(fit.spans[1])
+  expect errors == Errors { ..errors, positions: 3, rms_m: 3.0, max_m: 5.0, max_at: hour(3) }
+
+  // The closest line falls by 1 m an hour, and crosses the closest constant at hour 3.
+  expect (errors.between_m - 0.5).abs() < 1e-12
 }

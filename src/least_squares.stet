@@ -43,15 +43,35 @@ pub fn greatest_distance(one: Span, other: Span) -> F64 {
   steps = 8 * apart.size
   var greatest = 0.0
   for step in 0..=steps {
-    var offset = zero
-    for k, term in chebyshev_terms((pi * F64(step) / F64(steps)).cos(), apart.size) {
-      offset += apart[k].scale(term)
-    }
-
-    greatest = max(greatest, offset.length())
+    greatest = max(greatest, length_at((pi * F64(step) / F64(steps)).cos(), apart))
   }
 
   greatest
+}
+
+// The greatest distance between the free curves of this degree and the next, at the times halfway
+// between neighboring samples. It takes degree + 2 samples to fit the second.
+pub fn distance_to_next_degree(period: Period, samples: [Sample], degree: Size) -> F64 {
+  times = samples.map(sample => scaled_time(period, sample.time))
+  var equations = Equations(degree + 2)
+  for i, u in times {
+    equations.add(chebyshev_terms(u, degree + 2), samples[i].position)
+  }
+
+  // Leaving out the last unknown gives the lower curve, so one pass over the samples serves both.
+  var apart = equations.solve(degree + 2), greatest = 0.0
+  for k, coefficient in equations.solve(degree + 1) { apart[k] -= coefficient }
+  for i in 1..times.size {
+    greatest = max(greatest, length_at((times[i - 1] + times[i]) / 2.0, apart))
+  }
+
+  greatest
+}
+
+fn length_at(u: F64, coefficients: [Vector]) -> F64 {
+  var sum = zero
+  for k, term in chebyshev_terms(u, coefficients.size) { sum += coefficients[k].scale(term) }
+  sum.length()
 }
 
 fn single_term(k: Int) -> Shape { [(k, 1.0)] }
@@ -81,7 +101,7 @@ fn improved(take curve: Span, shapes: [Shape], samples: [Sample]) -> Span {
     equations.add(row, sample.position - curve.motion_at(sample.time).position)
   }
 
-  for index, amount in equations.solve() {
+  for index, amount in equations.solve(shapes.size) {
     for (k, weight) in shapes[index] { curve.coefficients[k] += amount.scale(weight) }
   }
 
@@ -121,11 +141,12 @@ fn Equations.add(edit self, take row: List<F64>, take target: Vector) {
   }
 }
 
-fn Equations.solve(self) -> List<Vector> {
-  var amounts = List.filled(@rows.size, zero)
-  for pivot, row in reverse @rows {
+// The best amounts of the first `count` unknowns, if the others are zero.
+fn Equations.solve(self, count: Size) -> List<Vector> {
+  var amounts = List.filled(count, zero)
+  for pivot, row in reverse @rows[..count] {
     var rest = @targets[pivot]
-    for k in pivot + 1..row.size { rest -= amounts[k].scale(row[k]) }
+    for k in pivot + 1..count { rest -= amounts[k].scale(row[k]) }
     amounts[pivot] = rest.scale(1.0 / row[pivot])
   }
 

@@ -1,3 +1,4 @@
+import ./cutting
 import ./fixtures { hour, hours, on_x, orbit, orbit_samples, span_on_x }
 
 test "a polynomial is recovered from its samples" (weights: [i16; 21], degree: Degree) {
@@ -49,4 +50,57 @@ test "two hours of an orbit fit to a millimeter, even between the samples" {
     time = hour(0) + 1m * minute
     expect (fitted.motion_at(time).position - orbit(time)).length() < 0.001
   }
+}
+
+// The closest curve by another method. It builds polynomials that are orthogonal over the samples,
+// from their values there and at the other times, and adds up the samples' share of each.
+fn plain_curve(samples: [Sample], degree: Int, other_seconds: [F64]) -> List<Vector> {
+  seconds = samples.map(sample => (sample.time - hour(0)).float_seconds()) + other_seconds
+  var basis = List<List<F64>>(), curve = List.filled(other_seconds.size, zero)
+  for _ in 0..=degree {
+    var values = List.filled_by(seconds.size, i => {
+      if basis.last() is some(previous) { seconds[i] * previous[i] } else { 1.0 }
+    })
+
+    for earlier in basis + basis {  // The second pass takes out the first one's rounding.
+      overlap = dot(values, earlier, samples.size)
+      for i in 0..values.size { values[i] -= overlap * earlier[i] }
+    }
+
+    norm = dot(values, values, samples.size).sqrt()
+    values = values.map(value => value / norm)
+    var share = zero
+    for i, sample in samples { share += sample.position.scale(values[i]) }
+    for i in 0..curve.size { curve[i] += share.scale(values[samples.size + i]) }
+    basis.push(values)
+  }
+
+  curve
+}
+
+fn dot(one: [F64], other: [F64], count: Size) -> F64 {
+  List.filled_by(count, i => one[i] * other[i]).sum()
+}
+
+type Spare = Int where 0 <= it <= 20
+type Step = Int where 8 <= it <= 12  // in seconds
+
+test "the distance to the next degree is that between two plain curves, halfway between samples" (
+  degree: Degree,
+  spare: Spare,
+  steps: [Step; 60],
+  offsets: [(i8, i8, i8); 61],
+) {
+  samples = List.filled_by(cutting.min_steps(degree) + spare + 1, i => {
+    (time, (x, y, z)) = (hour(0) + 1s * steps[..i].sum(), offsets[i])
+    Sample { time, position: orbit(time) + Vector { x: F64(x), y: F64(y), z: F64(z) } }
+  })
+
+  halfway = List.filled_by(samples.size - 1, i => F64(steps[..i].sum()) + F64(steps[i]) / 2.0)
+  lower = plain_curve(samples, degree, halfway)
+  higher = plain_curve(samples, degree + 1, halfway)
+  distances = List.filled_by(halfway.size, i => (higher[i] - lower[i]).length())
+  period = Period { start: hour(0), end: samples[samples.size - 1].time }
+  expect distances.max() is some(greatest)
+    and (distance_to_next_degree(period, samples, degree) - greatest).abs() < 1e-5
 }

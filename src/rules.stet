@@ -264,6 +264,19 @@ pub spec fn releases_are_within_tolerance(before: State, after: State) -> Bool {
   }
 }
 
+// Rule 15: no draft is released with a span whose `between_m` is over the tolerance.
+pub spec fn releases_are_settled(before: State, after: State) -> Bool {
+  every name: Text {
+    every id: Text {
+      if releases(before, after, name, id) {
+        before.fits.row((name, id)) is some(fit)
+          and before.satellites.row(name) is some(satellite)
+          and fit.is_settled(satellite.tolerance)
+      }
+    }
+  }
+}
+
 // No span goes out in any other way.
 pub spec fn spans_come_from_releases(before: State, after: State) -> Bool {
   every name: Text {

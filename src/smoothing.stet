@@ -53,7 +53,8 @@ pub fn propose(
 fn stays_near(smooth: Fit, free: Fit, tolerance: Tolerance) -> Bool {
   for i, span in free.spans {
     swing_m = least_squares.greatest_distance(smooth.spans[i], span)
-    if not tolerance.allows_error(swing_m - free.errors_of(span).max_m) { return false }
+    own_m = free.errors_m(span).max() else panic("a span has a sample at each end")
+    if not tolerance.allows_error(swing_m - own_m) { return false }
   }
 
   true

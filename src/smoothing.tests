@@ -139,6 +139,7 @@ test "the wildest positions still give finite curves" (heights: [i8; 81], degree
     })
 
     prediction = Prediction { samples, span_length: step * cutting.min_steps(degree), degree }
-    expect propose(prediction, limits, _ => Neighbors {}).spans.all(span => span.is_finite())
+    fit = propose(prediction, limits, _ => Neighbors {})
+    expect fit.spans.all(span => span.is_finite() and fit.between_m(span).is_finite())
   }
 }
