@@ -1,11 +1,7 @@
 # Notes
 
 ## Open questions about the spec
-- **May a discarded draft be restored after a maneuver that it reaches past?** The ticket names only
-  another discard as ending its chance. But it was uploaded before the maneuver was announced, so rule
-  6 forbids it: its release would publish the orbit without the burn. So a maneuver that would have
-  voided it, had it been open, ends its chance. It's still shown as `discarded`, and gets
-  `not_restorable`. One that ends by the maneuver's start can still be restored.
+None.
 
 ## Decided by the owner
 - **What if a maneuver starts inside a span that has begun?** That span can't be rewritten, yet it
@@ -20,8 +16,8 @@
 - **May a draft leave a gap beside the released spans?** Yes, as around a burn. A gap isn't a join, so
   no jump is measured across it. The preview lists it, and it's unavailable. It needs no maneuver,
   but the break has to last a minute.
-- **Must a curve be right between the supplied positions?** Only those are measured. An upload is
-  refused if they're too sparse for its degree to settle what lies between them.
+- **Must a curve be right between the supplied positions?** They can't settle its true error, so it's
+  held to one estimate, `between_m`. An upload is also refused if they're too sparse for its degree.
 - **Does a draft that's uploaded after a maneuver's announcement allow for it?** That's left to the
   officer. The preview lists the maneuvers that bear on it, but they never refuse a release.
 - **How much notice do subscribers need?** A span counts as begun one minute before its start, so that
@@ -42,6 +38,9 @@
 - **What's the time of an upload that takes seconds to fit?** For a splice, it's when it's placed, just
   before the fit. Its `uploaded.at`, rule 10 and the default `not_before` go by that, so it may have
   begun by the time it's saved. Other drafts are stamped when they're saved.
+- **May a discarded draft be restored after a maneuver that it reaches past?** No, by rule 6. A maneuver
+  that would have voided it, had it been open, ends its chance, and it's still shown as `discarded`.
+- **Must a restored draft show who discarded or restored it?** No.
 
 ## Rules that must always hold
 1. I'm never given two spans of one satellite for the same moment.
@@ -61,6 +60,7 @@
 12. A restored draft has exactly the positions and curves that it had at its upload.
 13. Discarding and restoring never change what subscribers get.
 14. A released or voided draft never changes.
+15. No draft is released with a span whose `between_m` is over the tolerance.
 
 ## Other rules
 - A draft that starts within a minute can't be released, even into time that has no span.
@@ -87,7 +87,7 @@
 - Withdrawn time that's never replaced stays withdrawn, even once it's past. Ended spans are kept for
   good.
 - A closed draft keeps who uploaded and closed it, and has no preview. Its positions are kept only
-  while it can be restored. Once it's restored, it doesn't show who discarded or restored it.
+  while it can be restored.
 - A draft can be restored even if it has begun, though it then can't be released.
 - A maneuver keeps a span that starts within a minute, as it does one that has begun.
 - If the clock is set back, time up to a satellite's last release or withdrawal still counts as begun.

@@ -81,9 +81,18 @@ it starts. Each span ends at the last position within `span_seconds`. An end tha
 for a curve, or is under 1/(degree + 1) of the span before it, is added to that span. Positions have to
 be in order, and at most 1/N of their span apart, where N is the greater of degree + 1 and degree² /
 10, rounded up. That's 11 at degree 10, 15 at degree 12 and 40 at degree 20. Sparser ones get 422
-`too_sparse`, and the same N decides whether an end has too few. Only the supplied positions are
-measured against the tolerance. An upload has up to 50,000 of them in 16 MiB, with coordinates up to
-10^10 m. A satellite has up to 50 open drafts, and 20,000 spans that haven't ended.
+`too_sparse`, and the same N decides whether an end has too few. An upload has up to 50,000 positions
+in 16 MiB, with coordinates up to 10^10 m. A satellite has up to 50 open drafts, and 20,000 spans that
+haven't ended.
+
+**Between the positions.** A curve can match every position and still be far off between them. So each
+span's `errors` in a preview have `between_m`. It compares two least-squares curves through that span's
+positions alone, of the upload's degree and of one degree more, and is the greatest distance between
+them at the times halfway between neighboring positions. **It's an estimate, and no bound:** a smooth
+orbit that passes at 5 cm can be 18 cm off. If a span's is over the satellite's current `position_m`,
+the draft has the problem `between_out_of_tolerance`, whose `time` is the start of the first such span.
+That's only listed if `position_out_of_tolerance` isn't. Shorter spans or more positions are the usual
+cure.
 
 **Splicing.** With `"splice": {"not_before": TIME}`, the service chooses the draft's period. With
 `"splice": {}`, that time is 15 minutes after the upload. A *handover* is the end of a released span
@@ -102,6 +111,7 @@ that's usable to its end, and a position is *free* if it isn't strictly inside a
   handover still can't be released.**
 - A borrowed position that's out of tolerance stops that waiting, since the draft then has
   `position_out_of_tolerance` too. If that happens, send the update again with a later `not_before`.
+  `between_out_of_tolerance` stops it in the same way.
 - The whole upload can get 422 `too_few_positions` or `out_of_order`, and then `nothing_to_splice` if
   there's no start before an end. Then the earliest draft can get `too_few_positions` or `too_sparse`.
 
@@ -143,7 +153,7 @@ exact terms.
 - No span that has begun is changed, dropped or added. A span in use could still be replaced if a change
   takes over a minute to save, or if the clock is set back by over a minute.
 - A span goes out only when its draft is released, and a draft is released only if its curves are
-  within tolerance of every position in it.
+  within tolerance of every position in it, and no span's `between_m` is over the tolerance.
 - A draft's curves, positions, period, `uploaded` and `splice` never change, even if it's discarded and
   restored.
 - Each span that a release adds joins the spans on either side within tolerance, or else at least a
@@ -168,9 +178,9 @@ exact terms.
   that has it. It's reported as withdrawn just if it is.
 - A page of spans has released spans with their own coefficients, in order, and leaves out none that's
   usable between `from` and `next`. Its `usable_until` and `unavailable` mark just the withdrawn time.
-- An open draft whose positions and joins are within tolerance can be released, unless it has begun,
-  splits a span, leaves a short break, would make over 20,000 spans or comes with the wrong revision. A
-  maneuver of a registered satellite is accepted unless it starts in the past. Either can still fail if
+- An open draft whose positions, `between_m` and joins are within tolerance can be released, unless it
+  has begun, splits a span, leaves a short break, would make over 20,000 spans or comes with the wrong
+  revision. A maneuver of a registered satellite is accepted unless it starts in the past. Either can still fail if
   it can't be saved.
 - A draft that still has its chance is restored, unless 50 are open or the change can't be saved.
   Counting the open drafts is only tested.
@@ -189,12 +199,11 @@ exact terms.
 panics. They hold for data that the routes have saved, starting from none, and aren't tested against
 a store that was edited by other means. Reading a request, and writing the reply as JSON, are only
 tested. So are counting spans against the quota, and the floating-point arithmetic that works out a
-position or measures an error or a jump. The rules go by the saved tolerance and a draft's saved status.
+position, an error, a jump or `between_m`. The rules go by the saved tolerance and a draft's saved status.
 That `PUT` saves the tolerance that it's given, and that `DELETE` marks a draft as discarded, are only
 tested.
 
-**Nothing bounds a curve's error between the supplied positions.** With the fewest positions that are
-accepted, a smooth orbit has been released 1.2 m off while its preview showed 3 cm (REVIEWS.md).
+**Nothing bounds a curve's error between the supplied positions,** since `between_m` only estimates it.
 
 **Checked on every write,** and not proved: only an officer changes a satellite or its ended spans.
 
@@ -203,7 +212,8 @@ preview's figures, paging of drafts and maneuvers, races, crashes and retries. s
 the server with a plain model, through restarts and changes of the clock. src/begun.tests races changes
 with the start of a span. src/breaks.tests compares a preview's short break with what subscribers are
 told. src/placement.tests compares a splice's possible starts and its end with a plain model.
-src/restoring.tests starts the server on data that was saved before drafts could be restored.
+src/least_squares.tests compares `between_m` with curves that are fitted by another method.
+src/restoring.tests and src/between.tests start the server on data that earlier versions saved.
 test/receiver.py sends the largest uploads to the built server, including splices that try 12 starts,
 and compares its curves with the true orbit. Between the supplied positions, blending is tested to add
 no more than about the tolerance to a curve's error. The thinnest upload is tested to stay within 5 cm

@@ -4,8 +4,9 @@ import server/scenarios
 import ./fixtures { circle, clock, ellipse, path_between }
 import ./scenes {
   approve, officer, path_of, position_at, post_draft, post_restore, problems_of, refusal_of,
-  status_of, upload_body, usual_settings, with_satellite, with_server,
+  status_of, upload_body, upload_resting, usual_settings, with_satellite, with_server,
 }
+import ./timeline { Problem }
 
 with scenarios
 
@@ -24,8 +25,8 @@ fn figures(draft: Str, name: Str) -> List<F64> {
   preview.at("spans").items().map(span => span.at("errors").at(name).float())
 }
 
-fn rounded_figures(draft: Str, name: Str) -> List<Text> {
-  figures(draft, name).map(meters => meters.to_fixed(3))
+fn expect_last_figure(draft: Str, name: Str, meters: F64) {
+  expect figures(draft, name).last() is some(shown) and (shown - meters).abs() <= 0.001
 }
 
 fn expect_unsettled(draft: Str, start: Moment) {
@@ -44,8 +45,9 @@ test "a curve that matches its positions is refused if they don't settle what li
   with_satellite(() => {
     draft = upload_ellipse("02:45", 15m)
     expect_unsettled(draft, clock("00:00"))
-    expect rounded_figures(draft, "max_m") == ["0.032"]
-    expect rounded_figures(draft, "between_m") == ["0.880"]
+    expect figures(draft, "max_m").size == 1
+    expect_last_figure(draft, "max_m", 0.032)
+    expect_last_figure(draft, "between_m", 0.880)
 
     set_position_tolerance("0.01")
     expect problems_of(draft).map(problem => problem.kind) == [:position_out_of_tolerance]
@@ -58,7 +60,7 @@ test "more positions aren't always enough" {
   with_satellite(() => {
     draft = upload_ellipse("02:30", 10m)
     expect_unsettled(draft, clock("00:00"))
-    expect rounded_figures(draft, "between_m") == ["0.199"]
+    expect_last_figure(draft, "between_m", 0.199)
   })
 }
 
@@ -80,7 +82,22 @@ test "the problem's time is the start of the span that isn't settled" {
   with_satellite(() => {
     draft = upload_circle(clock("00:15") + 24h, clock("23:45") + 24h, 15m, `"span_seconds":10800,`)
     expect_unsettled(draft, clock("18:15") + 24h)
-    expect rounded_figures(draft, "between_m")[6..] == ["0.074"]
+    expect figures(draft, "between_m").size == 7
+    expect_last_figure(draft, "between_m", 0.074)
+  })
+}
+
+test "of two spans that aren't settled it names the first, and it's listed before a jump" {
+  with_satellite(() => {
+    start = clock("00:00") - 165m
+    expect approve(upload_resting(start - 2h, start)).status() == 200
+    samples = path_between(start, clock("02:45"), 15m, time => ellipse(time))
+    draft = path_of(post_draft(upload_body(samples, `"span_seconds":9900,`)))
+    expect figures(draft, "between_m").count(meters => meters > 0.05) == 2
+    expect problems_of(draft) == [
+      Problem { kind: :between_out_of_tolerance, time: start },
+      Problem { kind: :join_out_of_tolerance, time: start },
+    ]
   })
 }
 
@@ -99,7 +116,7 @@ test "open and restorable drafts in old data are held to the estimate" {
       expect post_restore(drafts[0]).status() == 200
       for draft in drafts {
         expect_unsettled(draft, clock("00:00"))
-        expect rounded_figures(draft, "between_m") == ["0.880"]
+        expect_last_figure(draft, "between_m", 0.880)
       }
     },
   )

@@ -83,6 +83,13 @@ pub spec fn Fit.is_settled(self, tolerance: Tolerance) -> Bool {
   every span in @spans { @between_m(span) <= tolerance.position_m }
 }
 
+// The start of the first span whose estimate is out of tolerance.
+pub fn Fit.first_unsettled(self, tolerance: Tolerance) -> Moment? {
+  claim (result is none) == @is_settled(tolerance)
+
+  @spans.first_where(span => not tolerance.allows_error(@between_m(span)))?.period.start
+}
+
 // The error at each of a span's samples.
 pub fn Fit.errors_m(self, span: Span) -> List<F64> {
   @samples_of(span).map(sample => sample.error_m(span))

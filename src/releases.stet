@@ -141,6 +141,7 @@ fn refusal(problem: Problem) -> error.Error {
     :already_begun => "the draft starts at {time}, and has to be released over a minute before"
     :splits_span => "the draft starts or ends at {time}, which is inside a released span"
     :position_out_of_tolerance => "the curve is too far from the position at {time}"
+    :between_out_of_tolerance => "the span that starts at {time} may be too far off between its positions, so try shorter spans or more positions"
     :join_out_of_tolerance => "the jump at {time} is too large"
     :break_too_short => "the break that starts at {time} is shorter than a minute"
     :too_many_spans => "the satellite would have too many spans that haven't ended"

@@ -249,8 +249,8 @@ pub spec fn time_of_change_is_kept(before: State, after: State, now: Moment) -> 
   }
 }
 
-// Rule 3: a draft is released only if its curves are within tolerance of all its positions, and
-// then all of those curves go out.
+// Rules 3 and 15: a draft is released only if its curves are within tolerance of all its positions,
+// and no span's `between_m` is over the tolerance. Then all of those curves go out.
 pub spec fn releases_are_within_tolerance(before: State, after: State) -> Bool {
   every name: Text {
     every id: Text {
@@ -258,20 +258,8 @@ pub spec fn releases_are_within_tolerance(before: State, after: State) -> Bool {
         before.fits.row((name, id)) is some(fit)
           and before.satellites.row(name) is some(satellite)
           and fit.is_within(satellite.tolerance)
-          and every span in fit.spans { publishes(after, name, span) }
-      }
-    }
-  }
-}
-
-// Rule 15: no draft is released with a span whose `between_m` is over the tolerance.
-pub spec fn releases_are_settled(before: State, after: State) -> Bool {
-  every name: Text {
-    every id: Text {
-      if releases(before, after, name, id) {
-        before.fits.row((name, id)) is some(fit)
-          and before.satellites.row(name) is some(satellite)
           and fit.is_settled(satellite.tolerance)
+          and every span in fit.spans { publishes(after, name, span) }
       }
     }
   }

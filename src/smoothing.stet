@@ -1,5 +1,5 @@
 // Proposes the curves for a prediction. A release measures every join for itself, and the error at
-// every position. What a curve does between the positions is only looked at here.
+// every position. What blending does to a curve between the positions is only looked at here.
 import ./cutting
 import ./fit { Fit }
 import ./least_squares { Degree }

@@ -37,6 +37,9 @@ pub fn best_draft(
       continue
     }
 
+    // A jump is far quicker to find than the other problems, which take another fit.
+    joins = satellite.timeline.joins(later.fit)
+    if not joins.all(join => satellite.tolerance.allows_join(join)) { continue }
     if problem_kinds(later.fit, satellite, now).is_empty() { return later }
   }
 

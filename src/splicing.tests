@@ -113,7 +113,7 @@ test "a daily file reaches back by one step to close the night's hole" {
     release(path_between(clock("00:00"), clock("23:45"), 15m, circle), three_hours)
     next_day = path_between(clock("00:00") + 24h, clock("23:45") + 24h, 15m, circle)
     expect summary(post(next_day[1..], soon + three_hours))
-      == "2040-01-02T00:15 to 2040-01-02T23:45, skips 0 and 0"
+      == "2040-01-02T00:15 to 2040-01-02T23:45, skips 0 and 0, between_out_of_tolerance"
 
     uploaded = post(next_day, soon + three_hours)
     expect summary(uploaded) == "23:45 to 2040-01-02T23:45, skips 0 and 0, borrows 23:45"
@@ -215,6 +215,30 @@ test "a drifting update waits for a handover where it joins, if that's all that'
     }
 
     expect summary(post(samples, not_before("01:00"))) == expected
+  })
+}
+
+// `crossing_at(6)` every ten minutes, with a zigzag of 2 cm in the two hours from `start`. A curve
+// is within tolerance of those positions, but they don't settle what lies between them.
+fn zigzag_from(start: Str) -> List<Sample> {
+  drifting = crossing_at(6)
+  var samples = List.filled_by(97, i => drifting[2 * i])
+  middle = (clock(start) + 1h - clock("00:00")) / 10m
+  for i in 1..6 {
+    y = if i % 2 == 0 { 0.02 } else { -0.02 }
+    samples[middle + i].position.y = y
+    samples[middle - i].position.y = -y
+  }
+
+  samples
+}
+
+test "a span that isn't settled stops the waiting, unless it's skipped" {
+  with_half_day(() => {
+    expect summary(post(zigzag_from("02:00"), not_before("01:00")))
+      == "02:00 to 16:00, skips 12 and 0, between_out_of_tolerance, join_out_of_tolerance"
+    expect summary(post(zigzag_from("02:00"), not_before("03:00")))
+      == "06:00 to 16:00, skips 36 and 0"
   })
 }
 

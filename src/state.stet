@@ -331,7 +331,6 @@ pub State is saved_state.Stored {
       proved require rules.discards_and_restores_are_private(before, after)
       proved require if rules.is_valid(before) { rules.last_discard_is_restorable(before, after) }
       proved require rules.releases_are_within_tolerance(before, after)
-      proved require rules.releases_are_settled(before, after)
       proved require rules.spans_come_from_releases(before, after)
       proved require if rules.is_valid(before) { rules.no_span_is_lost(before, after) }
       proved require if rules.is_valid(before) { rules.receivers_never_jump(before, after) }

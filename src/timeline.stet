@@ -46,6 +46,7 @@ pub type ProblemKind =
   | already_begun
   | splits_span
   | position_out_of_tolerance
+  | between_out_of_tolerance
   | join_out_of_tolerance
   | break_too_short
   | too_many_spans
@@ -133,6 +134,8 @@ pub fn Timeline.problems(
 
   if fit.first_miss(tolerance) is some(time) {
     problems.push(Problem { kind: :position_out_of_tolerance, time })
+  } else if fit.first_unsettled(tolerance) is some(time) {
+    problems.push(Problem { kind: :between_out_of_tolerance, time })
   }
 
   if @joins(fit).first_where(join => not tolerance.allows_join(join)) is some(jump) {
@@ -167,8 +170,8 @@ pub fn Timeline.release(edit self, fit: Fit, breaks: [Period], tolerance: Tolera
   // No other span appears.
   claim every span in @spans { includes(old @spans, span) or includes(fit.spans, span) }
 
-  // Every supplied position is within tolerance.
-  claim if succeeds { fit.is_within(tolerance) }
+  // Every supplied position is within tolerance, as is the estimate for the time between them.
+  claim if succeeds { fit.is_within(tolerance) and fit.is_settled(tolerance) }
 
   // So is every join in or beside its period, unless a receiver would arrive from withdrawn time.
   claim if succeeds {
@@ -416,6 +419,7 @@ pub spec fn is_releasable(timeline: Timeline, fit: Fit, tolerance: Tolerance, no
     and start > timeline.changed_at
     and not splits_a_span
     and fit.is_within(tolerance)
+    and fit.is_settled(tolerance)
     and joins_smoothly(timeline, fit, tolerance)
     and timeline.has_room_for(fit, now)
 }
