@@ -1,10 +1,11 @@
 // The estimate of a curve's error between the supplied positions, through the routes.
 import json
 import server/scenarios
-import ./fixtures { circle, clock, ellipse, path_between }
+import ./fixtures { clock, ellipse, path_between }
 import ./scenes {
   approve, officer, path_of, position_at, post_draft, post_restore, problems_of, refusal_of,
-  status_of, upload_body, upload_resting, usual_settings, with_satellite, with_server,
+  status_of, upload_body, upload_circle, upload_resting, usual_settings, with_satellite,
+  with_server,
 }
 import ./timeline { Problem }
 
@@ -13,10 +14,6 @@ with scenarios
 fn upload_ellipse(end: Str, step: Duration, options: Str = "") -> Text {
   samples = path_between(clock("00:00"), clock(end), step, time => ellipse(time))
   path_of(post_draft(upload_body(samples, options)))
-}
-
-fn upload_circle(start: Moment, end: Moment, step: Duration, options: Str) -> Text {
-  path_of(post_draft(upload_body(path_between(start, end, step, circle), options)))
 }
 
 // One figure from the errors of each span in a preview.
@@ -69,7 +66,7 @@ test "shorter spans settle the ellipse, and the defaults settle the circle" {
     (draft, span_count) = if each(true, false) {
       (upload_ellipse("02:45", 5m, `"span_seconds":3600,`), 2)
     } else {
-      (upload_circle(clock("00:00"), clock("06:00"), 10m, ""), 3)
+      (upload_circle(clock("00:00"), clock("06:00"), 10m), 3)
     }
 
     estimates = figures(draft, "between_m")

@@ -1,8 +1,8 @@
 import server/scenarios { anonymous, move_clock, power_loss, start }
-import ./fixtures { hour, orbit }
+import ./fixtures { clock, hour, orbit }
 import ./scenes {
-  approve, availability, fetch_spans, position_at, post_maneuver, register, upload_orbit,
-  with_satellite,
+  approve, availability, fetch_spans, officer, position_at, post_maneuver, refusal_of, register,
+  set_clock, upload_circle, upload_orbit, with_satellite,
 }
 
 with scenarios
@@ -79,5 +79,29 @@ test "withdrawn periods are listed in order of time" {
 
     listed = json.decode<Feed>(fetch_spans().body).unavailable
     expect listed.map(gone => gone.period.start) == [hour(10), hour(14)]
+  })
+}
+
+test "a mistaken query is refused, and doesn't get the answer for now" {
+  with_satellite(() => {
+    expect approve(upload_circle(clock("00:00"), clock("06:00"))).status() == 200
+    for (query, field) in [
+      ("position?time=2040-01-01T01:00:00Z", "time"),
+      ("position?at=", "at"),
+      ("position?at", "at"),
+      ("spans?start=2040-01-01T01:00:00Z", "start"),
+      ("spans?from=", "from"),
+    ] {
+      reply = anonymous().get("/satellites/G07/{query}")
+      expect refusal_of(reply) == "400 bad_request" and reply.text_at("field") == field
+    }
+
+    plan = `{"start":"2040-01-01T03:00:00Z"}`
+    expect officer().post("/satellites/G07/maneuvers?dry_run=1", plan).status() == 400
+    expect position_at(clock("03:00")).text_at("status") == "available"
+
+    set_clock(clock("03:00"))
+    expect anonymous().get("/satellites/G07/position").text_at("status") == "available"
+    expect anonymous().get("/satellites/G07/spans").int_at("spans.size") == 2
   })
 }

@@ -1,7 +1,7 @@
 // Helpers for the tests that run the real server on a simulated network, disk and clock.
 import json
 import server/scenarios { Reply, TestClient, anonymous, as_user, move_clock }
-import ./fixtures { hour, hours, on_x, orbit_samples }
+import ./fixtures { circle, hour, hours, on_x, orbit_samples, path_between }
 import ./main
 import ./timeline { Problem }
 import ./tolerance { Sample }
@@ -54,6 +54,10 @@ pub fn post_draft(body: Str) -> Reply { analyst().post("/satellites/G07/drafts",
 // Uploads the orbit between two hours, and returns the draft's path.
 pub fn upload_orbit(start: Int, end: Int, shift_m: F64 = 0.0) -> Text {
   path_of(post_draft(upload_body(orbit_samples(hours(start, end), shift_m))))
+}
+
+pub fn upload_circle(start: Moment, end: Moment, step: Duration = 5m, options: Str = "") -> Text {
+  path_of(post_draft(upload_body(path_between(start, end, step, circle), options)))
 }
 
 // Uploads a satellite that stands still at x, with positions every five minutes and at the end.
