@@ -11,9 +11,15 @@ import ./access
 import ./drafts
 import ./feed
 import ./maneuvers
+import ./query
 import ./releases
 import ./satellites
 import ./state { database }
+
+// No route, including any that's added later, accepts a request without checking its query.
+claim before http.route_answers(_, _, answer) inside http.run_route {
+  answer is :refused(_) or query.refuse_others returned _
+}
 
 fn add_routes(edit router: http.Router<Text>) {
   satellites.add_routes(edit router)
