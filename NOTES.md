@@ -79,6 +79,8 @@ None.
   break has to be filled, or lengthened by another maneuver.
 - An upload of fewer than degree + 2 positions gets `too_few_positions`, and not `too_sparse`. Its
   message gives the number that one span really needs, such as 41 at degree 20.
+- A caller who may not use a route gets 401 or 403, whatever the query. An empty `cursor` asks for the
+  first page.
 - A `splice` or a `not_before` that's null counts as left out, as a maneuver's `end` does.
 - A borrowed position counts among a span's `positions` in the preview's errors.
 - A later start that can't be fitted still counts as one of a splice's 12.

@@ -72,8 +72,10 @@ Times are RFC 3339, and a period includes its start but not its end.
 | `POST /maneuvers` | officer | Withdraws the spans from `start` on, and voids the open drafts that reach past it. It may have a `note`, and an `end` after which the released spans are still right |
 | `GET /maneuvers?cursor=` | either role | Lists the maneuvers |
 
-A refusal is `{"error": CODE, "message": …}`. A write can be retried safely with an `idempotency-key`
-header. If `revision` changes between two pages of spans, start again.
+A refusal is `{"error": CODE, "message": …}`. A query parameter that a route doesn't take gets 400
+`bad_request`, with its name as `field`. So does an empty `at` or `from`, so leave those out to mean now.
+A write can be retried safely with an `idempotency-key` header. If `revision` changes between two pages
+of spans, start again.
 
 **Uploading.** Without `splice`, a draft runs from its first position to its last. So to continue or
 replace released spans, put those two on their boundaries. It has to be released over a minute before
@@ -194,6 +196,8 @@ exact terms.
   tested. So is the code that takes a splice from the request, through placing and fitting, to its draft.
 - An upload's curves and positions are saved whole, and only if the satellite's revision hasn't changed
   since the upload read it. That it's read before the fit is only tested.
+- No route accepts a request until its query has been checked for unknown parameters, including any
+  route that's added later. That the check knows the right names, and refuses the rest, is only tested.
 
 **Where the proofs stop.** They take the store library at its word, and say nothing of a request that
 panics. They hold for data that the routes have saved, starting from none, and aren't tested against

@@ -9,6 +9,7 @@ import ./fit { Fit }
 import ./least_squares { Degree }
 import ./period { Period, PublishableTime }
 import ./placement
+import ./query { NoQuery, Only }
 import ./rules
 import ./smoothing { Prediction }
 import ./span { Vector }
@@ -122,7 +123,13 @@ pub fn view(id: Str, draft: Draft) -> DraftView {
   DraftView { id, status, period, uploaded, closed, splice }
 }
 
-fn upload(analyst: Analyst, request: Request, name: SatelliteName, given: Upload) -> Response {
+fn upload(
+  analyst: Analyst,
+  request: Request,
+  name: SatelliteName,
+  _: NoQuery,
+  given: Upload,
+) -> Response {
   satellite = database.read(request, state => state.satellite(name))
   revision = satellite.revision
   now = Moment.from_ms(Clock.now().ms())  // in whole milliseconds, as `tx.now` is
@@ -194,9 +201,17 @@ fn refusal(reason: Unfittable, degree: Degree) -> error.Error {
 }
 
 pub data Paging is http.Query { cursor: Text = "" }
+pub Paging is query.Parameters { names = ["cursor"] }
+
 data DraftPage is Json { drafts: List<DraftView>, next: Text? }
 
-fn list(_: SignedIn<Text>, request: Request, name: SatelliteName, paging: Paging) -> DraftPage {
+fn list(
+  _: SignedIn<Text>,
+  request: Request,
+  name: SatelliteName,
+  _: Only<Paging>,
+  paging: Paging,
+) -> DraftPage {
   database.read(request, state => {
     if not state.satellites.has(name) { fail error.not_found() }
     newest_first = state.drafts.all().under(name).reversed()
@@ -205,11 +220,23 @@ fn list(_: SignedIn<Text>, request: Request, name: SatelliteName, paging: Paging
   })
 }
 
-fn show(_: SignedIn<Text>, request: Request, name: SatelliteName, id: Str) -> DraftView {
+fn show(
+  _: SignedIn<Text>,
+  request: Request,
+  name: SatelliteName,
+  id: Str,
+  _: NoQuery,
+) -> DraftView {
   view(id, database.read(request, state => state.draft(name, id)))
 }
 
-fn discard(staff: SignedIn<Text>, request: Request, name: SatelliteName, id: Str) -> Response {
+fn discard(
+  staff: SignedIn<Text>,
+  request: Request,
+  name: SatelliteName,
+  id: Str,
+  _: NoQuery,
+) -> Response {
   database.write(request, staff, (state, tx) => {
     tx.allow_when_full()
     _ = state.close_draft(name, id, :discarded, Stamp.of(tx))
@@ -217,7 +244,13 @@ fn discard(staff: SignedIn<Text>, request: Request, name: SatelliteName, id: Str
   })
 }
 
-fn restore(staff: SignedIn<Text>, request: Request, name: SatelliteName, id: Str) -> Response {
+fn restore(
+  staff: SignedIn<Text>,
+  request: Request,
+  name: SatelliteName,
+  id: Str,
+  _: NoQuery,
+) -> Response {
   database.write(request, staff, (state, _) => {
     // A draft that still has its chance is turned down just if there's no room for it.
     claim if rules.is_valid(old state) {

@@ -4,6 +4,7 @@ import json { Json }
 import server/http { Anyone, Request }
 import server/verbs { Verbs }
 import ./period { Period }
+import ./query { Only }
 import ./rules
 import ./span { Motion, Span, is_in_order }
 import ./state { database, SatelliteName, State }
@@ -35,7 +36,9 @@ fn view(span: Span, timeline: Timeline) -> SpanView {
 }
 
 type PageSize = Int where 1 <= it <= 1000
-data Window is http.Query { from: Moment?, limit: PageSize = 100 }
+data Window { from: Moment?, limit: PageSize = 100 }
+Window is http.Query { null_is_none = false }
+Window is query.Parameters { names = ["from", "limit"] }
 
 data Feed is Json {
   revision: Int,
@@ -44,7 +47,13 @@ data Feed is Json {
   next: Moment?,
 }
 
-fn list_spans(_: Anyone, request: Request, name: SatelliteName, window: Window) -> Feed {
+fn list_spans(
+  _: Anyone,
+  request: Request,
+  name: SatelliteName,
+  _: Only<Window>,
+  window: Window,
+) -> Feed {
   from = window.from else Clock.now()
   error.found(database.read(request, state => read_page(state, name, from, window.limit)))
 }
@@ -157,9 +166,17 @@ fn whereabouts(state: State, name: Str, timeline: Timeline, time: Moment) -> Whe
   }
 }
 
-data When is http.Query { at: Moment? }
+data When { at: Moment? }
+When is http.Query { null_is_none = false }
+When is query.Parameters { names = ["at"] }
 
-fn show_position(_: Anyone, request: Request, name: SatelliteName, when: When) -> Whereabouts {
+fn show_position(
+  _: Anyone,
+  request: Request,
+  name: SatelliteName,
+  _: Only<When>,
+  when: When,
+) -> Whereabouts {
   time = when.at else Clock.now()
   error.found(database.read(request, state => look_up(state, name, time)))
 }

@@ -7,6 +7,7 @@ import ./access { Officer }
 import ./breaks
 import ./drafts { Paging }
 import ./period { Period }
+import ./query { NoQuery, Only }
 import ./rules
 import ./span { Span }
 import ./state { database, Draft, Maneuver, Plan, SatelliteName, Stamp, State }
@@ -24,7 +25,13 @@ fn view(id: Str, maneuver: Maneuver) -> ManeuverView {
   ManeuverView { id, plan, announced, withdrawn }
 }
 
-fn announce(officer: Officer, request: Request, name: SatelliteName, plan: Plan) -> Response {
+fn announce(
+  officer: Officer,
+  request: Request,
+  name: SatelliteName,
+  _: NoQuery,
+  plan: Plan,
+) -> Response {
   database.write(request, officer.caller, (state, tx) => {
     tx.allow_when_full()  // Withdrawing wrong positions is worth the store's reserve.
     id = tx.new_id()
@@ -220,7 +227,13 @@ spec fn only_voids(before: State, after: State, name: Str, start: Moment) -> Boo
 
 data ManeuverPage is Json { maneuvers: List<ManeuverView>, next: Text? }
 
-fn list(_: SignedIn<Text>, request: Request, name: SatelliteName, paging: Paging) -> ManeuverPage {
+fn list(
+  _: SignedIn<Text>,
+  request: Request,
+  name: SatelliteName,
+  _: Only<Paging>,
+  paging: Paging,
+) -> ManeuverPage {
   database.read(request, state => {
     if not state.satellites.has(name) { fail error.not_found() }
     newest_first = state.maneuvers.all().under(name).reversed()

@@ -9,6 +9,7 @@ import ./drafts
 import ./fit { Errors, Fit, each_moment_has_a_span }
 import ./maneuvers { ManeuverView }
 import ./period { Period }
+import ./query { NoQuery }
 import ./rules
 import ./splicing { Splice }
 import ./state { database, Satellite, SatelliteName, Stamp, State }
@@ -34,7 +35,13 @@ data Preview is Json {
   splice: Splice?,
 }
 
-fn preview(_: SignedIn<Text>, request: Request, name: SatelliteName, id: Str) -> Preview {
+fn preview(
+  _: SignedIn<Text>,
+  request: Request,
+  name: SatelliteName,
+  id: Str,
+  _: NoQuery,
+) -> Preview {
   now = Clock.now()
   database.read(request, state => {
     // Rule 9: it lists every maneuver whose withdrawn time the release would bring back.
@@ -80,6 +87,7 @@ fn release(
   request: Request,
   name: SatelliteName,
   id: Str,
+  _: NoQuery,
   approval: Approval,
 ) -> Response {
   database.write(request, officer.caller, (state, tx) => {

@@ -3,6 +3,7 @@ import json { Json }
 import server/http { Anyone, Request, Response }
 import server/verbs { Verbs }
 import ./access { Officer }
+import ./query { NoQuery }
 import ./state { database, Satellite, SatelliteName }
 import ./timeline { Timeline }
 import ./tolerance { Tolerance }
@@ -17,7 +18,7 @@ data SatelliteView is Json { name: Text, tolerance: Tolerance }
 
 data Constellation is Json { satellites: List<SatelliteView> }
 
-fn list(_: Anyone, request: Request) -> Constellation {
+fn list(_: Anyone, request: Request, _: NoQuery) -> Constellation {
   satellites = database.read(request, state => {
     state.satellites.all()
       .map(row => SatelliteView { name: row.key(), tolerance: row.value().tolerance })
@@ -30,6 +31,7 @@ fn put(
   officer: Officer,
   request: Request,
   name: SatelliteName,
+  _: NoQuery,
   given: SatelliteSettings,
 ) -> Response {
   database.write(request, officer.caller, (state, _) => {
