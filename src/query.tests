@@ -1,51 +1,9 @@
-import server/scenarios { TestClient, anonymous }
-import ./fixtures { hour, hours, orbit_samples }
+import server/scenarios { anonymous }
 import ./scenes {
-  analyst, approval_of, discard, fetch_spans, officer, refusal_of, upload_body, upload_orbit,
-  usual_settings, with_satellite,
+  Accepted, accepted_requests, all_shown, analyst, officer, refusal_of, with_satellite,
 }
 
 with scenarios
-
-// A request that's accepted, and the query that it may have.
-data Accepted { by: TestClient, method: Text, path: Text, body: Text = "", query: Text = "" }
-
-// There's one for each route, and they're accepted in this order.
-fn accepted_requests() -> List<Accepted> {
-  (kept, unwanted, discarded) = (upload_orbit(10, 12), upload_orbit(10, 12), upload_orbit(10, 12))
-  discard(discarded)
-  (sat, upload) = ("/satellites/G07", upload_body(orbit_samples(hours(10, 12))))
-  [
-    Accepted { by: anonymous(), method: "GET", path: "/satellites" },
-    Accepted {
-      by: anonymous(),
-      method: "GET",
-      path: "{sat}/spans",
-      query: "from={hour(9)}&limit=5",
-    },
-    Accepted { by: anonymous(), method: "GET", path: "{sat}/position", query: "at={hour(9)}" },
-    Accepted { by: analyst(), method: "GET", path: "{sat}/drafts", query: "cursor=" },
-    Accepted { by: analyst(), method: "GET", path: "{sat}/maneuvers", query: "cursor=" },
-    Accepted { by: analyst(), method: "GET", path: kept },
-    Accepted { by: analyst(), method: "GET", path: "{kept}/preview" },
-    Accepted { by: analyst(), method: "POST", path: "{sat}/drafts", body: upload },
-    Accepted { by: analyst(), method: "POST", path: "{discarded}/restore" },
-    Accepted { by: analyst(), method: "DELETE", path: unwanted },
-    Accepted { by: officer(), method: "POST", path: "{kept}/release", body: approval_of(kept) },
-    Accepted {
-      by: officer(),
-      method: "POST",
-      path: "{sat}/maneuvers",
-      body: `{"start":"2027-03-01T11:00:00Z"}`,
-    },
-    Accepted { by: officer(), method: "PUT", path: sat, body: usual_settings },
-  ]
-}
-
-// Every write changes the revision or a draft.
-fn all_shown() -> Text {
-  fetch_spans().body + officer().get("/satellites/G07/drafts").body
-}
 
 fn expect_refused_where_unknown(name: Str, value: Str, comes_first: Bool) {
   with_satellite(() => {

@@ -1,7 +1,10 @@
 // Writes that are repeated with their idempotency key.
 import server/scenarios { power_loss, wait }
 import ./fixtures { clock }
-import ./scenes { approve, officer, position_at, upload_circle, with_satellite }
+import ./scenes {
+  Accepted, accepted_requests, all_shown, approve, officer, position_at, upload_circle,
+  with_satellite,
+}
 
 with scenarios
 
@@ -25,3 +28,41 @@ test "a maneuver that's repeated within seven days doesn't withdraw its replacem
     expect position_at(clock("05:00")).text_at("status") == "available"
   })
 }
+
+// Sends each write with a key of its own, and returns the replies.
+fn send_writes(requests: [Accepted]) -> List<Text> {
+  requests.filter(request => request.method != "GET").map(request => {
+    Accepted { by, method, path, body, query: _ } = request
+    reply = by.with_header("idempotency-key", "{method}{path}").call(method, path, body)
+    "{reply.status()} {reply.body}"
+  })
+}
+
+fn expect_done_once(delay: Duration, restarts: Bool) {
+  with_satellite(() => {
+    requests = accepted_requests()
+    sent_at = Clock.now()
+    replies = send_writes(requests)
+    expect replies.all(reply => reply.starts_with("20"))
+    wait(sent_at + delay - Clock.now(), jumps: 10)
+    if restarts {
+      power_loss()
+      scenarios.start([])
+    }
+
+    shown = all_shown()
+    expect send_writes(requests) == replies and all_shown() == shown
+  })
+}
+
+type Minutes = Int where 1 <= it < 7 * 24 * 60
+
+test "any write that's repeated within seven days gets its first reply, and changes nothing" (
+  delay: Minutes,
+  restarts: Bool,
+) {
+  set_time_limit(120s)
+  expect_done_once(1m * delay, restarts)
+}
+
+test "that lasts to the final second" { expect_done_once(24h * 7 - 1s, each(false, true)) }
