@@ -61,6 +61,7 @@ None.
 13. Discarding and restoring never change what subscribers get.
 14. A released or voided draft never changes.
 15. No draft is released with a span whose `between_m` is over the tolerance.
+16. A write that I retry with its key within 7 days happens only once.
 
 ## Other rules
 - A draft that starts within a minute can't be released, even into time that has no span.
@@ -81,6 +82,8 @@ None.
   message gives the number that one span really needs, such as 41 at degree 20.
 - A caller who may not use a route gets 401 or 403, whatever the query. An empty `cursor` asks for the
   first page.
+- A caller can have 700,000 idempotency keys at a time, and gets 429 for another. If memory was half
+  full, a reply of over 2,000 bytes isn't kept, and its repeat gets 409 `already_done`.
 - A `splice` or a `not_before` that's null counts as left out, as a maneuver's `end` does.
 - A borrowed position counts among a span's `positions` in the preview's errors.
 - A later start that can't be fitted still counts as one of a splice's 12.

@@ -74,8 +74,13 @@ Times are RFC 3339, and a period includes its start but not its end.
 
 A refusal is `{"error": CODE, "message": …}`. A query parameter that a route doesn't take gets 400
 `bad_request`, with its name as `field`. So does an empty `at` or `from`, so leave those out to mean now.
-A write can be retried safely with an `idempotency-key` header. If `revision` changes between two pages
-of spans, start again.
+If `revision` changes between two pages of spans, start again.
+
+**Retrying.** Send a write with an `idempotency-key` header. If it was saved, a repeat **within 7 days**
+gets the first reply and changes nothing, even across a restart. Five minutes after that the key is
+forgotten, and a repeat is a new request. So a maneuver would be announced again, and would withdraw its
+own replacement. Those days go by the server's clock. A key that was saved by an earlier version, which
+kept keys for a day, still lasts only that day.
 
 **Uploading.** Without `splice`, a draft runs from its first position to its last. So to continue or
 replace released spans, put those two on their boundaries. It has to be released over a minute before
@@ -216,6 +221,7 @@ preview's figures, paging of drafts and maneuvers, races, crashes and retries. s
 the server with a plain model, through restarts and changes of the clock. src/begun.tests races changes
 with the start of a span. src/breaks.tests compares a preview's short break with what subscribers are
 told. src/placement.tests compares a splice's possible starts and its end with a plain model.
+src/retries.tests repeats every kind of write for up to 7 days.
 src/least_squares.tests compares `between_m` with curves that are fitted by another method.
 src/restoring.tests and src/between.tests start the server on data that earlier versions saved.
 test/receiver.py sends the largest uploads to the built server, including splices that try 12 starts,

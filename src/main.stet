@@ -16,6 +16,16 @@ import ./releases
 import ./satellites
 import ./state { database }
 
+const retry_days = 7
+
+const store_options = saved_state.Options {
+  // The extra minutes are for a retry that's sent at the last moment, and takes a while to fit.
+  idempotency_key_ttl: 24h * retry_days + 5m,
+
+  // The default is for keys that last a day, and would now refuse a caller seven times as soon.
+  max_idempotency_keys_per_caller: 100_000 * retry_days,
+}
+
 // No route, including any that's added later, accepts a request without checking its query.
 claim before http.route_answers(_, _, answer) inside http.run_route {
   answer is :refused(_) or query.refuse_others returned _
@@ -39,7 +49,7 @@ pub fn main() {
 
   // Check the settings first, since opening the data may upgrade it, and that can't be undone.
   http_config.validate(host)
-  with saved_state.Store = database.open() {
+  with saved_state.Store = database.open(store_options) {
     cores.each(config.core_count(port), _ => {
       http.serve(
         host,

@@ -65,4 +65,15 @@ test "any write that's repeated within seven days gets its first reply, and chan
   expect_done_once(1m * delay, restarts)
 }
 
-test "that lasts to the final second" { expect_done_once(24h * 7 - 1s, each(false, true)) }
+test "that lasts to the final moment" { expect_done_once(24h * 7, each(false, true)) }
+
+test "after that, a repeat is a new request" {
+  with_satellite(() => {
+    careful = officer().with_header("idempotency-key", "burn")
+    (path, plan) = ("/satellites/G07/maneuvers", `{"start":"2040-01-01T04:00:00Z"}`)
+    expect careful.post(path, plan).status() == 201
+    wait(24h * 7 + 5m)
+    expect careful.post(path, plan).status() == 201
+    expect officer().get(path).int_at("maneuvers.size") == 2
+  })
+}
