@@ -2,7 +2,7 @@ import server/scenarios { anonymous, move_clock, power_loss, start }
 import ./fixtures { clock, hour, hours }
 import ./scenes {
   analyst, approve, availability, fetch_spans, maneuvers_of, officer, position_at, post_maneuver,
-  problems_of, refusal_of, upload_orbit, upload_resting, with_satellite,
+  problems_of, refusal_of, set_clock, upload_circle, upload_orbit, upload_resting, with_satellite,
 }
 
 with scenarios
@@ -103,6 +103,25 @@ test "only an officer announces a maneuver, and only for a period in the future"
     endless = `{"start":"2027-03-01T12:00:00Z","end":"9999-12-31T23:59:59-05:00"}`
     expect officer().post("/satellites/G07/maneuvers", endless).text_at("field") == "end"
     expect availability(10, 18) == "########"
+  })
+}
+
+test "after an unplanned burn, an officer withdraws from now" {
+  with_satellite(() => {
+    expect approve(upload_circle(clock("00:00"), clock("06:00"))).status() == 200
+    set_clock(clock("01:00:30"))
+    expect refusal_of(post_maneuver(clock("00:59"))) == "409 already_begun"
+    expect refusal_of(post_maneuver(clock("01:00"), clock("01:00:10"))) == "409 already_begun"
+
+    announced = post_maneuver(clock("01:00"))
+    expect announced.status() == 201
+    for field in ["plan.start", "withdrawn.start"] {
+      expect announced.text_at(field) == announced.text_at("announced.at")
+    }
+
+    expect officer().get("/satellites/G07/maneuvers").json_at("maneuvers.0") == announced.body
+    expect position_at(clock("01:00:15")).text_at("status") == "available"
+    expect position_at(clock("01:01")).text_at("reason") == "withdrawn"
   })
 }
 
