@@ -42,7 +42,10 @@ fn announce(
 fn save(edit state: State, name: Str, id: Str, plan: Plan, announced: Stamp) -> Maneuver {
   // Nothing that's stored can stand in the way of a maneuver.
   claim if rules.fits_match_drafts(old state) {
-    succeeds == ((old state).satellites.row(name) is not none and plan.start >= announced.at)
+    succeeds
+      == ((old state).satellites.row(name) is not none
+        and announced.at - plan.start <= 60s
+        and (plan.end is not some(end) or end > announced.at))
   }
 
   claim if succeeds
@@ -51,8 +54,15 @@ fn save(edit state: State, name: Str, id: Str, plan: Plan, announced: Stamp) -> 
     rules.withdrawals_reach_span_ends(state, name)
   }
 
-  claim if succeeds { rules.announced(old state, state, name, id) == plan }
-  claim only_voids(old state, state, name, plan.start)
+  // It's saved as it was given, except that a start that's past becomes the time of announcement.
+  claim if succeeds {
+    rules.announced(old state, state, name, id) is some(saved)
+      and saved.start == max(plan.start, announced.at)
+      and saved.end == plan.end
+      and saved.note == plan.note
+  }
+
+  claim only_voids(old state, state, name, max(plan.start, announced.at))
 
   var satellite = state.satellite(name)
   if plan.start < announced.at {

@@ -19,6 +19,7 @@ const tolerances =
 
 type Hours = Int where 1 <= it <= 5
 type Lead = Int where 0 <= it <= 5  // in hours from now
+type BurnLead = Int where -1 <= it <= 5
 type SpanCount = Int where 1 <= it <= 3
 type Meters = Int where 0 <= it <= 2
 type Age = Int where 0 <= it <= 2  // how many places from the end of a list, going round
@@ -29,7 +30,7 @@ type Action =
   | release_oldest
   | discard(Age)
   | restore(Age)
-  | maneuver(Lead, Hours?)
+  | maneuver(BurnLead, Hours?)
   | time_passes(Hours)
   | clock_set_back(Hours)
   | save_tolerances
@@ -41,14 +42,15 @@ type Actions = List<Action> where it.size <= 12
 data Piece { start: Int, end: Int, x: Int }
 data Waiting { path: Text, piece: Piece, is_voided: Bool = false }
 data Discarded { draft: Waiting, has_chance: Bool = true }
-data Burn { shown: Text, start: Int, withdrawn_hours: Set<Int> = Set() }
+data Burn { shown: Text, start: Moment, withdrawn_hours: Set<Int> = Set() }
 
 data Model {
-  now: Int = 9,  // The clock is always a little past this hour.
+  now: Int = 9,  // The clock is always past this hour, by under a minute.
   last_change: Int = -100,
   spans: List<Piece> = [],
   withdrawn_hours: Set<Int> = Set(),
-  burns: List<Burn> = [],  // in order of announcement
+  late_starts: Map<Int, Moment> = Map(),  // of hours that were withdrawn once they'd begun
+  burns: List<Burn> = [],                 // in order of announcement
   waiting: List<Waiting> = [],
   discarded: List<Discarded> = [],
   named_hours: Set<Int> = Set(),  // those in or beside any draft or maneuver
@@ -86,9 +88,10 @@ fn Model.release(edit self, draft: Piece) -> Text {
   "done"
 }
 
-fn Model.announce(edit self, start: Int, planned_end: Int?, shown: Str) -> Text {
-  if start <= @now { return "409 already_begun" }
-  @burns.push(Burn { shown, start })
+fn Model.announce(edit self, start: Int, planned_end: Int?, reply: Reply) -> Text {
+  if start < @now { return "409 already_begun" }
+  announced_at = json.decode<Moment>(reply.json_at("announced.at"))
+  @burns.push(Burn { shown: reply.body, start: max(hour(start), announced_at) })
   for edit draft in @waiting {
     if draft.piece.end > start { draft.is_voided = true }
   }
@@ -114,8 +117,20 @@ fn Model.announce(edit self, start: Int, planned_end: Int?, shown: Str) -> Text 
 }
 
 fn Model.withdraw(edit self, at: Int) {
+  edit burn = @burns[@burns.size - 1]
+  if at != @now {
+    _ = @late_starts.swap_remove(at)
+  } else if not @withdrawn_hours.has(at) {
+    @late_starts[at] = burn.start
+  }
+
   @withdrawn_hours.add(at)
-  @burns[@burns.size - 1].withdrawn_hours.add(at)
+  burn.withdrawn_hours.add(at)
+}
+
+fn Model.is_withdrawn(self, time: Moment) -> Bool {
+  at = hour_at(time)
+  @withdrawn_hours.has(at) and time >= (@late_starts.get(at) else hour(at))
 }
 
 fn outcome_of(reply: Reply) -> Text {
@@ -184,11 +199,12 @@ fn Model.compare_preview(self, draft: Waiting) {
 fn Model.compare_maneuvers(self, draft: Waiting) {
   Piece { start, end, x: _ } = draft.piece
   listed = @burns.filter(burn => {
-    is_unavailable_since = every at in burn.start..start {
-      @span_at(at) is none or @withdrawn_hours.has(at)
+    is_unavailable_since = every at in hour_at(burn.start)..start {
+      @span_at(at) is none or @is_withdrawn(max(hour(at), burn.start))
     }
 
-    (burn.start < end and is_unavailable_since) or burn.withdrawn_hours.any(at => start <= at < end)
+    (burn.start < hour(end) and is_unavailable_since)
+      or burn.withdrawn_hours.any(at => start <= at < end)
   })
 
   shown = listed.sorted_by(burn => burn.start).map(burn => burn.shown)
@@ -211,7 +227,7 @@ fn Model.act(edit self, action: Action) {
       end = length.map(count => start + count)
       for at in start - 1..=(end else start) { @named_hours.add(at) }
       reply = post_maneuver(hour(start), end.map(count => hour(count)))
-      expect outcome_of(reply) == @announce(start, end, reply.body)
+      expect outcome_of(reply) == @announce(start, end, reply)
     }
     :time_passes(count) => @move_clocks(count)
     :clock_set_back(count) => @move_clocks(-count)
@@ -229,19 +245,27 @@ fn Model.move_clocks(edit self, count: Int) {
 }
 
 fn Model.compare_positions(self) {
-  for at in @named_hours {
-    told = json.parse(position_at(hour(at)).body)
-    if @withdrawn_hours.has(at) {
-      expect told.at("reason").opt_text() == "withdrawn"
-    } else if @span_at(at) is some(span) {
-      expect told.at("position").at("x").float().round() == F64(span.x)
-    } else {
-      expect told.at("reason").opt_text() == "not_released"
-    }
+  for at in @named_hours { @compare_position(hour(at)) }
+
+  for _, time in @late_starts {
+    @compare_position(time - 1us)
+    @compare_position(time)
   }
 }
 
-fn hour_of(time: json.Node) -> Int { (time.decode<Moment>() - hour(0)) / 1h }
+fn Model.compare_position(self, time: Moment) {
+  told = json.parse(position_at(time).body)
+  if @is_withdrawn(time) {
+    expect told.at("reason").opt_text() == "withdrawn"
+  } else if @span_at(hour_at(time)) is some(span) {
+    expect told.at("position").at("x").float().round() == F64(span.x)
+  } else {
+    expect told.at("reason").opt_text() == "not_released"
+  }
+}
+
+fn hour_at(time: Moment) -> Int { (time - hour(0)).seconds().floor_div(3600) }
+fn hour_of(time: json.Node) -> Int { hour_at(time.decode<Moment>()) }
 
 fn Model.compare_spans(self) {
   feed = json.parse(fetch_spans("from={hour(-100)}").body)
@@ -328,6 +352,17 @@ test "a change made while the clock is set back doesn't reopen the spans that ha
     :clock_set_back(4),
     change,
     :publish(3, 1, 1),
+  ])
+}
+
+test "a maneuver from now spares the start of its hour, unless that's withdrawn another time" {
+  compare_with_model([
+    :publish(1, 2, 0),
+    :time_passes(each(1, 2)),
+    :maneuver(0, each(none, 1)),
+    each(Action.maneuver(0, none), :clock_set_back(1)),
+    :maneuver(1, 1),
+    :publish(3, 1, 0),
   ])
 }
 

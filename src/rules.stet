@@ -400,6 +400,15 @@ pub spec fn withdrawals_last_until_replaced(before: State, after: State, now: Mo
   }
 }
 
+// Rule 17: no time is withdrawn once it's past.
+pub spec fn past_is_never_withdrawn(before: State, after: State, now: Moment) -> Bool {
+  every name: Text {
+    every time: Moment {
+      if time < now and withholds(after, name, time) { withholds(before, name, time) }
+    }
+  }
+}
+
 // Rule 9 depends on this: the time that a maneuver withdraws is kept under its id until that time
 // comes back, even where other maneuvers withdraw it too.
 pub spec fn withdrawals_keep_their_maneuvers(before: State, after: State) -> Bool {

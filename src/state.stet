@@ -339,6 +339,10 @@ pub State is saved_state.Stored {
         rules.withdrawals_last_until_replaced(before, after, tx.now)
       }
 
+      proved require if rules.is_valid(before) {
+        rules.past_is_never_withdrawn(before, after, tx.now)
+      }
+
       proved require if rules.is_valid(before) { rules.maneuvers_void_drafts(before, after) }
       proved require rules.changes_raise_revision(before, after)
       proved require rules.maneuvers_are_fixed(before, after)
