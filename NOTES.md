@@ -62,6 +62,7 @@ None.
 14. A released or voided draft never changes.
 15. No draft is released with a span whose `between_m` is over the tolerance.
 16. A write that I retry with its key within 7 days happens only once.
+17. A maneuver never withdraws time that was already past when it was announced.
 
 ## Other rules
 - A draft that starts within a minute can't be released, even into time that has no span.
@@ -87,8 +88,7 @@ None.
 - A `splice` or a `not_before` that's null counts as left out, as a maneuver's `end` does.
 - A borrowed position counts among a span's `positions` in the preview's errors.
 - A later start that can't be fitted still counts as one of a splice's 12.
-- A maneuver can't start in the past, and can't be canceled. To undo one, upload and release the old
-  prediction again.
+- A maneuver can't be canceled. To undo one, upload and release the old prediction again.
 - Withdrawn time that's never replaced stays withdrawn, even once it's past. Ended spans are kept for
   good.
 - A closed draft keeps who uploaded and closed it, and has no preview. Its positions are kept only
@@ -96,4 +96,5 @@ None.
 - A draft can be restored even if it has begun, though it then can't be released.
 - A maneuver keeps a span that starts within a minute, as it does one that has begun.
 - If the clock is set back, time up to a satellite's last release or withdrawal still counts as begun.
-  A maneuver withdraws the spans in that time too, though nothing can replace them.
+  A maneuver withdraws the spans in that time too, though nothing can replace them. Rule 17 goes by the
+  clock alone.

@@ -132,6 +132,10 @@ Drafts that were discarded before the service had this route can't be restored. 
 are 409 `not_restorable`, for a draft that isn't discarded or whose chance has gone, and then 409
 `too_many_drafts` if 50 are open. A discarded draft doesn't count among those.
 
+**Withdrawing from now.** A maneuver's `start` that's past by 60 seconds or less counts as the time of
+the announcement, and is saved and shown as that. An earlier one gets 409 `already_begun`, as does a
+maneuver whose `end` isn't after the announcement.
+
 **Breaks.** A break is the unavailable time, withdrawn or never released, between an end of a draft
 and the nearest available time beyond it. One that's under 60 seconds is the problem `break_too_short`,
 however close the curves are, and its `time` is the start of the earlier such break. An end doesn't
@@ -169,6 +173,7 @@ exact terms.
 - A maneuver withdraws the time from its start to its `end`, or if it has none, to the end of the last
   released span. Of each span that overlaps that time, it withdraws the rest too, or the whole if the
   span hasn't begun. Nothing else is ever withdrawn.
+- No time is withdrawn that's already past, by the server's clock when the change is decided.
 - Withdrawn time comes back just when a draft is released for it. Until then, it's recorded against each
   maneuver that withdrew it.
 - A span only goes if a release replaces it or a maneuver withdraws it.
@@ -187,8 +192,9 @@ exact terms.
   usable between `from` and `next`. Its `usable_until` and `unavailable` mark just the withdrawn time.
 - An open draft whose positions, `between_m` and joins are within tolerance can be released, unless it
   has begun, splits a span, leaves a short break, would make over 20,000 spans or comes with the wrong
-  revision. A maneuver of a registered satellite is accepted unless it starts in the past. Either can still fail if
-  it can't be saved.
+  revision. A maneuver of a registered satellite is accepted unless its start is over 60 seconds past, or
+  its `end` isn't in the future. Either can still fail if it can't be saved.
+- A maneuver is saved as it was given, except that a start that's past becomes the time of announcement.
 - A draft that still has its chance is restored, unless 50 are open or the change can't be saved.
   Counting the open drafts is only tested.
 - A preview lists every maneuver whose withdrawn time its release would bring back. Which others it

@@ -13,6 +13,9 @@ import ./span { Span }
 import ./state { database, Draft, Maneuver, Plan, SatelliteName, Stamp, State }
 import ./timeline { Timeline, includes, is_withdrawn, is_withdrawn_by, spans_never_overlap }
 
+// An officer's "now" is always a little past by the time that it arrives.
+const max_lateness = 60s
+
 pub fn add_routes(edit router: http.Router<Text>) {
   router.write("POST /satellites/:name/maneuvers", announce)
   router.read("GET /satellites/:name/maneuvers", list)
@@ -39,13 +42,13 @@ fn announce(
   })
 }
 
-fn save(edit state: State, name: Str, id: Str, plan: Plan, announced: Stamp) -> Maneuver {
+fn save(edit state: State, name: Str, id: Str, given: Plan, announced: Stamp) -> Maneuver {
   // Nothing that's stored can stand in the way of a maneuver.
   claim if rules.fits_match_drafts(old state) {
     succeeds
       == ((old state).satellites.row(name) is not none
-        and announced.at - plan.start <= 60s
-        and (plan.end is not some(end) or end > announced.at))
+        and announced.at - given.start <= 60s
+        and (given.end is not some(end) or end > announced.at))
   }
 
   claim if succeeds
@@ -57,24 +60,34 @@ fn save(edit state: State, name: Str, id: Str, plan: Plan, announced: Stamp) -> 
   // It's saved as it was given, except that a start that's past becomes the time of announcement.
   claim if succeeds {
     rules.announced(old state, state, name, id) is some(saved)
-      and saved.start == max(plan.start, announced.at)
-      and saved.end == plan.end
-      and saved.note == plan.note
+      and saved.start == max(given.start, announced.at)
+      and saved.end == given.end
+      and saved.note == given.note
   }
 
-  claim only_voids(old state, state, name, max(plan.start, announced.at))
+  claim only_voids(old state, state, name, max(given.start, announced.at))
 
   var satellite = state.satellite(name)
-  if plan.start < announced.at {
-    fail error.conflict("a maneuver can't start in the past", code: "already_begun")
-  }
-
+  plan = as_announced(given, announced.at)
   withdrawn = withdraw(state, name, edit satellite.timeline, plan, id, announced.at)
   maneuver = Maneuver { plan, announced, withdrawn }
   state.save_satellite(name, satellite)
   state.maneuvers.insert((name, id), maneuver)
   void_drafts(edit state, name, plan.start, announced)
   maneuver
+}
+
+// A start that's only just past counts as now, so that no time that's past is withdrawn (rule 17).
+fn as_announced(plan: Plan, now: Moment) -> Plan {
+  if now - plan.start > max_lateness {
+    fail error.conflict("a maneuver can't start over a minute in the past", code: "already_begun")
+  }
+
+  if plan.end is some(end) and end <= now {
+    fail error.conflict("a maneuver has to end in the future", code: "already_begun")
+  }
+
+  Plan { ..plan, start: max(plan.start, now) }
 }
 
 // Applies a maneuver to a copy of the satellite's timeline, and returns the time that it withdraws.
