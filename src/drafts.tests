@@ -1,5 +1,5 @@
 import server/scenarios { Reply, anonymous }
-import ./fixtures { circle, clock, hour, hours, orbit_samples, rounded }
+import ./fixtures { circle, clock, hour, hours, orbit_samples, path_between, rounded }
 import ./scenes {
   analyst, approve, fetch_spans, officer, path_of, position_at, post_draft, post_maneuver,
   refusal_of, register, upload_body, upload_orbit, with_satellite,
@@ -136,5 +136,42 @@ test "only the last discarded draft keeps its positions, until it reaches past a
 
     expect post_maneuver(hour(12)).status() == 201 and stored_fit_count() == 1
     expect post_maneuver(hour(11)).status() == 201 and stored_fit_count() == 0
+  })
+}
+
+// The circle from 00:00 to 06:00, with its position for 00:05 at another time.
+fn post_with_time(written: Str, options: Str = "") -> Reply {
+  body = upload_body(path_between(clock("00:00"), clock("06:00"), 5m, circle), options)
+  post_draft(body.replace("00:05:00.000Z", written))
+}
+
+test "a position's time can't have digits past the microsecond, even if a splice would skip it" {
+  with_satellite(() => {
+    options = each("", `"splice":{"not_before":"2040-01-01T01:00:00Z"},`)
+    for written in ["00:05:00.000000900Z", "00:04:59.999999721Z"] {
+      refused = post_with_time(written, options)
+      expect refusal_of(refused) == "400 bad_request"
+      expect refused.text_at("field") == "positions[1].time"
+      expect refused.text_at("message").contains("microsecond")
+    }
+
+    expect analyst().get("/satellites/G07/drafts").int_at("drafts.size") == 0
+    for written in ["00:05:00.000000000Z", "00:05:00.000001Z"] {
+      expect post_with_time(written, options).status() == 201
+    }
+  })
+}
+
+test "every other time has its extra digits dropped" {
+  with_satellite(() => {
+    late = "2040-01-01T01:00:00.000000900Z"
+    expect approve(path_of(post_with_time("00:05:00Z"))).status() == 200
+    expect anonymous().get("/satellites/G07/position?at={late}").body
+      == position_at(clock("01:00")).body
+    expect fetch_spans("from={late}").body == fetch_spans("from={clock("01:00")}").body
+    spliced = post_with_time("00:05:00Z", `"splice":{"not_before":"2040-01-01T02:00:00.0000009Z"},`)
+    expect spliced.text_at("period.start") == "{clock("02:00")}"
+    announced = officer().post("/satellites/G07/maneuvers", "\{\"start\":\"{late}\"}")
+    expect announced.text_at("plan.start") == "{clock("01:00")}"
   })
 }
