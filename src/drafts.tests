@@ -175,3 +175,31 @@ test "every other time has its extra digits dropped" {
     expect announced.text_at("plan.start") == "{clock("01:00")}"
   })
 }
+
+type Digit = Int where 0 <= it <= 9
+type Digits = List<Digit> where 1 <= it.size <= 6
+type Zeros = Int where 0 <= it <= 20
+
+test "a position's time is read exactly as it's written, or else refused" (
+  leading: Digits,
+  zeros: Zeros,
+  trailing: Digits?,
+) {
+  digits = leading + List.filled(zeros, 0) + (trailing else [])
+  (minute, zone) = each(("00:05", "Z"), ("05:35", "+05:30"), ("01:05", "+01"))
+  written = "2040-01-01T{minute}:00.{digits.map(digit => "{digit}").join("")}{zone}"
+  read =
+    json.try_decode<Upload>("\{\"positions\":[\{\"time\":\"{written}\",\"x\":0,\"y\":0,\"z\":0}]}")
+
+  var exact = clock("00:05"), is_too_fine = false
+  for place, digit in digits {
+    if place < 6 {
+      exact += 1us * digit * 10.pow(5 - place)
+    } else if digit != 0 {
+      is_too_fine = true
+    }
+  }
+
+  expect read.map(upload => upload.prediction().samples[0].time)
+    == if is_too_fine { none } else { some(exact) }
+}
