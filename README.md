@@ -55,7 +55,9 @@ Then announce a maneuver:
 ## Routes
 
 All but the first two are below `/satellites/NAME`. A name is 1 to 64 capitals, digits and hyphens.
-Times are RFC 3339, and a period includes its start but not its end.
+Times are RFC 3339, and a period includes its start but not its end. **A position's time has to be in
+whole microseconds.** If a digit past the sixth decimal place isn't zero, the upload gets 400, even if a
+splice would skip that position. Every other time in a request has those digits dropped.
 
 | Route | Who | What it does |
 |-|-|-|

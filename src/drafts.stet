@@ -7,7 +7,7 @@ import ./access { Analyst }
 import ./cutting { Unfittable, min_steps }
 import ./fit { Fit }
 import ./least_squares { Degree }
-import ./period { Period, PublishableTime }
+import ./period { ExactTime, Period, PublishableTime }
 import ./placement
 import ./query { NoQuery, Only }
 import ./rules
@@ -38,7 +38,7 @@ pub fn add_routes(edit router: http.Router<Text>) {
 type Coordinate = F64 where -1e10 <= it <= 1e10
 type SpanSeconds = Int where it >= 1
 
-data Position { time: PublishableTime, x: Coordinate, y: Coordinate, z: Coordinate }
+data Position { time: ExactTime, x: Coordinate, y: Coordinate, z: Coordinate }
 type Positions = List<Position> where it.size <= max_positions
 data SpliceOptions { not_before: PublishableTime? = none }
 
@@ -53,12 +53,12 @@ fn Upload.prediction(self) -> Prediction {
   claim result.samples.size == @positions.size
   claim every i, given in @positions {
     Sample { time, position: at } = result.samples[i]
-    time == given.time and identical((at.x, at.y, at.z), (given.x, given.y, given.z))
+    time == given.time.moment and identical((at.x, at.y, at.z), (given.x, given.y, given.z))
   }
 
   Prediction {
     samples: @positions.map(at => Sample {
-      time: at.time,
+      time: at.time.moment,
       position: Vector { x: at.x, y: at.y, z: at.z },
     }),
     span_length: Duration.from_seconds(@span_seconds),
@@ -72,7 +72,8 @@ fn Upload.fit(self, satellite: Satellite) -> Fit {
     every given in @positions {
       any sample in result.samples {
         at = sample.position
-        sample.time == given.time and identical((at.x, at.y, at.z), (given.x, given.y, given.z))
+        sample.time == given.time.moment
+          and identical((at.x, at.y, at.z), (given.x, given.y, given.z))
       }
     }
   }
