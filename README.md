@@ -74,9 +74,9 @@ splice would skip that position. Every other time in a request has those digits 
 | `POST /maneuvers` | officer | Withdraws the spans from `start` on, and voids the open drafts that reach past it. It may have a `note`, and an `end` after which the released spans are still right |
 | `GET /maneuvers?cursor=` | either role | Lists the maneuvers |
 
-A refusal is `{"error": CODE, "message": …}`. A query parameter that a route doesn't take gets 400
-`bad_request`, with its name as `field`. So does an empty `at` or `from`, so leave those out to mean now.
-If `revision` changes between two pages of spans, start again.
+A refusal is `{"error": CODE, "message": …}`. A query parameter that one of these routes doesn't take
+gets 400 `bad_request`, with its name as `field`. So does an empty `at` or `from`, so leave those out to
+mean now. If `revision` changes between two pages of spans, start again.
 
 **Retrying.** Send a write with an `idempotency-key` header. If it was saved, a repeat **within 7 days**
 gets the first reply and changes nothing, even across a restart. Five minutes after that the key is
@@ -209,8 +209,9 @@ exact terms.
   tested. So is the code that takes a splice from the request, through placing and fitting, to its draft.
 - An upload's curves and positions are saved whole, and only if the satellite's revision hasn't changed
   since the upload read it. That it's read before the fit is only tested.
-- No route accepts a request until its query has been checked for unknown parameters, including any
-  route that's added later. That the check knows the right names, and refuses the rest, is only tested.
+- No route but `/healthz` accepts a request until its query has been checked for unknown parameters.
+  That covers any route that's added later, unless it streams. That the check knows the right names,
+  refuses the rest and comes before any change is only tested.
 
 **Where the proofs stop.** They take the store library at its word, and say nothing of a request that
 panics. They hold for data that the routes have saved, starting from none, and aren't tested against
@@ -229,9 +230,9 @@ preview's figures, paging of drafts and maneuvers, races, crashes and retries. s
 the server with a plain model, through restarts and changes of the clock. src/begun.tests races changes
 with the start of a span. src/breaks.tests compares a preview's short break with what subscribers are
 told. src/placement.tests compares a splice's possible starts and its end with a plain model.
-src/retries.tests repeats every kind of write for up to 7 days.
-src/least_squares.tests compares `between_m` with curves that are fitted by another method.
-src/restoring.tests and src/between.tests start the server on data that earlier versions saved.
+src/retries.tests repeats every kind of write for up to 7 days. src/least_squares.tests compares
+`between_m` with curves that are fitted by another method. src/restoring.tests and src/between.tests
+start the server on data that earlier versions saved.
 test/receiver.py sends the largest uploads to the built server, including splices that try 12 starts,
 and compares its curves with the true orbit. Between the supplied positions, blending is tested to add
 no more than about the tolerance to a curve's error. The thinnest upload is tested to stay within 5 cm

@@ -26,7 +26,8 @@ const store_options = saved_state.Options {
   max_idempotency_keys_per_caller: 100_000 * retry_days,
 }
 
-// No route, including any that's added later, accepts a request without checking its query.
+// No route accepts a request without checking its query. This covers any that's added later, but
+// not a stream or the health check.
 claim before http.route_answers(_, _, answer) inside http.run_route {
   answer is :refused(_) or query.refuse_others returned _
 }
