@@ -36,33 +36,33 @@ None.
 - **May a splice end at the start of a span that a maneuver has cut short?** Only if a position was
   supplied for that time, since none is borrowed from such a span.
 - **What's the time of an upload that takes seconds to fit?** For a splice, it's when it's placed, just
-  before the fit. Its `uploaded.at`, rule 10 and the default `not_before` go by that, so it may have
+  before the fit. Its `uploaded.at`, rule 9 and the default `not_before` go by that, so it may have
   begun by the time it's saved. Other drafts are stamped when they're saved.
 - **May a discarded draft be restored after a maneuver that it reaches past?** No, by rule 6. A maneuver
   that would have voided it, had it been open, ends its chance, and it's still shown as `discarded`.
 - **Must a restored draft show who discarded or restored it?** No.
 
 ## Rules that must always hold
+The code's comments cite these by number.
 1. I'm never given two spans of one satellite for the same moment.
 2. Once a span has begun, its times and coefficients never change.
-3. Every position that I supplied from a draft's start to its end, inclusive, is held to the tolerance.
-   Only a splice skips any, and it counts them all.
+3. No draft is released unless every position that I supplied from its start to its end, inclusive, and
+   every span's `between_m`, is within the tolerance. Only a splice skips any, and it counts them all.
 4. No release makes my receiver jump by more than the tolerance, unless the satellite is unavailable
    for at least a minute in between.
-5. A withdrawn period is reported as unavailable until a replacement for it is released.
+5. A withdrawn period is reported as unavailable until a replacement for it is released. Any other time
+   that's released is available to me, from the span that has it.
 6. A draft that was uploaded before a maneuver was announced never covers the time after its start.
-7. Only a duty officer changes what subscribers get.
-8. A time that's released and not withdrawn is available to me, from the span that has it.
-9. No preview leaves out a maneuver whose withdrawn time its release would bring back.
-10. A spliced draft never starts before `not_before`. As things stand at its upload, it hasn't begun,
-    splits no span and leaves no short break.
-11. No position is ever borrowed from a span that a maneuver has cut short.
-12. A restored draft has exactly the positions and curves that it had at its upload.
-13. Discarding and restoring never change what subscribers get.
-14. A released or voided draft never changes.
-15. No draft is released with a span whose `between_m` is over the tolerance.
-16. A write that I retry with its key within 7 days happens only once.
-17. A maneuver never withdraws time that was already past when it was announced.
+7. Only a duty officer changes what subscribers get, and never by discarding or restoring a draft.
+8. No preview leaves out a maneuver whose withdrawn time its release would bring back.
+9. A spliced draft never starts before `not_before`. As things stand at its upload, it hasn't begun,
+   splits no span and leaves no short break.
+10. No position is ever borrowed from a span that a maneuver has cut short.
+11. A restored draft has exactly the positions and curves that it had at its upload, and a released or
+    voided draft never changes at all.
+12. A write that I retry with its key within 7 days happens only once. A key that an earlier version
+    saved lasts only a day.
+13. A maneuver never withdraws time that was already past when it was announced.
 
 ## Other rules
 - A draft that starts within a minute can't be released, even into time that has no span.
@@ -96,5 +96,5 @@ None.
 - A draft can be restored even if it has begun, though it then can't be released.
 - A maneuver keeps a span that starts within a minute, as it does one that has begun.
 - If the clock is set back, time up to a satellite's last release or withdrawal still counts as begun.
-  A maneuver withdraws the spans in that time too, though nothing can replace them. Rule 17 goes by the
+  A maneuver withdraws the spans in that time too, though nothing can replace them. Rule 13 goes by the
   clock alone.

@@ -167,7 +167,7 @@ fn upload(
 
     if state.count_open_drafts(name) >= max_open_drafts { fail too_many_drafts() }
 
-    // A fit can take seconds, so a splice is stamped with the time that it was placed at (rule 10).
+    // A fit can take seconds, so a splice is stamped with the time that it was placed at (rule 9).
     uploaded = if splice is none { Stamp.of(tx) } else { Stamp { by: tx.user_id, at: now } }
     id = tx.new_id()
     draft = Draft { period: fit.period(), uploaded, splice }

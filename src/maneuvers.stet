@@ -77,7 +77,7 @@ fn save(edit state: State, name: Str, id: Str, given: Plan, announced: Stamp) ->
   maneuver
 }
 
-// A start that's only just past counts as now, so that no time that's past is withdrawn (rule 17).
+// A start that's only just past counts as now, so that no time that's past is withdrawn (rule 13).
 fn as_announced(plan: Plan, now: Moment) -> Plan {
   if now - plan.start > max_lateness {
     fail error.conflict("a maneuver can't start over a minute in the past", code: "already_begun")

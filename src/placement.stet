@@ -17,7 +17,7 @@ pub fn widest_period(
   not_before: Moment,
   now: Moment,
 ) -> Period? {
-  // Rule 10, for whichever start is taken.
+  // Rule 9, for whichever start is taken.
   claim every period: Period {
     if result is some(widest) and is_choice(timeline, widest, period) {
       period.start >= not_before and period.start > max(now + 1m, timeline.changed_at)
@@ -69,7 +69,7 @@ fn latest_end(state: State, name: Str, timeline: Timeline, samples: [Sample]) ->
   reach = last + (last - samples[samples.size - 2].time)
 
   // A span that's been cut short may be available at its start, but can't lend a position (rule
-  // 11). So its start is only an end if there's a sample there, which is then a free one.
+  // 10). So its start is only an end if there's a sample there, which is then a free one.
   rejoin = timeline.spans.last_where(span => {
     span.period.start <= reach and timeline.is_usable_to_end(span)
   })?.period.start

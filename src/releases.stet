@@ -44,7 +44,7 @@ fn preview(
 ) -> Preview {
   now = Clock.now()
   database.read(request, state => {
-    // Rule 9: it lists every maneuver whose withdrawn time the release would bring back.
+    // Rule 8: it lists every maneuver whose withdrawn time the release would bring back.
     claim every maneuver: Text {
       every time: Moment {
         if succeeds

@@ -249,8 +249,8 @@ pub spec fn time_of_change_is_kept(before: State, after: State, now: Moment) -> 
   }
 }
 
-// Rules 3 and 15: a draft is released only if its curves are within tolerance of all its positions,
-// and no span's `between_m` is over the tolerance. Then all of those curves go out.
+// Rule 3: a draft is released only if its curves are within tolerance of all its positions, and no
+// span's `between_m` is over the tolerance. Then all of those curves go out.
 pub spec fn releases_are_within_tolerance(before: State, after: State) -> Bool {
   every name: Text {
     every id: Text {
@@ -280,7 +280,7 @@ pub spec fn spans_come_from_releases(before: State, after: State) -> Bool {
   }
 }
 
-// Rule 12: a draft keeps the period, stamp, splice, positions and curves that it was uploaded with.
+// Rule 11: a draft keeps the period, stamp, splice, positions and curves that it was uploaded with.
 // A fit that has gone never comes back, and `fits_match_drafts` says that an open draft has one.
 pub spec fn drafts_are_fixed(before: State, after: State) -> Bool {
   every key: (Text, Text) {
@@ -293,7 +293,7 @@ pub spec fn drafts_are_fixed(before: State, after: State) -> Bool {
   }
 }
 
-// Rule 13: a change that discards or restores a draft leaves alone all that subscribers read.
+// Rule 7: a change that discards or restores a draft leaves alone all that subscribers read.
 pub spec fn discards_and_restores_are_private(before: State, after: State) -> Bool {
   every name: Text {
     every id: Text {
@@ -400,7 +400,7 @@ pub spec fn withdrawals_last_until_replaced(before: State, after: State, now: Mo
   }
 }
 
-// Rule 17: no time is withdrawn once it's past.
+// Rule 13: no time is withdrawn once it's past.
 pub spec fn past_is_never_withdrawn(before: State, after: State, now: Moment) -> Bool {
   every name: Text {
     every time: Moment {
@@ -409,7 +409,7 @@ pub spec fn past_is_never_withdrawn(before: State, after: State, now: Moment) ->
   }
 }
 
-// Rule 9 depends on this: the time that a maneuver withdraws is kept under its id until that time
+// Rule 8 depends on this: the time that a maneuver withdraws is kept under its id until that time
 // comes back, even where other maneuvers withdraw it too.
 pub spec fn withdrawals_keep_their_maneuvers(before: State, after: State) -> Bool {
   every name: Text {

@@ -120,7 +120,7 @@ spec fn Splice.adds_up(self, supplied: [Sample], kept: [Sample]) -> Bool {
   kept.size == supplied.size - @skipped_before - @skipped_after + @borrowed.size
 }
 
-// Rule 11: a sample that wasn't supplied is at one end of a span that no maneuver has cut short.
+// Rule 10: a sample that wasn't supplied is at one end of a span that no maneuver has cut short.
 pub spec fn only_borrows_from_intact(
   kept: [Sample],
   supplied: [Sample],
