@@ -1,8 +1,8 @@
 import server/scenarios { Reply, anonymous }
-import ./fixtures { circle, clock, hour, hours, orbit_samples, path_between, rounded }
+import ./fixtures { circle, clock, hour, hours, on_x, orbit_samples, path_between, rounded }
 import ./scenes {
   analyst, approve, fetch_spans, officer, path_of, position_at, post_draft, post_maneuver,
-  refusal_of, register, upload_body, upload_orbit, with_satellite,
+  refusal_of, register, upload_body, upload_orbit, upload_resting, with_satellite,
 }
 
 with scenarios
@@ -122,6 +122,34 @@ test "a satellite has room for fifty open drafts" {
     expect refusal_of(post_draft(body)) == "409 too_many_drafts"
     _ = officer().delete(paths[0])
     expect post_draft(body).status() == 201
+  })
+}
+
+test "drafts and maneuvers are listed newest first, a hundred to a page" {
+  with_satellite(() => {
+    drafts = List.filled_by(101, _ => {
+      draft = upload_resting(clock("00:00"), clock("02:00"))
+      scenes.discard(draft)
+      officer().get(draft).body
+    })
+
+    maneuvers = List.filled_by(101, _ => post_maneuver(clock("03:00")).body)
+    for (kind, oldest_first) in [("drafts", drafts), ("maneuvers", maneuvers)] {
+      first = officer().get("/satellites/G07/{kind}")
+      expect first.json_at(kind) == "[{oldest_first[1..].reversed().join(",")}]"
+      second = officer().get("/satellites/G07/{kind}?cursor={first.text_at("next")}")
+      expect second.body == "\{\"{kind}\":[{oldest_first[0]}]}"
+    }
+  })
+}
+
+test "an upload can't have over 50,000 positions" {
+  with_satellite(() => {
+    start = clock("00:00")
+    samples = path_between(start, start + 5m * 50_000, 5m, _ => on_x(26_000_000.0))
+    refused = post_draft(upload_body(samples))
+    expect samples.size == 50_001 and refusal_of(refused) == "400 bad_request"
+    expect refused.text_at("field") == "positions"
   })
 }
 

@@ -2,7 +2,7 @@ import server/scenarios { anonymous, move_clock, power_loss, start }
 import ./fixtures { clock, hour, orbit }
 import ./scenes {
   approve, availability, fetch_spans, officer, position_at, post_maneuver, refusal_of, register,
-  set_clock, upload_circle, upload_orbit, with_satellite,
+  set_clock, upload_circle, upload_orbit, upload_resting, with_satellite,
 }
 
 with scenarios
@@ -63,6 +63,22 @@ test "pages run from the archive into the future, with each span once" {
   })
 }
 
+test "a page has a hundred spans, or up to a thousand" {
+  with_satellite(() => {
+    expect approve(upload_resting(clock("00:00"), clock("00:00") + 202h)).status() == 200
+    first = fetch_spans()
+    expect first.int_at("spans.size") == 100 and first.text_at("next") == "2040-01-09T08:00:00.000Z"
+    for (query, count) in [("from={first.text_at("next")}", 1), ("limit=1000", 101)] {
+      page = json.decode<Feed>(fetch_spans(query).body)
+      expect page.spans.size == count and page.next is none
+    }
+
+    for refused in [fetch_spans("limit=0"), fetch_spans("limit=1001")] {
+      expect refusal_of(refused) == "400 bad_request" and refused.text_at("field") == "limit"
+    }
+  })
+}
+
 test "an unknown satellite or a bad time is refused" {
   with_satellite(() => {
     expect anonymous().get("/satellites/G08/spans").status() == 404
@@ -79,6 +95,24 @@ test "withdrawn periods are listed in order of time" {
 
     listed = json.decode<Feed>(fetch_spans().body).unavailable
     expect listed.map(gone => gone.period.start) == [hour(10), hour(14)]
+  })
+}
+
+test "a time that two maneuvers withdraw is reported against the later one" {
+  with_satellite(() => {
+    expect approve(upload_resting(clock("00:00"), clock("08:00"))).status() == 200
+    first = post_maneuver(clock("02:30"), clock("04:30"))
+    second = post_maneuver(clock("03:00"), clock("03:30"))
+    for (time, announced, from, until) in [
+      ("03:15", second, "03:00", "03:30"),
+      ("02:00", first, "02:00", "06:00"),
+      ("03:30", first, "02:00", "06:00"),
+    ] {
+      period = Period { start: clock(from), end: clock(until) }
+      expect announced.json_at("withdrawn") == json.encode(period)
+      expect position_at(clock(time)).json_at("withdrawal")
+        == json.encode(Withdrawal { period, maneuver: announced.text_at("id") })
+    }
   })
 }
 

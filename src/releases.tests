@@ -1,8 +1,10 @@
 import server/scenarios { anonymous, move_clock }
-import ./fixtures { after_burn, hour, hours, orbit_samples, resting, rounded_samples }
+import ./fixtures {
+  after_burn, clock, hour, hours, on_x, orbit_samples, path_between, resting, rounded_samples,
+}
 import ./scenes {
-  analyst, approval_of, approve, officer, path_of, post_draft, refusal_of, upload_body,
-  upload_orbit, usual_settings, with_satellite,
+  analyst, approval_of, approve, fetch_spans, officer, path_of, post_draft, refusal_of, register,
+  upload_body, upload_orbit, upload_resting, usual_settings, with_satellite,
 }
 import ./timeline { Timeline }
 import ./tolerance { Sample }
@@ -64,6 +66,25 @@ test "a draft that jumps, splits a span or has begun is refused" {
   })
 }
 
+test "a preview lists a draft's problems in a fixed order, and the release is told the first" {
+  with_satellite(() => {
+    expect approve(upload_resting(clock("00:00"), clock("04:00"))).status() == 200
+    expect approve(upload_resting(clock("08:00"), clock("10:00"))).status() == 200
+    var samples = path_between(clock("03:00"), clock("08:00"), 5m, _ => on_x(26_000_000.0))
+    samples[60].time = clock("07:59:30")
+    samples[12].position.x += 1.0  // at 04:00
+    draft = path_of(post_draft(upload_body(samples)))
+
+    shown = json.decode<Preview>(officer().get("{draft}/preview").body)
+    expect shown.problems.map(problem => problem.kind)
+      == [:splits_span, :position_out_of_tolerance, :join_out_of_tolerance, :break_too_short]
+    expect [0, 2, 3].map(i => shown.problems[i].time)
+      == [clock("03:00"), clock("05:00"), clock("07:59:30")]
+    expect shown.gaps == [Period { start: clock("07:59:30"), end: clock("08:00") }]
+    expect refusal_of(approve(draft)) == "409 splits_span"
+  })
+}
+
 test "a short break that's already released stays, and only stops a draft beside it" {
   tolerance = Tolerance { position_m: 1.0, join_position_m: 1.0, join_velocity_m_per_s: 1.0 }
   var span = resting(12, 14, 5000.0).spans[0], timeline = Timeline(), state = State {}
@@ -109,6 +130,18 @@ test "a tightened tolerance applies to drafts that are already open" {
     _ = officer().put("/satellites/G07", usual_settings.replace("0.05", "1e-9"))
     expect refusal_of(officer().post("{draft}/release", old_approval)) == "409 satellite_changed"
     expect refusal_of(approve(draft)) == "409 position_out_of_tolerance"
+  })
+}
+
+test "saving the same tolerance again puts a preview out of date" {
+  with_satellite(() => {
+    expect approve(upload_resting(clock("00:00"), clock("06:00"))).status() == 200
+    draft = upload_resting(clock("00:00"), clock("02:00"))
+    expect fetch_spans().int_at("revision") == 2
+    expect register("G07").status() == 200
+    expect fetch_spans().int_at("revision") == 3
+    expect refusal_of(officer().post("{draft}/release", `{"revision":2}`))
+      == "409 satellite_changed"
   })
 }
 

@@ -2,8 +2,8 @@
 import server/scenarios { power_loss, wait }
 import ./fixtures { clock }
 import ./scenes {
-  Accepted, accepted_requests, all_shown, approve, officer, position_at, upload_circle,
-  with_satellite,
+  Accepted, accepted_requests, all_shown, approve, officer, position_at, refusal_of, upload_circle,
+  upload_resting, with_satellite,
 }
 
 with scenarios
@@ -75,5 +75,17 @@ test "after that, a repeat is a new request" {
     wait(24h * 7 + 5m)
     expect careful.post(path, plan).status() == 201
     expect officer().get(path).int_at("maneuvers.size") == 2
+  })
+}
+
+test "a key that's used for another maneuver is refused, and withdraws nothing" {
+  with_satellite(() => {
+    expect approve(upload_resting(clock("00:00"), clock("06:00"))).status() == 200
+    (careless, path) =
+      (officer().with_header("idempotency-key", "burn"), "/satellites/G07/maneuvers")
+    expect careless.post(path, `{"start":"2040-01-01T04:00:00Z"}`).status() == 201
+    expect refusal_of(careless.post(path, `{"start":"2040-01-01T02:00:00Z"}`)) == "409 key_reused"
+    expect officer().get(path).int_at("maneuvers.size") == 1
+    expect position_at(clock("03:00")).text_at("status") == "available"
   })
 }

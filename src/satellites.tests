@@ -31,3 +31,9 @@ test "a name is in capitals, and a tolerance is above zero" {
     }
   })
 }
+
+test "a name has up to 64 characters" {
+  with_server(() => {
+    expect register("G".repeat(64)).status() == 201 and register("G".repeat(65)).status() == 404
+  })
+}
