@@ -35,6 +35,26 @@ test "a preview lists the gap after a span that has been archived" {
   })
 }
 
+test "it lists no gap before a draft that an archived span reaches past the start of" {
+  with_satellite(() => {
+    for start in [10, 16] {
+      expect approve(upload_orbit(start, start + 2)).status() == 200
+    }
+
+    move_clock(10h)
+    expect approve(upload_orbit(22, 24)).status() == 200  // This archives the first two.
+    (start, gaps): (Int, List<Period>) = each(
+      (13, [hours(14, 22)]),
+      (17, [hours(18, 22)]),
+      (18, [hours(19, 22)]),
+      (19, [hours(18, 19), hours(20, 22)]),
+    )
+
+    preview = officer().get("{upload_orbit(start, start + 1)}/preview")
+    expect json.decode<Preview>(preview.body).gaps == gaps
+  })
+}
+
 test "a draft with one stray position can be previewed, but not released" {
   with_satellite(() => {
     var samples = orbit_samples(hours(10, 14))

@@ -1,9 +1,9 @@
 // Writes that are repeated with their idempotency key.
 import server/scenarios { power_loss, wait }
-import ./fixtures { clock }
+import ./fixtures { clock, hours, orbit_samples }
 import ./scenes {
-  Accepted, accepted_requests, all_shown, approve, officer, position_at, refusal_of, upload_circle,
-  upload_resting, with_satellite,
+  Accepted, accepted_requests, all_shown, analyst, approve, officer, position_at, refusal_of,
+  upload_body, upload_circle, upload_resting, with_satellite,
 }
 
 with scenarios
@@ -87,5 +87,17 @@ test "a key that's used for another maneuver is refused, and withdraws nothing" 
     expect refusal_of(careless.post(path, `{"start":"2040-01-01T02:00:00Z"}`)) == "409 key_reused"
     expect officer().get(path).int_at("maneuvers.size") == 1
     expect position_at(clock("03:00")).text_at("status") == "available"
+  })
+}
+
+test "a reused key is refused before a splice that can't be fitted, but after any other upload" {
+  with_satellite(() => {
+    (careless, path) =
+      (analyst().with_header("idempotency-key", "update"), "/satellites/G07/drafts")
+    expect careless.post(path, upload_body(orbit_samples(hours(10, 12)))).status() == 201
+    splice = upload_body([], `"splice":{},`)
+    expect refusal_of(careless.post(path, splice)) == "409 key_reused"
+    expect refusal_of(careless.post(path, upload_body([]))) == "422 too_few_positions"
+    expect careless.post("/satellites/G08/drafts", splice).status() == 404
   })
 }
