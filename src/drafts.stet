@@ -18,7 +18,6 @@ import ./state { database, Draft, DraftStatus, Satellite, SatelliteName, Stamp }
 import ./tolerance { Sample }
 
 const max_positions = 50_000
-const max_open_drafts = 50
 
 // Unless a splice says otherwise, it leaves the officer this long to preview it.
 const time_to_preview = 15m
@@ -165,20 +164,13 @@ fn upload(
       )
     }
 
-    if state.count_open_drafts(name) >= max_open_drafts { fail too_many_drafts() }
-
     // A fit can take seconds, so a splice is stamped with the time that it was placed at (rule 9).
     uploaded = if splice is none { Stamp.of(tx) } else { Stamp { by: tx.user_id, at: now } }
     id = tx.new_id()
     draft = Draft { period: fit.period(), uploaded, splice }
-    state.drafts.insert((name, id), draft)
-    state.fits.insert((name, id), fit)
+    state.add_draft(name, id, draft, fit)
     Created(view(id, draft)).respond()
   })
-}
-
-fn too_many_drafts() -> error.Error {
-  error.conflict("a satellite can have {max_open_drafts} open drafts", code: "too_many_drafts")
 }
 
 fn refusal(reason: Unfittable, degree: Degree) -> error.Error {
@@ -240,7 +232,7 @@ fn discard(
 ) -> Response {
   database.write(request, staff, (state, tx) => {
     tx.allow_when_full()
-    _ = state.close_draft(name, id, :discarded, Stamp.of(tx))
+    state.discard_draft(name, id, Stamp.of(tx))
     http.empty(204)
   })
 }
@@ -256,13 +248,11 @@ fn restore(
     // A draft that still has its chance is turned down just if there's no room for it.
     claim if rules.is_valid(old state) {
       succeeds
-        == (rules.can_restore(old state, name, id) and (old state).count_open_drafts(name) < 50)
+        == (rules.can_restore(old state, name, id) and (old state).open_draft_ids(name).size < 50)
     }
 
     claim if succeeds { rules.is_open(state, name, id) }
 
-    draft = state.restore_draft(name, id)
-    if state.count_open_drafts(name) > max_open_drafts { fail too_many_drafts() }
-    http.json_of(200, view(id, draft))
+    http.json_of(200, view(id, state.restore_draft(name, id)))
   })
 }

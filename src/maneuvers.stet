@@ -204,24 +204,27 @@ fn void_drafts(edit state: State, name: Str, start: Moment, stamp: Stamp) {
     }
   }
 
-  keys = state.fits.all().under(name).keys()
-  for done, (_, id) in keys {
+  if state.restorable.get(name) is some(id) and state.draft(name, id).period.end > start {
+    state.forget_restorable(name)
+  }
+
+  ids = state.open_draft_ids(name)
+  for done, id in ids {
     invariant if rules.fits_match_drafts(old state) { rules.fits_match_drafts(state) }
     invariant only_voids(old state, state, name, start)
     invariant every other: Text {
       if state.fits.row((name, other)) is not none {
-        (any i in done..keys.size { keys[i].1 == other })
+        (any i in done..ids.size { ids[i] == other })
           or (state.drafts.row((name, other)) is some(draft) and draft.period.end <= start)
       }
     }
 
-    invariant every i in done..keys.size { state.fits.row(keys[i]) is not none }
+    invariant every i in done..ids.size {
+      if rules.fits_match_drafts(old state) { rules.is_open(state, name, ids[i]) }
+    }
 
-    if state.draft(name, id).period.end <= start { continue }
-    if state.is_restorable(name, id) {
-      state.forget_restorable(name)
-    } else {
-      _ = state.close_draft(name, id, :voided, stamp)
+    if state.draft(name, id).period.end > start {
+      _ = state.close_for_good(name, id, :voided, stamp)
     }
   }
 }

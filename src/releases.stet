@@ -114,7 +114,7 @@ fn release(
     }
 
     publish(edit state, name, satellite, fit, tx.now) catch e { fail refusal(e) }
-    http.json_of(200, drafts.view(id, state.close_draft(name, id, :released, Stamp.of(tx))))
+    http.json_of(200, drafts.view(id, state.close_for_good(name, id, :released, Stamp.of(tx))))
   })
 }
 

@@ -13,6 +13,8 @@ import ./splicing { Splice }
 import ./timeline { Timeline, includes, spans_never_overlap }
 import ./tolerance { Tolerance }
 
+const max_open_drafts = 50
+
 // Only capitals are allowed, so that G07 and g07 can't be two satellites.
 pub type SatelliteName = Text
   where 1 <= it.size <= 64 and it.bytes.all(byte => byte is 'A'..='Z' | '0'..='9' | '-')
@@ -33,6 +35,10 @@ pub data Draft {
   status: DraftStatus = :open,
   closed: Stamp? = none,
   splice: Splice? = none,
+}
+
+fn Draft.closed_as(self, status: DraftStatus, stamp: Stamp) -> Draft {
+  Draft { ..self, status, closed: stamp }
 }
 
 fn Draft.reopened(self) -> Draft { Draft { ..self, status: :open, closed: none } }
@@ -76,6 +82,8 @@ pub type State {
   pub restorable: store.Table<Text, Text> = store.Table(),
 }
 
+// `fits` was once for open drafts alone. It keeps the name that it was saved under then, so that
+// earlier data opens with no migration.
 pub State is store.Tables { fits as "open_fits" }
 
 pub const database = saved_state.Database<State>.new()
@@ -223,10 +231,46 @@ pub fn State.last_archived_by(self, name: Str, time: Moment) -> Span? {
 
 pub fn State.draft(self, name: Str, id: Str) -> Draft { error.found(@drafts.get((name, id))) }
 
-pub fn State.is_restorable(self, name: Str, id: Str) -> Bool { @restorable.get(name) == id }
+fn State.is_restorable(self, name: Str, id: Str) -> Bool { @restorable.get(name) == id }
 
-pub fn State.count_open_drafts(self, name: Str) -> Int {
-  @fits.count_under(name) - if @restorable.has(name) { 1 } else { 0 }
+// `drafts` has every draft that was ever uploaded, so it's quicker to go by those that have fits.
+// They're the open ones, and the restorable one if there is one.
+pub fn State.open_draft_ids(self, name: Str) -> List<Text> {
+  claim every id: Text {
+    result.has(id) == (@fits.row((name, id)) is not none and not rules.can_restore(self, name, id))
+  }
+
+  claim if rules.fits_match_drafts(self) {
+    every id: Text { result.has(id) == rules.is_open(self, name, id) }
+  }
+
+  claim every j in 0..result.size {
+    every i in 0..j { result[i] != result[j] }
+  }
+
+  with_fits = @fits.all().under(name).keys().map(key => key.1)
+  prove every id in with_fits { @fits.row((name, id)) is not none }
+  prove every id: Text {
+    if @fits.row((name, id)) is not none { with_fits.has(id) }
+  }
+
+  with_fits.filter(id => not @is_restorable(name, id))
+}
+
+// This comes before any change that opens a draft.
+fn State.check_room_for_draft(self, name: Str) {
+  if @open_draft_ids(name).size >= max_open_drafts {
+    fail error.conflict(
+      "a satellite can have {max_open_drafts} open drafts",
+      code: "too_many_drafts",
+    )
+  }
+}
+
+pub fn State.add_draft(edit self, name: Str, id: Str, draft: Draft, fit: Fit) {
+  @check_room_for_draft(name)
+  @drafts.insert((name, id), draft)
+  @fits.insert((name, id), fit)
 }
 
 pub fn State.open_draft(self, name: Str, id: Str) -> Draft {
@@ -243,23 +287,27 @@ pub fn State.open_fit(self, name: Str, id: Str) -> Fit {
   @fits.get((name, id)) else panic("an open draft has its fit")
 }
 
-pub fn State.close_draft(
+// Marks an open draft as released or voided, which is final, and so drops its fit.
+pub fn State.close_for_good(
   edit self,
   name: Str,
   id: Str,
   status: DraftStatus,
   stamp: Stamp,
 ) -> Draft {
-  draft = Draft { ..@open_draft(name, id), status, closed: stamp }
-  @drafts.put((name, id), draft)
-  if status is :discarded {
-    @forget_restorable(name)
-    @restorable.put(name, id)
-  } else {
-    @fits.remove((name, id))
-  }
+  require status is :released | :voided
 
-  draft
+  closed = @open_draft(name, id).closed_as(status, stamp)
+  @drafts.put((name, id), closed)
+  @fits.remove((name, id))
+  closed
+}
+
+// The draft keeps its fit, and takes the place of the one that was restorable.
+pub fn State.discard_draft(edit self, name: Str, id: Str, stamp: Stamp) {
+  @drafts.put((name, id), @open_draft(name, id).closed_as(:discarded, stamp))
+  @forget_restorable(name)
+  @restorable.put(name, id)
 }
 
 pub fn State.restore_draft(edit self, name: Str, id: Str) -> Draft {
@@ -271,6 +319,7 @@ pub fn State.restore_draft(edit self, name: Str, id: Str) -> Draft {
     )
   }
 
+  @check_room_for_draft(name)
   restored = draft.reopened()
   @drafts.put((name, id), restored)
   @restorable.remove(name)
