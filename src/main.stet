@@ -15,6 +15,7 @@ import ./query
 import ./releases
 import ./satellites
 import ./state { database }
+import ./uploads
 
 const retry_days = 7
 
@@ -34,6 +35,7 @@ claim before http.route_answers(_, _, answer) inside http.run_route {
 
 fn add_routes(edit router: http.Router<Text>) {
   satellites.add_routes(edit router)
+  uploads.add_routes(edit router)
   drafts.add_routes(edit router)
   releases.add_routes(edit router)
   maneuvers.add_routes(edit router)
