@@ -2,20 +2,22 @@
 import error
 import json { Json }
 import server/http { Created, Request, Response }
+import server/saved_state { Tx }
 import server/verbs { Verbs }
 import ./access { Analyst }
 import ./cutting { Unfittable, min_steps }
-import ./drafts
+import ./drafts { DraftView }
 import ./fit { Fit }
 import ./least_squares { Degree }
-import ./period { ExactTime, PublishableTime }
+import ./period { ExactTime, Period, PublishableTime }
 import ./placement
 import ./query { NoQuery }
 import ./smoothing { Prediction }
 import ./span { Vector }
-import ./splicing { Splice, Spliced }
-import ./state { database, Draft, Satellite, SatelliteName, Stamp }
+import ./splicing { Splice }
+import ./state { database, Draft, Satellite, SatelliteName, Stamp, State }
 import ./tolerance { Sample }
+import ./timeline { Timeline }
 
 const max_positions = 50_000
 
@@ -78,31 +80,12 @@ fn Upload.fit(self, satellite: Satellite) -> Fit {
   }
 }
 
-fn Upload.fit_spliced(
-  self,
-  request: Request,
-  name: Str,
-  satellite: Satellite,
-  now: Moment,
-) -> Spliced {
-  prediction = @prediction()
-  cutting.check_count_and_order(prediction.samples, @degree) catch e { fail refusal(e, @degree) }
+// A fitted upload, ready to be saved. Only a splice has the last two fields.
+data Proposal { fit: Fit, splice: Splice? = none, placed_at: Moment? = none }
 
-  not_before = @splice?.not_before else now + time_to_preview
-  found = database.read(request, state => {
-    placement.widest_period(state, name, satellite.timeline, prediction.samples, not_before, now)
-  })
-
-  widest = found else fail error.new(
-    422,
-    "the positions have no place to start that's before a place to end",
-    code: "nothing_to_splice",
-  )
-
-  request.compute(() => {
-    splicing.best_draft(prediction, widest, satellite, now) catch e { fail refusal(e, @degree) }
-  })
-}
+// A splice that was accepted earlier may have no place by now. So its refusal is held back until
+// the write, which gives a retry its first reply instead (rule 12).
+type Outcome = fitted(Proposal) | refused(error.Error)
 
 fn upload(
   analyst: Analyst,
@@ -111,18 +94,12 @@ fn upload(
   _: NoQuery,
   given: Upload,
 ) -> Response {
+  // Fitting can take seconds, so it goes by this copy, and other writes carry on meanwhile.
   satellite = database.read(request, state => state.satellite(name))
   revision = satellite.revision
-  now = Moment.from_ms(Clock.now().ms())  // in whole milliseconds, as `tx.now` is
-  (fit, splice): (Fit, Splice?) = if given.splice is none {
-    (request.compute(() => given.fit(satellite)), none)
-  } else {
-    spliced = given.fit_spliced(request, name, satellite, now) catch e {
-      // The same splice may have been accepted earlier. Only `write` gives a retry that reply.
-      return database.write(request, analyst.caller, (_, _) => fail e)
-    }
-
-    (spliced.fit, some(spliced.splice))
+  outcome = match given.splice {
+    none => Outcome.fitted(Proposal { fit: request.compute(() => given.fit(satellite)) })
+    some(options) => try_splice(request, name, satellite, given.prediction(), options)
   }
 
   database.write(request, analyst.caller, (state, tx) => {
@@ -130,28 +107,100 @@ fn upload(
 
     // The fit is saved whole, since a release only checks the positions that it finds there.
     claim if succeeds {
-      any id: Text {
+      outcome is :fitted(proposed) and any id: Text {
         (old state).fits.row((name, id)) is none
           and state.fits.row((name, id)) is some(saved)
-          and identical(saved, fit)
+          and identical(saved, proposed.fit)
       }
     }
 
-    // Without this, a maneuver that was announced during the fit wouldn't void the draft.
-    if state.satellite(name).revision != revision {
-      fail error.conflict(
-        "the satellite changed during the upload, so send it again",
-        code: "satellite_changed",
-      )
+    match outcome {
+      :fitted(proposal) =>
+        Created(save_draft(edit state, edit tx, name, revision, proposal)).respond()
+      :refused(e) => fail e
     }
-
-    // A fit can take seconds, so a splice is stamped with the time that it was placed at (rule 9).
-    uploaded = if splice is none { Stamp.of(tx) } else { Stamp { by: tx.user_id, at: now } }
-    id = tx.new_id()
-    draft = Draft { period: fit.period(), uploaded, splice }
-    state.add_draft(name, id, draft, fit)
-    Created(drafts.view(id, draft)).respond()
   })
+}
+
+// The clock is read once, before the fit. The default `not_before`, what counts as begun and the
+// draft's stamp all go by that time (rule 9).
+fn try_splice(
+  request: Request,
+  name: Str,
+  satellite: Satellite,
+  prediction: Prediction,
+  options: SpliceOptions,
+) -> Outcome {
+  now = Moment.from_ms(Clock.now().ms())  // in whole milliseconds, as `tx.now` is
+  not_before = options.not_before else now + time_to_preview
+
+  // The store is only read for the archive. If that has grown since the satellite was copied, then
+  // its revision has too, and the draft won't be saved.
+  widest = database.read(request, state => {
+    place(state, name, satellite.timeline, prediction, not_before, now)
+  }) catch e {
+    return :refused(e)
+  }
+
+  proposal = request.compute(() => fit_in_place(prediction, widest, satellite, now)) catch e {
+    return :refused(e)
+  }
+
+  :fitted(proposal)
+}
+
+fn place(
+  state: State,
+  name: Str,
+  timeline: Timeline,
+  prediction: Prediction,
+  not_before: Moment,
+  now: Moment,
+) -> Period {
+  Prediction { samples, degree, span_length: _ } = prediction
+  cutting.check_count_and_order(samples, degree) catch e { fail refusal(e, degree) }
+  placement.widest_period(state, name, timeline, samples, not_before, now) else fail error.new(
+    422,
+    "the positions have no place to start that's before a place to end",
+    code: "nothing_to_splice",
+  )
+}
+
+fn fit_in_place(
+  prediction: Prediction,
+  widest: Period,
+  satellite: Satellite,
+  now: Moment,
+) -> Proposal {
+  spliced = splicing.best_draft(prediction, widest, satellite, now) catch e {
+    fail refusal(e, prediction.degree)
+  }
+
+  Proposal { fit: take spliced.fit, splice: spliced.splice, placed_at: now }
+}
+
+// `revision` is that of the satellite that the proposal was fitted to.
+fn save_draft(
+  edit state: State,
+  edit tx: Tx,
+  name: Str,
+  revision: Int,
+  proposal: Proposal,
+) -> DraftView {
+  // Without this, a maneuver that was announced during the fit wouldn't void the draft.
+  if state.satellite(name).revision != revision {
+    fail error.conflict(
+      "the satellite changed during the upload, so send it again",
+      code: "satellite_changed",
+    )
+  }
+
+  Proposal { fit, splice, placed_at } = proposal
+  uploaded = Stamp { by: tx.user_id, at: placed_at else tx.now }
+  id = tx.new_id()
+  draft = Draft { period: fit.period(), uploaded, splice }
+  state.add_draft(name, id, draft, fit)
+  drafts.view(id, draft)
 }
 
 fn refusal(reason: Unfittable, degree: Degree) -> error.Error {
