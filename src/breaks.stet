@@ -4,59 +4,55 @@ import ./period { Period }
 import ./rules { is_available }
 import ./span { Span }
 import ./state { State }
-import ./timeline { Timeline, are_long, is_smooth, min_break, spans_never_overlap }
+import ./timeline { Timeline, is_smooth, spans_never_overlap }
+
+// No jump is measured across a break, so it has to be long enough for a receiver to notice.
+const min_break = 1m
+
+// What a draft would do at one of its ends. A short break is given by its start.
+pub type Edge = clear | splits_span | short_break(Moment)
 
 pub spec fn is_stored(state: State, name: Str, timeline: Timeline) -> Bool {
   rules.has_timeline(state, name, timeline) and rules.withdrawals_reach_span_ends(state, name)
 }
 
-// The breaks beside a period, in order of time. An end that's inside a released span is left out.
-pub fn around(state: State, name: Str, timeline: Timeline, period: Period) -> List<Period> {
+// The start of the first short break that a draft for this period would leave.
+pub fn first_short(state: State, name: Str, timeline: Timeline, period: Period) -> Moment? {
   claim if is_stored(state, name, timeline) {
-    are_long(result) == not rules.leaves_short_break(state, name, period)
+    (result is not none) == rules.leaves_short_break(state, name, period)
   }
 
-  Period { start, end } = period
-  var breaks = List<Period>()
-  if not is_inside_span(state, name, timeline, start)
-      and available_until(state, name, timeline, start) is some(until)
-      and until < start {
-    breaks.push(Period { start: until, end: start })
-  }
-
-  if not is_inside_span(state, name, timeline, end)
-      and available_from(state, name, timeline, end) is some(from)
-      and end < from {
-    breaks.push(Period { start: end, end: from })
-  }
-
-  breaks
+  if starting_at(state, name, timeline, period.start) is :short_break(time) { return time }
+  if ending_at(state, name, timeline, period.end) is :short_break(time) { time } else { none }
 }
 
-// Whether a draft that starts at a time would neither split a span there nor leave a short break.
-pub fn can_start_at(state: State, name: Str, timeline: Timeline, time: Moment) -> Bool {
+pub fn starting_at(state: State, name: Str, timeline: Timeline, time: Moment) -> Edge {
   claim if is_stored(state, name, timeline) {
-    result
-      == not (rules.splits_span(state, name, time)
-        or rules.has_short_break_before(state, name, time))
+    (result is :splits_span) == rules.splits_span(state, name, time)
+      and (result is :clear)
+        == not (rules.splits_span(state, name, time)
+          or rules.has_short_break_before(state, name, time))
   }
 
-  if is_inside_span(state, name, timeline, time) { return false }
-  until = available_until(state, name, timeline, time) else return true
-  until == time or time - until >= min_break
+  if is_inside_span(state, name, timeline, time) { return :splits_span }
+  judge_break(available_until(state, name, timeline, time) else return :clear, time)
 }
 
-// The same for a draft that ends there.
-pub fn can_end_at(state: State, name: Str, timeline: Timeline, time: Moment) -> Bool {
+pub fn ending_at(state: State, name: Str, timeline: Timeline, time: Moment) -> Edge {
   claim if is_stored(state, name, timeline) {
-    result
-      == not (rules.splits_span(state, name, time)
-        or rules.has_short_break_after(state, name, time))
+    (result is :splits_span) == rules.splits_span(state, name, time)
+      and (result is :clear)
+        == not (rules.splits_span(state, name, time)
+          or rules.has_short_break_after(state, name, time))
   }
 
-  if is_inside_span(state, name, timeline, time) { return false }
-  from = available_from(state, name, timeline, time) else return true
-  from == time or from - time >= min_break
+  if is_inside_span(state, name, timeline, time) { return :splits_span }
+  judge_break(time, available_from(state, name, timeline, time) else return :clear)
+}
+
+// If the two times are the same, there's no break.
+fn judge_break(start: Moment, end: Moment) -> Edge {
+  if 0s < end - start < min_break { :short_break(start) } else { :clear }
 }
 
 // The start of the break that leads up to a time, which is that time if there's no break. It's none

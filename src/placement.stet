@@ -58,7 +58,7 @@ fn earliest_start(
   })?.period.end
 
   free = samples.first_where(sample => {
-    sample.time >= soonest and breaks.can_start_at(state, name, timeline, sample.time)
+    sample.time >= soonest and breaks.starting_at(state, name, timeline, sample.time) is :clear
   })?.time
 
   min(handover else return free, free else return handover)
@@ -74,7 +74,10 @@ fn latest_end(state: State, name: Str, timeline: Timeline, samples: [Sample]) ->
     span.period.start <= reach and timeline.is_usable_to_end(span)
   })?.period.start
 
-  free = samples.last_where(sample => breaks.can_end_at(state, name, timeline, sample.time))?.time
+  free = samples.last_where(sample => {
+    breaks.ending_at(state, name, timeline, sample.time) is :clear
+  })?.time
+
   max(rejoin else return free, free else return rejoin)
 }
 

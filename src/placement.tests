@@ -29,7 +29,7 @@ fn world_of(pieces: [Piece], burns: [Burn]) -> World {
     start = reached + (piece.gap else 0)
     reached = start + piece.length
     fit = Fit { spans: [span_on_x(ticks(start, reached), [0.0])], samples: [] }
-    timeline.release(fit, [], limits, tick(-100))
+    timeline.release(fit, none, limits, tick(-100))
   }
 
   for burn in burns {

@@ -59,10 +59,10 @@ fn preview(
 
     fit = state.open_fit(name, id)
     Satellite { tolerance, timeline, revision } = state.satellite(name)
-    beside = breaks.around(state, name, timeline, fit.period())
+    short_break = breaks.first_short(state, name, timeline, fit.period())
     Preview {
       revision,
-      problems: timeline.problems(fit, beside, tolerance, now),
+      problems: timeline.problems(fit, short_break, tolerance, now),
       tolerance,
       spans: fit.spans.map(span => SpanPreview {
         period: span.period,
@@ -126,13 +126,14 @@ fn publish(edit state: State, name: Str, take satellite: Satellite, fit: Fit, no
   }
 
   spec before = state
-  spec is_stored = rules.is_valid(state) and identical(state.satellites.row(name), some(satellite))
+  spec starts_valid =
+    rules.is_valid(state) and identical(state.satellites.row(name), some(satellite))
   period = fit.period()
-  beside = breaks.around(state, name, satellite.timeline, period)
-  satellite.timeline.release(fit, beside, satellite.tolerance, now)
+  short_break = breaks.first_short(state, name, satellite.timeline, period)
+  satellite.timeline.release(fit, short_break, satellite.tolerance, now)
   state.save_satellite(name, satellite)
 
-  prove if is_stored { rules.receivers_never_jump(before, state) } by {
+  prove if starts_valid { rules.receivers_never_jump(before, state) } by {
     each_moment_has_a_span(fit)
     prove rules.spans_are_in_order(state, name)
     prove not rules.splits_span(before, name, period.start)

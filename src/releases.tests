@@ -110,7 +110,7 @@ test "a short break that's already released stays, and only stops a draft beside
   var span = resting(12, 14, 5000.0).spans[0], timeline = Timeline(), state = State {}
   span.period = Period { start: hour(12) + 1ms, end: hour(14) }
   late = Fit { spans: [span], samples: [] }
-  for fit in [resting(10, 12, 0.0), late] { timeline.release(fit, [], tolerance, hour(9)) }
+  for fit in [resting(10, 12, 0.0), late] { timeline.release(fit, none, tolerance, hour(9)) }
   state.save_satellite("G07", Satellite { tolerance, timeline, revision: 0 })
 
   sequel = resting(14, 16, 5000.0)

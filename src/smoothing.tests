@@ -35,7 +35,7 @@ test "a correction that's too large to blend in shows as a jump of its own size"
 
 fn Timeline.publish(edit self, samples: [Sample], span_length: Duration, degree: Degree) {
   fit = propose(Prediction { samples, span_length, degree }, limits, period => @neighbors(period))
-  @release(fit, [], limits, hour(-1))
+  @release(fit, none, limits, hour(-1))
 }
 
 type Step = Int where 1 <= it <= 30       // in seconds

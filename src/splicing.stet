@@ -46,9 +46,9 @@ pub fn best_draft(
   earliest
 }
 
-// A placed draft leaves no short break, so its breaks needn't be looked up.
+// Whichever start it takes, a placed draft has no problem with its place (rule 9).
 fn problem_kinds(fit: Fit, satellite: Satellite, now: Moment) -> List<ProblemKind> {
-  satellite.timeline.problems(fit, [], satellite.tolerance, now).map(problem => problem.kind)
+  satellite.timeline.problems_of_spans(fit, satellite.tolerance, now).map(problem => problem.kind)
 }
 
 fn fit_within(prediction: Prediction, period: Period, satellite: Satellite) -> Spliced {

@@ -5,7 +5,7 @@ const limits = Tolerance { position_m: 5.0, join_position_m: 1.0, join_velocity_
 
 fn timeline_of(start: Int, end: Int, x: F64 = 0.0) -> Timeline {
   var timeline = Timeline()
-  timeline.release(resting(start, end, x), [], limits, hour(9))
+  timeline.release(resting(start, end, x), none, limits, hour(9))
   timeline
 }
 

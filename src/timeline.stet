@@ -14,9 +14,6 @@ const max_live_spans = 20_000
 // is on disk, so one that's decided at the last moment would reach them after the span had begun.
 const head_start = 1m
 
-// No jump is measured across a break, so it has to be long enough for a receiver to notice.
-pub const min_break = 1m
-
 // A period that's unavailable, and the id of the maneuver that made it so.
 pub data Withdrawal is Json { period: Period, maneuver: Text }
 
@@ -42,6 +39,7 @@ pub Timeline is Equal
 
 pub fn Timeline.new() -> Timeline { Timeline {} }
 
+// A preview lists its problems in this order.
 pub type ProblemKind =
   | already_begun
   | splits_span
@@ -110,17 +108,28 @@ pub fn Timeline.has_room_for(self, fit: Fit, now: Moment) -> Bool {
   kept + fit.spans.size <= max_live_spans
 }
 
-// `breaks` are the ones beside the fit, from `breaks.around`.
+// `short_break` is from `breaks.first_short`, as a break can reach into the archive.
 pub fn Timeline.problems(
   self,
   fit: Fit,
-  breaks: [Period],
+  short_break: Moment?,
   tolerance: Tolerance,
   now: Moment,
 ) -> List<Problem> {
-  claim result.is_empty() == (is_releasable(self, fit, tolerance, now) and are_long(breaks))
+  claim result.is_empty() == (is_releasable(self, fit, tolerance, now) and short_break is none)
 
-  period = fit.period()
+  found =
+    @problems_of_place(fit.period(), short_break, now) + @problems_of_spans(fit, tolerance, now)
+  found.sorted_by(problem => Int(problem.kind))
+}
+
+// The problems that any draft for this period would have. A splice is placed so as to have none.
+fn Timeline.problems_of_place(
+  self,
+  period: Period,
+  short_break: Moment?,
+  now: Moment,
+) -> List<Problem> {
   var problems = List<Problem>()
   if @has_begun(period, now) {
     problems.push(Problem { kind: :already_begun, time: period.start })
@@ -132,6 +141,18 @@ pub fn Timeline.problems(
     problems.push(Problem { kind: :splits_span, time })
   }
 
+  if short_break is some(time) { problems.push(Problem { kind: :break_too_short, time }) }
+  problems
+}
+
+// The problems that come from how it was cut and fitted.
+pub fn Timeline.problems_of_spans(
+  self,
+  fit: Fit,
+  tolerance: Tolerance,
+  now: Moment,
+) -> List<Problem> {
+  var problems = List<Problem>()
   if fit.first_miss(tolerance) is some(time) {
     problems.push(Problem { kind: :position_out_of_tolerance, time })
   } else if fit.first_unsettled(tolerance) is some(time) {
@@ -142,20 +163,22 @@ pub fn Timeline.problems(
     problems.push(Problem { kind: :join_out_of_tolerance, time: jump.time })
   }
 
-  if breaks.first_where(pause => pause.length() < min_break) is some(short) {
-    problems.push(Problem { kind: :break_too_short, time: short.start })
-  }
-
   if not @has_room_for(fit, now) {
-    problems.push(Problem { kind: :too_many_spans, time: period.start })
+    problems.push(Problem { kind: :too_many_spans, time: fit.period().start })
   }
 
   problems
 }
 
 // Puts the fit's spans in place of those in its period, or fails with its first problem.
-pub fn Timeline.release(edit self, fit: Fit, breaks: [Period], tolerance: Tolerance, now: Moment) {
-  claim succeeds == (is_releasable(old self, fit, tolerance, now) and are_long(breaks))
+pub fn Timeline.release(
+  edit self,
+  fit: Fit,
+  short_break: Moment?,
+  tolerance: Tolerance,
+  now: Moment,
+) {
+  claim succeeds == (is_releasable(old self, fit, tolerance, now) and short_break is none)
   claim if fails { identical(self, old self) }
   claim keeps_begun(old self, self, now)
   claim if succeeds { @changed_at == max(now, old @changed_at) }
@@ -199,7 +222,7 @@ pub fn Timeline.release(edit self, fit: Fit, breaks: [Period], tolerance: Tolera
 
   proof spans_never_overlap(self)
   proof order_from_neighbors(fit.spans)
-  if @problems(fit, breaks, tolerance, now).first() is some(problem) { fail problem }
+  if @problems(fit, short_break, tolerance, now).first() is some(problem) { fail problem }
 
   period = fit.period()
   earlier = @spans.filter(span => span.period.end <= period.start)
@@ -403,10 +426,6 @@ pub spec fn joins_smoothly(timeline: Timeline, fit: Fit, tolerance: Tolerance) -
   }
 
   inside and at_end and (at_start or is_withdrawn_up_to(timeline.withdrawals, first.period.start))
-}
-
-pub spec fn are_long(breaks: [Period]) -> Bool {
-  every pause in breaks { pause.end - pause.start >= 1m }
 }
 
 pub spec fn is_releasable(timeline: Timeline, fit: Fit, tolerance: Tolerance, now: Moment) -> Bool {

@@ -5,7 +5,7 @@ const limits = Tolerance { position_m: 5.0, join_position_m: 1.0, join_velocity_
 // Four spans, from hour 10 to hour 18, all at 0.
 fn released() -> Timeline {
   var timeline = Timeline()
-  timeline.release(resting(10, 18, 0.0), [], limits, hour(9))
+  timeline.release(resting(10, 18, 0.0), none, limits, hour(9))
   timeline
 }
 
@@ -13,16 +13,16 @@ fn Timeline.heights(self) -> List<F64> { @spans.map(span => span.coefficients[0]
 
 fn expect_refusal(fit: Fit, now: Moment, kind: ProblemKind, at_hour: Int) {
   var timeline = released()
-  expect timeline.release(fit, [], limits, now) fails e
+  expect timeline.release(fit, none, limits, now) fails e
     and e == Problem { kind, time: hour(at_hour) }
   expect timeline == released()
 }
 
 test "a release replaces just the spans in its period, and may run past them" {
   var timeline = released()
-  timeline.release(resting(12, 14, 1.0), [], limits, hour(12) - 1m - 1us)
+  timeline.release(resting(12, 14, 1.0), none, limits, hour(12) - 1m - 1us)
   expect timeline.heights() == [0.0, 1.0, 0.0, 0.0]
-  timeline.release(resting(16, 20, -1.0), [], limits, hour(13))
+  timeline.release(resting(16, 20, -1.0), none, limits, hour(13))
   expect timeline.heights() == [0.0, 1.0, 0.0, -1.0, -1.0]
 }
 
@@ -55,10 +55,10 @@ test "there's no join across a gap" { expect released().joins(resting(20, 22, 50
 
 test "ended spans are handed over, and setting the clock back doesn't reopen their time" {
   var timeline = released()
-  timeline.release(resting(18, 20, 0.0), [], limits, hour(14))
+  timeline.release(resting(18, 20, 0.0), none, limits, hour(14))
   expect timeline.take_ended() == resting(10, 14, 0.0).spans
   expect timeline.spans == resting(14, 20, 0.0).spans
-  expect timeline.release(resting(10, 12, 0.0), [], limits, hour(9)) fails Problem {
+  expect timeline.release(resting(10, 12, 0.0), none, limits, hour(9)) fails Problem {
     kind: :already_begun,
     ..,
   }
@@ -66,7 +66,7 @@ test "ended spans are handed over, and setting the clock back doesn't reopen the
 
 test "the gaps beside a period reach to the nearest spans" {
   var timeline = released()
-  timeline.release(resting(24, 26, 0.0), [], limits, hour(9))
+  timeline.release(resting(24, 26, 0.0), none, limits, hour(9))
   expect timeline.gaps_around(hours(20, 22), none) == [hours(18, 20), hours(22, 24)]
   expect timeline.gaps_around(hours(18, 24), none).is_empty()
 }
@@ -74,13 +74,13 @@ test "the gaps beside a period reach to the nearest spans" {
 test "only spans that haven't ended count against the quota" {
   var timeline = Timeline { spans: resting(10, 40_010, 0.0).spans }
   one_more = resting(40_010, 40_012, 0.0)
-  expect timeline.release(one_more, [], limits, hour(11)) fails Problem {
+  expect timeline.release(one_more, none, limits, hour(11)) fails Problem {
     kind: :too_many_spans,
     ..,
   }
 
-  timeline.release(resting(12, 14, 0.0), [], limits, hour(11))
-  timeline.release(one_more, [], limits, hour(12))
+  timeline.release(resting(12, 14, 0.0), none, limits, hour(11))
+  timeline.release(one_more, none, limits, hour(12))
 }
 
 fn Timeline.withdrawn_hours(self) -> List<Int> {
@@ -98,9 +98,9 @@ test "a replacement brings back only its own period, and has to meet the spans t
   var timeline = released()
   _ = timeline.withdraw(hours(12, 20), "first", hour(9))
   _ = timeline.withdraw(hours(15, 17), "second", hour(9))
-  timeline.release(resting(14, 16, 500.0), [], limits, hour(9))
+  timeline.release(resting(14, 16, 500.0), none, limits, hour(9))
   expect timeline.withdrawn_hours() == [12, 13, 16, 17, 18, 19]
-  expect timeline.problems(resting(12, 14, 500.0), [], limits, hour(9))
+  expect timeline.problems(resting(12, 14, 500.0), none, limits, hour(9))
     == [Problem { kind: :join_out_of_tolerance, time: hour(12) }]
 }
 
@@ -108,12 +108,12 @@ test "a span that has begun stays, and the next needn't meet its withdrawn end" 
   var timeline = released()
   expect timeline.withdraw(hours(11, 18), "burn", hour(10)) == hours(11, 18)
   expect timeline.spans == resting(10, 12, 0.0).spans
-  expect timeline.release(resting(11, 13, 0.0), [], limits, hour(10)) fails Problem {
+  expect timeline.release(resting(11, 13, 0.0), none, limits, hour(10)) fails Problem {
     kind: :splits_span,
     ..,
   }
 
-  timeline.release(resting(12, 18, 500.0), [], limits, hour(10))
+  timeline.release(resting(12, 18, 500.0), none, limits, hour(10))
   expect timeline.withdrawn_hours() == [11]
 }
 
@@ -160,7 +160,7 @@ test "any run of releases and maneuvers matches the model" (steps: List<Step>) {
       :upload(offset, length) => {
         (start, end) = (now + offset, now + offset + 2 * length)
         var was_released = true
-        timeline.release(resting(start, end, 0.0), [], limits, hour(now)) catch _ {
+        timeline.release(resting(start, end, 0.0), none, limits, hour(now)) catch _ {
           was_released = false
         }
 

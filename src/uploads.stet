@@ -16,8 +16,8 @@ import ./smoothing { Prediction }
 import ./span { Vector }
 import ./splicing { Splice }
 import ./state { database, Draft, Satellite, SatelliteName, Stamp, State }
-import ./tolerance { Sample }
 import ./timeline { Timeline }
+import ./tolerance { Sample }
 
 const max_positions = 50_000
 
