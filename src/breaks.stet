@@ -55,6 +55,27 @@ fn judge_break(start: Moment, end: Moment) -> Edge {
   if 0s < end - start < min_break { :short_break(start) } else { :clear }
 }
 
+// The time that would be left with no span between a period and the nearest one on each side. A gap
+// isn't quite a break, which also runs through the withdrawn part of a span.
+pub fn gaps_around(state: State, name: Str, timeline: Timeline, period: Period) -> List<Period> {
+  Period { start, end } = period
+  var gaps = List<Period>()
+
+  // Gaps between archived spans aren't looked for, as no draft that reaches them can be released.
+  if span_before(state, name, timeline, start) is some(earlier)
+      and earlier.period.end < start
+      and state.archived_after(name, start, 1).is_empty() {
+    gaps.push(Period { start: earlier.period.end, end: start })
+  }
+
+  if timeline.spans.first_where(span => span.period.end > end) is some(later)
+      and end < later.period.start {
+    gaps.push(Period { start: end, end: later.period.start })
+  }
+
+  gaps
+}
+
 // The start of the break that leads up to a time, which is that time if there's no break. It's none
 // if nothing earlier is available.
 pub fn available_until(state: State, name: Str, timeline: Timeline, time: Moment) -> Moment? {

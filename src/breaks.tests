@@ -1,11 +1,11 @@
 import json
 import server/scenarios
-import ./fixtures { clock, on_x }
+import ./fixtures { clock, hour, hours, on_x, resting }
 import ./scenes {
   approve, fetch_spans, maneuvers_of, officer, path_of, position_at, post_draft, upload_body,
   post_maneuver, problems_of, refusal_of, set_clock, upload_resting, with_satellite,
 }
-import ./tolerance { Sample }
+import ./tolerance { Sample, Tolerance }
 
 with scenarios
 
@@ -195,4 +195,15 @@ test "a short break is listed once, after a jump" {
     expect problems_of(far("02:00", "03:59:59.999999")).map(problem => problem.kind)
       == [:join_out_of_tolerance, :break_too_short]
   })
+}
+
+test "the gaps beside a period reach to the nearest spans" {
+  limits = Tolerance { position_m: 5.0, join_position_m: 1.0, join_velocity_m_per_s: 1.0 }
+  var timeline = Timeline()
+  for fit in [resting(10, 18, 0.0), resting(24, 26, 0.0)] {
+    timeline.release(fit, none, limits, hour(9))
+  }
+
+  expect gaps_around(State {}, "G07", timeline, hours(20, 22)) == [hours(18, 20), hours(22, 24)]
+  expect gaps_around(State {}, "G07", timeline, hours(18, 24)).is_empty()
 }

@@ -72,7 +72,7 @@ fn preview(
       replaces: timeline.spans
         .map(span => span.period)
         .filter(period => period.overlaps(fit.period())),
-      gaps: timeline.gaps_around(fit.period(), state.last_archived(name)),
+      gaps: breaks.gaps_around(state, name, timeline, fit.period()),
       maneuvers: maneuvers.bearing_on(state, name, timeline, fit.period()),
       splice: state.open_draft(name, id).splice,
     }

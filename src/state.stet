@@ -207,10 +207,6 @@ pub fn State.spans_from(
   spans
 }
 
-pub fn State.last_archived(self, name: Str) -> Span? {
-  @ended_spans.all().under(name).reversed().limit(1).values().first()
-}
-
 // The last archived span that's over by a time.
 pub fn State.last_archived_by(self, name: Str, time: Moment) -> Span? {
   claim if rules.archive_is_in_order(@ended_spans, name) and result is some(span) {

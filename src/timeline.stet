@@ -86,22 +86,6 @@ pub fn Timeline.joins(self, fit: Fit) -> List<Join> {
   joins
 }
 
-// The time that would be left empty between a period and the nearest span on each side.
-pub fn Timeline.gaps_around(self, period: Period, last_archived: Span?) -> List<Period> {
-  var gaps = List<Period>()
-  earlier = @spans.last_where(span => span.period.start < period.start) else last_archived
-  if earlier is some(span) and span.period.end < period.start {
-    gaps.push(Period { start: span.period.end, end: period.start })
-  }
-
-  later = @spans.first_where(span => span.period.end > period.end)
-  if later is some(span) and period.end < span.period.start {
-    gaps.push(Period { start: period.end, end: span.period.start })
-  }
-
-  gaps
-}
-
 pub fn Timeline.has_room_for(self, fit: Fit, now: Moment) -> Bool {
   period = fit.period()
   kept = @spans.count(span => span.period.end > now and not span.period.overlaps(period))

@@ -64,13 +64,6 @@ test "ended spans are handed over, and setting the clock back doesn't reopen the
   }
 }
 
-test "the gaps beside a period reach to the nearest spans" {
-  var timeline = released()
-  timeline.release(resting(24, 26, 0.0), none, limits, hour(9))
-  expect timeline.gaps_around(hours(20, 22), none) == [hours(18, 20), hours(22, 24)]
-  expect timeline.gaps_around(hours(18, 24), none).is_empty()
-}
-
 test "only spans that haven't ended count against the quota" {
   var timeline = Timeline { spans: resting(10, 40_010, 0.0).spans }
   one_more = resting(40_010, 40_012, 0.0)
