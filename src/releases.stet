@@ -13,7 +13,7 @@ import ./query { NoQuery }
 import ./rules
 import ./splicing { Splice }
 import ./state { database, Satellite, SatelliteName, Stamp, State }
-import ./timeline { Problem, is_releasable }
+import ./timeline { Problem, Timeline, is_releasable }
 import ./tolerance { Join, Tolerance }
 
 pub fn add_routes(edit router: http.Router<Text>) {
@@ -73,10 +73,53 @@ fn preview(
         .map(span => span.period)
         .filter(period => period.overlaps(fit.period())),
       gaps: breaks.gaps_around(state, name, timeline, fit.period()),
-      maneuvers: maneuvers.bearing_on(state, name, timeline, fit.period()),
+      maneuvers: maneuvers_bearing_on(state, name, timeline, fit.period()),
       splice: state.open_draft(name, id).splice,
     }
   })
+}
+
+// The maneuvers that an officer has to know of before releasing a draft for this period.
+fn maneuvers_bearing_on(
+  state: State,
+  name: Str,
+  timeline: Timeline,
+  period: Period,
+) -> List<ManeuverView> {
+  claim every gone in timeline.withdrawals {
+    if gone.period.overlaps(period) and state.maneuvers.row((name, gone.maneuver)) is not none {
+      any shown in result { shown.id == gone.maneuver }
+    }
+  }
+
+  break_start = breaks.available_until(state, name, timeline, period.start)
+  brought_back = timeline.withdrawals.filter(gone => gone.period.overlaps(period))
+  undone = Set.of(brought_back.map(gone => gone.maneuver))
+
+  var listed = List<ManeuverView>()
+  rows = state.maneuvers.all().under(name).to_list()
+  for done, ((_, id), maneuver) in rows {
+    invariant every i in 0..done {
+      if undone.has(rows[i].0.1) {
+        any shown in listed { shown.id == rows[i].0.1 }
+      }
+    }
+
+    start = maneuver.plan.start
+    is_before_break = break_start is some(since) and start < since
+    if undone.has(id) or (start < period.end and not is_before_break) {
+      listed.push(maneuvers.view(id, maneuver))
+    }
+  }
+
+  prove every id: Text {
+    if undone.has(id) and state.maneuvers.row((name, id)) is not none {
+      any shown in listed { shown.id == id }
+    }
+  }
+
+  // Ids are in order of announcement, which the sort keeps for a tie.
+  listed.sorted_by(shown => shown.plan.start)
 }
 
 // The revision from the preview, so that what's released is what the officer saw.
