@@ -1,8 +1,8 @@
 // The routes by which staff keep track of the drafts.
-import error
 import json { Json }
 import server/http { Request, Response, SignedIn }
 import server/verbs { Verbs }
+import ./paging { Paging }
 import ./period { Period }
 import ./query { NoQuery, Only }
 import ./rules
@@ -30,9 +30,6 @@ pub fn view(id: Str, draft: Draft) -> DraftView {
   DraftView { id, status, period, uploaded, closed, splice }
 }
 
-pub data Paging is http.Query { cursor: Text = "" }
-pub Paging is query.Parameters { names = ["cursor"] }
-
 data DraftPage is Json { drafts: List<DraftView>, next: Text? }
 
 fn list(
@@ -42,12 +39,8 @@ fn list(
   _: Only<Paging>,
   paging: Paging,
 ) -> DraftPage {
-  database.read(request, state => {
-    if not state.satellites.has(name) { fail error.not_found() }
-    newest_first = state.drafts.all().under(name).reversed()
-    page = newest_first.page(paging.cursor, 100, ((_, id), draft) => some(view(id, draft)))
-    DraftPage { drafts: page.items, next: page.next }
-  })
+  page = database.read(request, state => paging.newest_first(state, state.drafts, name, view))
+  DraftPage { drafts: page.items, next: page.next }
 }
 
 fn show(

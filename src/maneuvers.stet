@@ -1,11 +1,10 @@
 // The routes by which a duty officer announces maneuvers, and staff list them.
-import error
 import json { Json }
 import server/http { Created, Request, Response, SignedIn }
 import server/verbs { Verbs }
 import ./access { Officer }
 import ./announcing { announce }
-import ./drafts { Paging }
+import ./paging { Paging }
 import ./period { Period }
 import ./query { NoQuery, Only }
 import ./state { database, Maneuver, Plan, SatelliteName, Stamp }
@@ -45,10 +44,6 @@ fn list(
   _: Only<Paging>,
   paging: Paging,
 ) -> ManeuverPage {
-  database.read(request, state => {
-    if not state.satellites.has(name) { fail error.not_found() }
-    newest_first = state.maneuvers.all().under(name).reversed()
-    page = newest_first.page(paging.cursor, 100, ((_, id), maneuver) => some(view(id, maneuver)))
-    ManeuverPage { maneuvers: page.items, next: page.next }
-  })
+  page = database.read(request, state => paging.newest_first(state, state.maneuvers, name, view))
+  ManeuverPage { maneuvers: page.items, next: page.next }
 }
