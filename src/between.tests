@@ -26,7 +26,7 @@ fn expect_last_figure(draft: Str, name: Str, meters: F64) {
   expect figures(draft, name).last() is some(shown) and (shown - meters).abs() <= 0.001
 }
 
-fn expect_unsettled(draft: Str, start: Moment) {
+fn expect_between_m_refused(draft: Str, start: Moment) {
   expect problems_of(draft).map(problem => "{problem.kind} {problem.time}")
     == ["between_out_of_tolerance {start}"]
   expect refusal_of(approve(draft)) == "409 between_out_of_tolerance"
@@ -38,10 +38,10 @@ fn set_position_tolerance(meters: Str) {
   expect officer().put("/satellites/G07", usual_settings.replace("0.05", meters)).status() == 200
 }
 
-test "a curve that matches its positions is refused if they don't settle what lies between them" {
+test "a curve that matches its positions is refused if its `between_m` is too large" {
   with_satellite(() => {
     draft = upload_ellipse("02:45", 15m)
-    expect_unsettled(draft, clock("00:00"))
+    expect_between_m_refused(draft, clock("00:00"))
     expect figures(draft, "max_m").size == 1
     expect_last_figure(draft, "max_m", 0.032)
     expect_last_figure(draft, "between_m", 0.880)
@@ -56,12 +56,12 @@ test "a curve that matches its positions is refused if they don't settle what li
 test "more positions aren't always enough" {
   with_satellite(() => {
     draft = upload_ellipse("02:30", 10m)
-    expect_unsettled(draft, clock("00:00"))
+    expect_between_m_refused(draft, clock("00:00"))
     expect_last_figure(draft, "between_m", 0.199)
   })
 }
 
-test "shorter spans settle the ellipse, and the defaults settle the circle" {
+test "`between_m` is small for the ellipse in shorter spans, and for the circle by default" {
   with_satellite(() => {
     (draft, span_count) = if each(true, false) {
       (upload_ellipse("02:45", 5m, `"span_seconds":3600,`), 2)
@@ -75,16 +75,16 @@ test "shorter spans settle the ellipse, and the defaults settle the circle" {
   })
 }
 
-test "the problem's time is the start of the span that isn't settled" {
+test "the problem's time is the start of the span whose `between_m` is too large" {
   with_satellite(() => {
     draft = upload_circle(clock("00:15") + 24h, clock("23:45") + 24h, 15m, `"span_seconds":10800,`)
-    expect_unsettled(draft, clock("18:15") + 24h)
+    expect_between_m_refused(draft, clock("18:15") + 24h)
     expect figures(draft, "between_m").size == 7
     expect_last_figure(draft, "between_m", 0.074)
   })
 }
 
-test "of two spans that aren't settled it names the first, and it's listed before a jump" {
+test "of two such spans it names the first, and it's listed before a jump" {
   with_satellite(() => {
     start = clock("00:00") - 165m
     expect approve(upload_resting(start - 2h, start)).status() == 200
@@ -112,7 +112,7 @@ test "open and restorable drafts in old data are held to the estimate" {
       drafts = [0, 1].map(i => "/satellites/G07/drafts/{listed.text_at("drafts.{i}.id")}")
       expect post_restore(drafts[0]).status() == 200
       for draft in drafts {
-        expect_unsettled(draft, clock("00:00"))
+        expect_between_m_refused(draft, clock("00:00"))
         expect_last_figure(draft, "between_m", 0.880)
       }
     },

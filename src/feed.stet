@@ -36,6 +36,9 @@ fn view(span: Span, timeline: Timeline) -> SpanView {
 }
 
 type PageSize = Int where 1 <= it <= 1000
+
+// Without `null_is_none = false`, an empty `from=` would count as left out, and so as now. It's
+// more likely a time that the caller failed to fill in, so it gets 400.
 data Window { from: Moment?, limit: PageSize = 100 }
 Window is http.Query { null_is_none = false }
 Window is query.Parameters { names = ["from", "limit"] }
@@ -166,6 +169,7 @@ fn whereabouts(state: State, name: Str, timeline: Timeline, time: Moment) -> Whe
   }
 }
 
+// An empty `at=` gets 400, for the same reason as `Window`'s `from=`.
 data When { at: Moment? }
 When is http.Query { null_is_none = false }
 When is query.Parameters { names = ["at"] }

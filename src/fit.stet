@@ -76,16 +76,16 @@ pub fn Fit.first_miss(self, tolerance: Tolerance) -> Moment? {
 // An estimate, and no bound, of how far a span is from the path between its samples. It goes by the
 // samples alone, so blending doesn't change it.
 pub fn Fit.between_m(self, span: Span) -> F64 {
-  least_squares.distance_to_next_degree(span.period, @samples_of(span), span.coefficients.size - 1)
+  least_squares.between_m(span.period, @samples_of(span), span.coefficients.size - 1)
 }
 
-pub spec fn Fit.is_settled(self, tolerance: Tolerance) -> Bool {
+pub spec fn Fit.has_between_m_within(self, tolerance: Tolerance) -> Bool {
   every span in @spans { @between_m(span) <= tolerance.position_m }
 }
 
-// The start of the first span whose estimate is out of tolerance.
-pub fn Fit.first_unsettled(self, tolerance: Tolerance) -> Moment? {
-  claim (result is none) == @is_settled(tolerance)
+// The start of the first span whose `between_m` is out of tolerance.
+pub fn Fit.first_between_m_over(self, tolerance: Tolerance) -> Moment? {
+  claim (result is none) == @has_between_m_within(tolerance)
 
   @spans.first_where(span => not tolerance.allows_error(@between_m(span)))?.period.start
 }

@@ -49,9 +49,10 @@ pub fn greatest_distance(one: Span, other: Span) -> F64 {
   greatest
 }
 
-// The greatest distance between the free curves of this degree and the next, at the times halfway
-// between neighboring samples. It takes degree + 2 samples to fit the second.
-pub fn distance_to_next_degree(period: Period, samples: [Sample], degree: Size) -> F64 {
+// Estimates a curve's error between its samples. It's the greatest distance between the free curves
+// of this degree and the next, at the times halfway between neighboring samples. It takes
+// degree + 2 samples to fit the second.
+pub fn between_m(period: Period, samples: [Sample], degree: Size) -> F64 {
   times = samples.map(sample => scaled_time(period, sample.time))
   var equations = Equations(degree + 2)
   for i, u in times {

@@ -85,7 +85,7 @@ fn dot(one: [F64], other: [F64], count: Size) -> F64 {
 type Spare = Int where 0 <= it <= 20
 type Step = Int where 8 <= it <= 12  // in seconds
 
-test "the distance to the next degree is that between two plain curves, halfway between samples" (
+test "`between_m` is the greatest distance between two plain curves, halfway between samples" (
   degree: Degree,
   spare: Spare,
   steps: [Step; 60],
@@ -102,5 +102,5 @@ test "the distance to the next degree is that between two plain curves, halfway 
   distances = List.filled_by(halfway.size, i => (higher[i] - lower[i]).length())
   period = Period { start: hour(0), end: samples[samples.size - 1].time }
   expect distances.max() is some(greatest)
-    and (distance_to_next_degree(period, samples, degree) - greatest).abs() < 1e-5
+    and (between_m(period, samples, degree) - greatest).abs() < 1e-5
 }

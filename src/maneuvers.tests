@@ -91,7 +91,7 @@ test "a maneuver beyond the released spans withdraws nothing, but still voids dr
   })
 }
 
-test "only an officer announces a maneuver, and only for a period in the future" {
+test "only an officer announces a maneuver, and its period has to be valid and not long past" {
   with_spans(() => {
     plan = `{"start":"2027-03-01T12:00:00Z"}`
     expect anonymous().post("/satellites/G07/maneuvers", plan).status() == 401

@@ -1,5 +1,5 @@
 // The library skips a query parameter that it doesn't know, so a mistaken request would get the
-// answer to another. Each handler takes one of these inputs, which refuse it.
+// answer to another. Each handler takes an `Only<Q>` or a `NoQuery`, which refuses it.
 import error
 import url
 import server/http { Request }
@@ -19,16 +19,10 @@ pub Only<Q: Parameters> is http.Input {
   }
 }
 
-pub type NoQuery {}
+pub type NoParameters {}
+pub NoParameters is Parameters { names = [] }
 
-pub NoQuery is http.Input {
-  source = :query
-
-  fn read(request: Request, _name: Str) -> NoQuery {
-    refuse_others(request, [])
-    NoQuery {}
-  }
-}
+pub type NoQuery = Only<NoParameters>
 
 pub fn refuse_others(request: Request, names: [Str]) {
   (_, query) = request.target().cut('?')

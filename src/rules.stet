@@ -258,7 +258,7 @@ pub spec fn releases_are_within_tolerance(before: State, after: State) -> Bool {
         before.fits.row((name, id)) is some(fit)
           and before.satellites.row(name) is some(satellite)
           and fit.is_within(satellite.tolerance)
-          and fit.is_settled(satellite.tolerance)
+          and fit.has_between_m_within(satellite.tolerance)
           and every span in fit.spans { publishes(after, name, span) }
       }
     }

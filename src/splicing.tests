@@ -219,7 +219,7 @@ test "a drifting update waits for a handover where it joins, if that's all that'
 }
 
 // `crossing_at(6)` every ten minutes, with a zigzag of 2 cm in the two hours from `start`. A curve
-// is within tolerance of those positions, but they don't settle what lies between them.
+// is within tolerance of those positions, but its `between_m` isn't.
 fn zigzag_from(start: Str) -> List<Sample> {
   drifting = crossing_at(6)
   var samples = List.filled_by(97, i => drifting[2 * i])
@@ -233,7 +233,7 @@ fn zigzag_from(start: Str) -> List<Sample> {
   samples
 }
 
-test "a span that isn't settled stops the waiting, unless it's skipped" {
+test "a span whose `between_m` is too large stops the waiting, unless it's skipped" {
   with_half_day(() => {
     expect summary(post(zigzag_from("02:00"), not_before("01:00")))
       == "02:00 to 16:00, skips 12 and 0, between_out_of_tolerance, join_out_of_tolerance"

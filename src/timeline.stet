@@ -139,7 +139,7 @@ pub fn Timeline.problems_of_spans(
   var problems = List<Problem>()
   if fit.first_miss(tolerance) is some(time) {
     problems.push(Problem { kind: :position_out_of_tolerance, time })
-  } else if fit.first_unsettled(tolerance) is some(time) {
+  } else if fit.first_between_m_over(tolerance) is some(time) {
     problems.push(Problem { kind: :between_out_of_tolerance, time })
   }
 
@@ -178,7 +178,9 @@ pub fn Timeline.release(
   claim every span in @spans { includes(old @spans, span) or includes(fit.spans, span) }
 
   // Every supplied position is within tolerance, as is the estimate for the time between them.
-  claim if succeeds { fit.is_within(tolerance) and fit.is_settled(tolerance) }
+  claim if succeeds {
+    fit.is_within(tolerance) and fit.has_between_m_within(tolerance)
+  }
 
   // So is every join in or beside its period, unless a receiver would arrive from withdrawn time.
   claim if succeeds {
@@ -422,7 +424,7 @@ pub spec fn is_releasable(timeline: Timeline, fit: Fit, tolerance: Tolerance, no
     and start > timeline.changed_at
     and not splits_a_span
     and fit.is_within(tolerance)
-    and fit.is_settled(tolerance)
+    and fit.has_between_m_within(tolerance)
     and joins_smoothly(timeline, fit, tolerance)
     and timeline.has_room_for(fit, now)
 }
