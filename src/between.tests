@@ -1,19 +1,18 @@
 // The estimate of a curve's error between the supplied positions, through the routes.
 import json
 import server/scenarios
-import ./fixtures { clock, ellipse, path_between }
+import ./fixtures { clock, during, ellipse, rounded, sampled, still }
+import ./period { Period }
 import ./scenes {
-  approve, officer, path_of, position_at, post_draft, post_restore, problems_of, refusal_of,
-  status_of, upload_body, upload_circle, upload_resting, usual_settings, with_satellite,
-  with_server,
+  approve, officer, position_at, post_restore, problems_of, refusal_of, status_of, upload_circle,
+  upload_samples, usual_settings, with_satellite, with_server,
 }
 import ./timeline { Problem }
 
 with scenarios
 
 fn upload_ellipse(end: Str, step: Duration, options: Str = "") -> Text {
-  samples = path_between(clock("00:00"), clock(end), step, time => ellipse(time))
-  path_of(post_draft(upload_body(samples, options)))
+  upload_samples(rounded(sampled(during("00:00", end), step, ellipse)), options)
 }
 
 // One figure from the errors of each span in a preview.
@@ -66,7 +65,7 @@ test "`between_m` is small for the ellipse in shorter spans, and for the circle 
     (draft, span_count) = if each(true, false) {
       (upload_ellipse("02:45", 5m, `"span_seconds":3600,`), 2)
     } else {
-      (upload_circle(clock("00:00"), clock("06:00"), 10m), 3)
+      (upload_circle(during("00:00", "06:00"), 10m), 3)
     }
 
     estimates = figures(draft, "between_m")
@@ -77,7 +76,8 @@ test "`between_m` is small for the ellipse in shorter spans, and for the circle 
 
 test "the problem's time is the start of the span whose `between_m` is too large" {
   with_satellite(() => {
-    draft = upload_circle(clock("00:15") + 24h, clock("23:45") + 24h, 15m, `"span_seconds":10800,`)
+    next_day = Period { start: clock("00:15") + 24h, end: clock("23:45") + 24h }
+    draft = upload_circle(next_day, 15m, `"span_seconds":10800,`)
     expect_between_m_refused(draft, clock("18:15") + 24h)
     expect figures(draft, "between_m").size == 7
     expect_last_figure(draft, "between_m", 0.074)
@@ -87,9 +87,9 @@ test "the problem's time is the start of the span whose `between_m` is too large
 test "of two such spans it names the first, and it's listed before a jump" {
   with_satellite(() => {
     start = clock("00:00") - 165m
-    expect approve(upload_resting(start - 2h, start)).status() == 200
-    samples = path_between(start, clock("02:45"), 15m, time => ellipse(time))
-    draft = path_of(post_draft(upload_body(samples, `"span_seconds":9900,`)))
+    expect approve(upload_samples(still(Period { start: start - 2h, end: start }))).status() == 200
+    samples = rounded(sampled(Period { start, end: clock("02:45") }, 15m, ellipse))
+    draft = upload_samples(samples, `"span_seconds":9900,`)
     expect figures(draft, "between_m").count(meters => meters > 0.05) == 2
     expect problems_of(draft) == [
       Problem { kind: :between_out_of_tolerance, time: start },

@@ -1,16 +1,15 @@
 import json
 import server/scenarios
-import ./fixtures { clock, hour, hours, on_x, resting }
+import ./fixtures { clock, hour, hours, resting, still, tick, ticks }
 import ./scenes {
-  approve, fetch_spans, maneuvers_of, officer, path_of, position_at, post_draft, upload_body,
-  post_maneuver, problems_of, refusal_of, set_clock, upload_resting, with_satellite,
+  approve, fetch_spans, maneuvers_of, officer, position_at, post_maneuver, problems_of, refusal_of,
+  set_clock, upload_samples, upload_still, with_satellite,
 }
-import ./tolerance { Sample, Tolerance }
+import ./tolerance { Tolerance }
 
 with scenarios
 
-fn near(start: Str, end: Str) -> Text { upload_resting(clock(start), clock(end)) }
-fn far(start: Str, end: Str) -> Text { upload_resting(clock(start), clock(end), 26_005_000.0) }
+const far_x = 26_005_000.0  // 5 km from where `upload_still` has it by default
 
 fn expect_short_break(draft: Str, start: Str) {
   feed = fetch_spans().body
@@ -22,34 +21,35 @@ fn expect_short_break(draft: Str, start: Str) {
 
 test "a draft can't jump away after a gap of a millisecond" {
   with_satellite(() => {
-    expect approve(near("00:00", "04:00")).status() == 200
-    expect_short_break(far("04:00:00.001", "08:00"), "04:00")
+    expect approve(upload_still("00:00", "04:00")).status() == 200
+    expect_short_break(upload_still("04:00:00.001", "08:00", far_x), "04:00")
     expect position_at(clock("05:00")).text_at("reason") == "not_released"
   })
 }
 
 test "the break before a draft has to last a minute, however close the curves are" {
   with_satellite(() => {
-    expect approve(near("00:00", "04:00")).status() == 200
-    expect_short_break(near("04:00:59.999", "08:00"), "04:00")
-    expect approve(far("04:01", "08:00")).status() == 200
+    expect approve(upload_still("00:00", "04:00")).status() == 200
+    expect_short_break(upload_still("04:00:59.999", "08:00"), "04:00")
+    expect approve(upload_still("04:01", "08:00", far_x)).status() == 200
   })
 }
 
 test "so does the break after it" {
   with_satellite(() => {
-    expect approve(near("04:00", "08:00")).status() == 200
-    expect_short_break(far("00:00", "03:59:30"), "03:59:30")
-    expect approve(far("00:00", "03:59")).status() == 200
+    expect approve(upload_still("04:00", "08:00")).status() == 200
+    expect_short_break(upload_still("00:00", "03:59:30", far_x), "03:59:30")
+    expect approve(upload_still("00:00", "03:59", far_x)).status() == 200
   })
 }
 
 test "the withdrawn end of a span that has begun is part of a break" {
   with_satellite(() => {
-    expect approve(near("00:00", "02:00")).status() == 200
+    expect approve(upload_still("00:00", "02:00")).status() == 200
     set_clock(clock("01:00"))
     announced = post_maneuver(clock("01:59:50"))
-    (early, late) = (far("02:00", "04:00"), far("02:00:50", "04:00"))
+    (early, late) =
+      (upload_still("02:00", "04:00", far_x), upload_still("02:00:50", "04:00", far_x))
     for draft in [early, late] { expect maneuvers_of(draft) == "[{announced.body}]" }
     expect_short_break(early, "01:59:50")
     expect approve(late).status() == 200
@@ -57,7 +57,6 @@ test "the withdrawn end of a span that has begun is part of a break" {
 }
 
 // The tests below count time in ticks of 20 seconds, so a break has to last three of them.
-fn tick(count: Int) -> Moment { clock("12:00") + 20s * count }
 fn tick_of(time: json.Node) -> Int { (time.decode<Moment>() - tick(0)) / 20s }
 
 type Lead = Int where 4 <= it <= 12  // from now, and so over a minute away
@@ -75,12 +74,7 @@ type Actions = List<Action> where it.size <= 12
 
 // A draft of one span, in which the satellite stands still.
 fn upload_ticks(start: Int, end: Int, km: Kilometers) -> Text {
-  samples = List.filled_by(4 * (end - start) + 1, i => Sample {
-    time: tick(start) + 5s * i,
-    position: on_x(1000.0 * F64(km)),
-  })
-
-  path_of(post_draft(upload_body(samples, `"degree":3,`)))
+  upload_samples(still(ticks(start, end), 5s, 1000.0 * F64(km)), `"degree":3,`)
 }
 
 // Calls `on_release` with the first and the end tick of each draft that goes out.
@@ -189,10 +183,10 @@ test "a break runs through spans that are wholly withdrawn, and into the archive
 
 test "a short break is listed once, after a jump" {
   with_satellite(() => {
-    expect approve(near("00:00", "02:00")).status() == 200
-    expect approve(near("04:00", "06:00")).status() == 200
-    expect_short_break(near("02:00:30", "03:59:59.999999"), "02:00")
-    expect problems_of(far("02:00", "03:59:59.999999")).map(problem => problem.kind)
+    expect approve(upload_still("00:00", "02:00")).status() == 200
+    expect approve(upload_still("04:00", "06:00")).status() == 200
+    expect_short_break(upload_still("02:00:30", "03:59:59.999999"), "02:00")
+    expect problems_of(upload_still("02:00", "03:59:59.999999", far_x)).map(problem => problem.kind)
       == [:join_out_of_tolerance, :break_too_short]
   })
 }

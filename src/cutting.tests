@@ -1,4 +1,4 @@
-import ./fixtures { hour, hours, on_x, orbit_samples, rounded_samples }
+import ./fixtures { hour, hours, on_x, orbit, orbit_samples, rounded, sampled }
 
 fn periods_up_to(end: Moment) -> List<Period> {
   cut(orbit_samples(Period { start: hour(0), end }), 2h, 10).map(stretch => stretch.period)
@@ -15,8 +15,8 @@ test "an end that's too short for a curve joins the span before it" {
 
 test "so does a sliver, however many samples it has" {
   (left_over, count) = each((10m - 10s, 1), (10m, 2))
-  expect cut(rounded_samples(Period { start: hour(0), end: hour(2) + left_over }, 10s), 2h, 11).size
-    == count
+  samples = rounded(sampled(Period { start: hour(0), end: hour(2) + left_over }, 10s, orbit))
+  expect cut(samples, 2h, 11).size == count
 }
 
 test "a curve needs more samples than it has coefficients" {

@@ -2,7 +2,7 @@ import server/scenarios { anonymous }
 import ./fixtures { clock, hour, hours, orbit_samples }
 import ./scenes {
   analyst, officer, post_draft, post_maneuver, refusal_of, register, upload_body, upload_orbit,
-  upload_resting, with_satellite,
+  upload_still, with_satellite,
 }
 
 with scenarios
@@ -58,7 +58,7 @@ test "a satellite has room for fifty open drafts" {
 test "drafts and maneuvers are listed newest first, a hundred to a page" {
   with_satellite(() => {
     drafts = List.filled_by(101, _ => {
-      draft = upload_resting(clock("00:00"), clock("02:00"))
+      draft = upload_still("00:00", "02:00")
       scenes.discard(draft)
       officer().get(draft).body
     })

@@ -1,8 +1,8 @@
 import server/scenarios { anonymous, move_clock, power_loss, start }
-import ./fixtures { clock, hour, orbit }
+import ./fixtures { clock, during, from_midnight, hour, orbit, still }
 import ./scenes {
   approve, availability, fetch_spans, officer, position_at, post_maneuver, refusal_of, register,
-  set_clock, upload_circle, upload_orbit, upload_resting, with_satellite,
+  set_clock, upload_circle, upload_orbit, upload_samples, upload_still, with_satellite,
 }
 
 with scenarios
@@ -65,7 +65,7 @@ test "pages run from the archive into the future, with each span once" {
 
 test "a page has a hundred spans, or up to a thousand" {
   with_satellite(() => {
-    expect approve(upload_resting(clock("00:00"), clock("00:00") + 202h)).status() == 200
+    expect approve(upload_samples(still(from_midnight(202h)))).status() == 200
     first = fetch_spans()
     expect first.int_at("spans.size") == 100 and first.text_at("next") == "2040-01-09T08:00:00.000Z"
     for (query, count) in [("from={first.text_at("next")}", 1), ("limit=1000", 101)] {
@@ -100,7 +100,7 @@ test "withdrawn periods are listed in order of time" {
 
 test "a time that two maneuvers withdraw is reported against the later one" {
   with_satellite(() => {
-    expect approve(upload_resting(clock("00:00"), clock("08:00"))).status() == 200
+    expect approve(upload_still("00:00", "08:00")).status() == 200
     first = post_maneuver(clock("02:30"), clock("04:30"))
     second = post_maneuver(clock("03:00"), clock("03:30"))
     for (time, announced, from, until) in [
@@ -108,7 +108,7 @@ test "a time that two maneuvers withdraw is reported against the later one" {
       ("02:00", first, "02:00", "06:00"),
       ("03:30", first, "02:00", "06:00"),
     ] {
-      period = Period { start: clock(from), end: clock(until) }
+      period = during(from, until)
       expect announced.json_at("withdrawn") == json.encode(period)
       expect position_at(clock(time)).json_at("withdrawal")
         == json.encode(Withdrawal { period, maneuver: announced.text_at("id") })
@@ -118,7 +118,7 @@ test "a time that two maneuvers withdraw is reported against the later one" {
 
 test "a mistaken query is refused, and doesn't get the answer for now" {
   with_satellite(() => {
-    expect approve(upload_circle(clock("00:00"), clock("06:00"))).status() == 200
+    expect approve(upload_circle(during("00:00", "06:00"))).status() == 200
     for (query, field) in [
       ("position?time=2040-01-01T01:00:00Z", "time"),
       ("position?at=", "at"),

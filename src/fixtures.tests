@@ -17,6 +17,16 @@ pub fn clock(reading: Str) -> Moment {
   parse("2040-01-01T{reading}{seconds}Z") else panic("it's a time of day")
 }
 
+pub fn during(start: Str, end: Str) -> Period { Period { start: clock(start), end: clock(end) } }
+
+pub fn from_midnight(length: Duration) -> Period {
+  Period { start: clock("00:00"), end: clock("00:00") + length }
+}
+
+// Ticks of 20 seconds are counted from noon on that day, so a minute is three of them.
+pub fn tick(count: Int) -> Moment { clock("12:00") + 20s * count }
+pub fn ticks(start: Int, end: Int) -> Period { Period { start: tick(start), end: tick(end) } }
+
 pub fn on_x(x: F64) -> Vector { Vector { x, y: 0.0, z: 0.0 } }
 
 pub fn span_on_x(period: Period, coefficients: [F64]) -> Span {
@@ -37,37 +47,15 @@ pub fn orbit(time: Moment) -> Vector {
   }
 }
 
-// The orbit every five minutes, including the period's end, moved along x by `shift_m`.
-pub fn orbit_samples(period: Period, shift_m: F64 = 0.0) -> List<Sample> {
-  List.filled_by(period.length() / 5m + 1, step => {
-    time = period.start + 5m * step
-    Sample { time, position: orbit(time) + on_x(shift_m) }
-  })
-}
-
-// To the nearest millimeter, as prediction files give it.
-pub fn rounded(position: Vector) -> Vector {
-  Vector { x, y, z } = position.scale(1000.0)
-  Vector { x: x.round(), y: y.round(), z: z.round() }.scale(0.001)
-}
-
-// The orbit at any step.
-pub fn rounded_samples(period: Period, step: Duration) -> List<Sample> {
-  List.filled_by(period.length() / step + 1, i => {
-    time = period.start + step * i
-    Sample { time, position: rounded(orbit(time)) }
-  })
-}
-
 // README.md's orbit.
 pub fn circle(time: Moment) -> Vector {
   angle = (time - clock("00:00")).float_seconds() / 60.0 / 114.3
   Vector { x: 26.56e6 * angle.cos(), y: 26.56e6 * angle.sin(), z: 0.0 }
 }
 
-// A Keplerian orbit that's lowest at 00:00. By default it's the one in REVIEWS.md.
-pub fn ellipse(time: Moment, eccentricity: F64 = 0.16) -> Vector {
-  axis = 27.977e6
+// A Keplerian orbit like those of the two eccentric Galileo satellites. It's lowest at 00:00.
+pub fn ellipse(time: Moment) -> Vector {
+  (axis, eccentricity) = (27.977e6, 0.16)
   mean_anomaly = (time - clock("00:00")).float_seconds() * (3.986004418e14 / axis.powi(3)).sqrt()
   var anomaly = mean_anomaly
   for _ in 0..50 { anomaly = mean_anomaly + eccentricity * anomaly.sin() }
@@ -78,22 +66,40 @@ pub fn ellipse(time: Moment, eccentricity: F64 = 0.16) -> Vector {
   }
 }
 
-// A path at any step, in millimeters.
-pub fn path_between(
-  start: Moment,
-  end: Moment,
-  step: Duration,
-  at: fn(Moment) -> Vector,
-) -> List<Sample> {
-  List.filled_by((end - start) / step + 1, i => {
-    time = start + step * i
-    Sample { time, position: rounded(at(time)) }
-  })
-}
-
 // The orbit after a burn along x at hour 12.
 pub fn after_burn(time: Moment, m_per_s: F64) -> Vector {
   orbit(time) + on_x(m_per_s * (time - hour(12)).float_seconds())
+}
+
+// A path at each step from a period's start, including its end if a step lands there.
+pub fn sampled(period: Period, step: Duration, at: fn(Moment) -> Vector) -> List<Sample> {
+  List.filled_by(period.length() / step + 1, i => {
+    time = period.start + step * i
+    Sample { time, position: at(time) }
+  })
+}
+
+// To the nearest millimeter, as prediction files give them.
+pub fn rounded(samples: [Sample]) -> List<Sample> {
+  samples.map(sample => {
+    Vector { x, y, z } = sample.position.scale(1000.0)
+    Sample { ..sample, position: Vector { x: x.round(), y: y.round(), z: z.round() }.scale(0.001) }
+  })
+}
+
+// The orbit every five minutes, moved along x by `shift_m`.
+pub fn orbit_samples(period: Period, shift_m: F64 = 0.0) -> List<Sample> {
+  sampled(period, 5m, time => orbit(time) + on_x(shift_m))
+}
+
+// A satellite that stands still at x, with a position at each step and one at the period's end.
+pub fn still(period: Period, step: Duration = 5m, x: F64 = 26_000_000.0) -> List<Sample> {
+  var samples = sampled(period, step, _ => on_x(x))
+  if samples.last()?.time != period.end {
+    samples.push(Sample { time: period.end, position: on_x(x) })
+  }
+
+  samples
 }
 
 // A perfect fit, in two-hour spans, for a satellite that stands still at x.
@@ -103,9 +109,6 @@ pub fn resting(start: Int, end: Int, x: F64) -> Fit {
       (end - start) / 2,
       i => span_on_x(hours(start + 2 * i, start + 2 * i + 2), [x]),
     ),
-    samples: List.filled_by(end - start + 1, i => Sample {
-      time: hour(start + i),
-      position: on_x(x),
-    }),
+    samples: still(hours(start, end), 1h, x),
   }
 }

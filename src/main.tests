@@ -4,8 +4,8 @@ import server/request_search
 import server/scenarios { Reply, anonymous, run_command }
 import ./fixtures { hour, hours, orbit_samples }
 import ./scenes {
-  analyst, approval_of, approve, availability, fetch_spans, officer, path_of, post_draft,
-  post_maneuver, refusal_of, upload_body, upload_orbit, with_satellite,
+  analyst, approval_of, approve, availability, fetch_spans, officer, post_draft, post_maneuver,
+  post_samples, upload_body, upload_orbit, with_satellite,
 }
 
 with scenarios
@@ -130,7 +130,7 @@ fn set_up_staff(_name: Str) -> Customer {
   body = upload_body(orbit_samples(hours(12, 14)), `"span_seconds":7200,"degree":10,`)
   expect post_draft(body).status() == 201
   splice = `"splice":{"not_before":"2027-03-01T11:00:00Z"},`
-  expect post_draft(upload_body(orbit_samples(hours(11, 13)), splice)).status() == 201
+  expect post_samples(orbit_samples(hours(11, 13)), splice).status() == 201
   expect officer().delete(upload_orbit(14, 16)).status() == 204
   Customer {
     people: [officer(), analyst()],

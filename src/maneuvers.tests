@@ -1,8 +1,8 @@
 import server/scenarios { anonymous, move_clock, power_loss, start }
-import ./fixtures { clock, hour, hours }
+import ./fixtures { clock, during, hour, hours }
 import ./scenes {
   analyst, approve, availability, fetch_spans, maneuvers_of, officer, position_at, post_maneuver,
-  problems_of, refusal_of, set_clock, upload_circle, upload_orbit, upload_resting, with_satellite,
+  problems_of, refusal_of, set_clock, upload_circle, upload_orbit, upload_still, with_satellite,
 }
 
 with scenarios
@@ -108,7 +108,7 @@ test "only an officer announces a maneuver, and its period has to be valid and n
 
 test "after an unplanned burn, an officer withdraws from now" {
   with_satellite(() => {
-    expect approve(upload_circle(clock("00:00"), clock("06:00"))).status() == 200
+    expect approve(upload_circle(during("00:00", "06:00"))).status() == 200
     set_clock(clock("01:00:30"))
     expect refusal_of(post_maneuver(clock("00:59"))) == "409 already_begun"
     expect refusal_of(post_maneuver(clock("01:00"), clock("01:00:10"))) == "409 already_begun"
@@ -125,27 +125,28 @@ test "after an unplanned burn, an officer withdraws from now" {
   })
 }
 
-fn draft_for(from: Str, until: Str) -> Text { upload_resting(clock(from), clock(until)) }
-
 test "a preview lists a maneuver whose time it brings back, or that starts within it" {
   with_satellite(() => {
-    expect approve(draft_for("00:00", "12:00")).status() == 200
+    expect approve(upload_still("00:00", "12:00")).status() == 200
     listed = "[{post_maneuver(clock("07:30")).body}]"
-    expect maneuvers_of(draft_for("00:00", "06:00")) == "[]"
-    expect maneuvers_of(draft_for("08:00", "12:00")) == listed
+    expect maneuvers_of(upload_still("00:00", "06:00")) == "[]"
+    expect maneuvers_of(upload_still("08:00", "12:00")) == listed
 
-    replacement = draft_for("06:00", "12:00")
+    replacement = upload_still("06:00", "12:00")
     expect maneuvers_of(replacement) == listed and approve(replacement).status() == 200
-    expect maneuvers_of(draft_for("08:00", "12:00")) == "[]"
-    expect maneuvers_of(draft_for("06:00", "08:00")) == listed
+    expect maneuvers_of(upload_still("08:00", "12:00")) == "[]"
+    expect maneuvers_of(upload_still("06:00", "08:00")) == listed
   })
 }
 
 test "it lists those in the break before it too, in order of start" {
   with_satellite(() => {
-    if each(true, false) { expect approve(draft_for("00:00", "04:00")).status() == 200 }
+    if each(true, false) {
+      expect approve(upload_still("00:00", "04:00")).status() == 200
+    }
+
     announced = ["07:00", "05:00", "08:00"].map(time => post_maneuver(clock(time)).body)
-    draft = draft_for("06:00", "08:00")
+    draft = upload_still("06:00", "08:00")
     expect maneuvers_of(draft) == "[{announced[1]},{announced[0]}]"
     expect problems_of(draft).is_empty()
   })
@@ -156,6 +157,6 @@ test "a tie is listed in order of announcement, whatever the clock said" {
     first = post_maneuver(clock("07:00")).body
     move_clock(-1h)
     second = post_maneuver(clock("07:00"), clock("07:30")).body
-    expect maneuvers_of(draft_for("06:00", "08:00")) == "[{first},{second}]"
+    expect maneuvers_of(upload_still("06:00", "08:00")) == "[{first},{second}]"
   })
 }

@@ -2,13 +2,12 @@
 // compares all that a subscriber is told after each one, and what a preview lists.
 import json
 import server/scenarios { Reply, move_clock, power_loss }
-import ./fixtures { hour, hours, on_x }
+import ./fixtures { hour, hours, still }
 import ./period { Period }
 import ./scenes {
-  approve, discard, fetch_spans, maneuvers_of, officer, path_of, position_at, post_draft,
-  post_maneuver, post_restore, refusal_of, upload_body, with_server,
+  approve, discard, fetch_spans, maneuvers_of, officer, position_at, post_maneuver, post_restore,
+  refusal_of, upload_samples, with_server,
 }
-import ./tolerance { Sample }
 
 with scenarios
 
@@ -140,12 +139,8 @@ fn outcome_of(reply: Reply) -> Text {
 fn Model.upload(edit self, lead: Lead, span_count: SpanCount, x: Meters) -> Waiting {
   piece = Piece { start: @now + lead, end: @now + lead + 2 * span_count, x }
   for at in piece.start - 1..=piece.end { @named_hours.add(at) }
-  samples = List.filled_by(4 * span_count + 1, i => Sample {
-    time: hour(piece.start) + 30m * i,
-    position: on_x(F64(x)),
-  })
-
-  Waiting { path: path_of(post_draft(upload_body(samples, `"degree":3,`))), piece }
+  samples = still(hours(piece.start, piece.end), 30m, F64(x))
+  Waiting { path: upload_samples(samples, `"degree":3,`), piece }
 }
 
 fn Model.offer(edit self, draft: Waiting) {

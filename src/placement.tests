@@ -1,14 +1,11 @@
 // Compares the placement with a plain model of README.md's rules. Time is counted in ticks of 20
 // seconds, so a minute is three of them.
 import ./fit { Fit }
-import ./fixtures { clock, on_x, span_on_x }
+import ./fixtures { on_x, span_on_x, tick, ticks }
 import ./state { Satellite }
 import ./tolerance { Tolerance }
 
 const limits = Tolerance { position_m: 1.0, join_position_m: 1.0, join_velocity_m_per_s: 1.0 }
-
-fn tick(count: Int) -> Moment { clock("12:00") + 20s * count }
-fn ticks(start: Int, end: Int) -> Period { Period { start: tick(start), end: tick(end) } }
 
 type Tick = Int where 0 <= it <= 16
 type Length = Int where 1 <= it <= 4

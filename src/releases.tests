@@ -1,10 +1,10 @@
 import server/scenarios { anonymous, move_clock }
 import ./fixtures {
-  after_burn, clock, hour, hours, on_x, orbit_samples, path_between, resting, rounded_samples,
+  after_burn, clock, during, hour, hours, orbit, orbit_samples, resting, rounded, sampled, still,
 }
 import ./scenes {
-  analyst, approval_of, approve, fetch_spans, officer, path_of, post_draft, refusal_of, register,
-  upload_body, upload_orbit, upload_resting, usual_settings, with_satellite,
+  analyst, approval_of, approve, fetch_spans, officer, refusal_of, register, upload_orbit,
+  upload_samples, upload_still, usual_settings, with_satellite,
 }
 import ./timeline { Timeline }
 import ./tolerance { Sample }
@@ -59,7 +59,7 @@ test "a draft with one stray position can be previewed, but not released" {
   with_satellite(() => {
     var samples = orbit_samples(hours(10, 14))
     samples[36].position.z += 0.1
-    draft = path_of(post_draft(upload_body(samples)))
+    draft = upload_samples(samples)
     expect officer().get("{draft}/preview").text_at("problems.0.time") == "{hour(13)}"
     expect refusal_of(approve(draft)) == "409 position_out_of_tolerance"
     expect officer().get(draft).text_at("status") == "open"
@@ -68,8 +68,8 @@ test "a draft with one stray position can be previewed, but not released" {
 
 test "a prediction that runs a few seconds past a span's end is released" {
   with_satellite(() => {
-    samples = rounded_samples(Period { start: hour(10), end: hour(12) + 22s }, 2s)
-    expect approve(path_of(post_draft(upload_body(samples)))).status() == 200
+    samples = rounded(sampled(Period { start: hour(10), end: hour(12) + 22s }, 2s, orbit))
+    expect approve(upload_samples(samples)).status() == 200
   })
 }
 
@@ -88,19 +88,18 @@ test "a draft that jumps, splits a span or has begun is refused" {
 
 test "a preview lists a draft's problems in a fixed order, and the release is told the first" {
   with_satellite(() => {
-    expect approve(upload_resting(clock("00:00"), clock("04:00"))).status() == 200
-    expect approve(upload_resting(clock("08:00"), clock("10:00"))).status() == 200
-    var samples = path_between(clock("03:00"), clock("08:00"), 5m, _ => on_x(26_000_000.0))
-    samples[60].time = clock("07:59:30")
+    expect approve(upload_still("00:00", "04:00")).status() == 200
+    expect approve(upload_still("08:00", "10:00")).status() == 200
+    var samples = still(during("03:00", "07:59:30"))
     samples[12].position.x += 1.0  // at 04:00
-    draft = path_of(post_draft(upload_body(samples)))
+    draft = upload_samples(samples)
 
     shown = json.decode<Preview>(officer().get("{draft}/preview").body)
     expect shown.problems.map(problem => problem.kind)
       == [:splits_span, :position_out_of_tolerance, :join_out_of_tolerance, :break_too_short]
     expect [0, 2, 3].map(i => shown.problems[i].time)
       == [clock("03:00"), clock("05:00"), clock("07:59:30")]
-    expect shown.gaps == [Period { start: clock("07:59:30"), end: clock("08:00") }]
+    expect shown.gaps == [during("07:59:30", "08:00")]
     expect refusal_of(approve(draft)) == "409 splits_span"
   })
 }
@@ -123,9 +122,8 @@ test "a short break that's already released stays, and only stops a draft beside
 test "a jump in velocity isn't hidden between a draft's first two positions" {
   with_satellite(() => {
     expect approve(upload_orbit(10, 12)).status() == 200
-    samples = rounded_samples(hours(12, 14), 3m)
-      .map(sample => Sample { ..sample, position: after_burn(sample.time, 0.01) })
-    draft = path_of(post_draft(upload_body(samples, `"degree":20,`)))
+    samples = sampled(hours(12, 14), 3m, time => after_burn(time, 0.01))
+    draft = upload_samples(samples, `"degree":20,`)
     shown = json.decode<Preview>(officer().get("{draft}/preview").body)
     expect 0.0099 < shown.joins[0].velocity_m_per_s < 0.0101
     expect refusal_of(approve(draft)) == "409 join_out_of_tolerance"
@@ -155,8 +153,8 @@ test "a tightened tolerance applies to drafts that are already open" {
 
 test "saving the same tolerance again puts a preview out of date" {
   with_satellite(() => {
-    expect approve(upload_resting(clock("00:00"), clock("06:00"))).status() == 200
-    draft = upload_resting(clock("00:00"), clock("02:00"))
+    expect approve(upload_still("00:00", "06:00")).status() == 200
+    draft = upload_still("00:00", "02:00")
     expect fetch_spans().int_at("revision") == 2
     expect register("G07").status() == 200
     expect fetch_spans().int_at("revision") == 3

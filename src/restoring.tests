@@ -2,12 +2,12 @@
 import json
 import tasks
 import server/scenarios { anonymous }
-import ./fixtures { clock, on_x }
+import ./fixtures { clock, during, still }
 import ./period { Period }
 import ./scenes {
   analyst, approve, discard, fetch_spans, officer, path_of, position_at, post_draft, post_maneuver,
-  post_restore, problems_of, refusal_of, register, set_clock, status_of, upload_body,
-  upload_resting, with_satellite, with_server,
+  post_restore, post_samples, problems_of, refusal_of, register, set_clock, status_of, upload_body,
+  upload_samples, upload_still, with_satellite, with_server,
 }
 import ./splicing { Splice }
 import ./timeline { Problem }
@@ -15,19 +15,7 @@ import ./tolerance { Sample }
 
 with scenarios
 
-// An upload for a satellite that stands still, with a position every five minutes.
-fn still(start: Str = "00:00", end: Str = "06:00", options: Str = "") -> Text {
-  samples = List.filled_by((clock(end) - clock(start)) / 5m + 1, i => Sample {
-    time: clock(start) + 5m * i,
-    position: on_x(26_000_000.0),
-  })
-
-  upload_body(samples, options)
-}
-
-fn upload(start: Str = "00:00", end: Str = "06:00") -> Text {
-  path_of(post_draft(still(start, end)))
-}
+fn six_hours() -> List<Sample> { still(during("00:00", "06:00")) }
 
 fn listed_drafts() -> Text { officer().get("/satellites/G07/drafts").json_at("drafts") }
 
@@ -39,7 +27,7 @@ fn expect_refused(draft: Str, code: Str) {
 
 test "a restored draft is shown, previewed and released as if it hadn't been discarded" {
   with_satellite(() => {
-    uploaded = post_draft(still())
+    uploaded = post_samples(six_hours())
     draft = path_of(uploaded)
     preview = officer().get("{draft}/preview")
     feed = fetch_spans().body
@@ -62,8 +50,8 @@ test "a restored draft is shown, previewed and released as if it hadn't been dis
 
 test "an analyst restores a splice after a restart, and it keeps its place" {
   with_satellite(() => {
-    expect approve(upload("00:00", "12:00")).status() == 200
-    draft = path_of(post_draft(still("01:02", "09:02", `"splice":{},`)))
+    expect approve(upload_still("00:00", "12:00")).status() == 200
+    draft = upload_samples(still(during("01:02", "09:02")), `"splice":{},`)
     discard(draft, analyst())
     scenarios.power_loss()
     scenarios.start([])
@@ -81,7 +69,7 @@ test "an analyst restores a splice after a restart, and it keeps its place" {
 
 test "discarding another of the satellite's drafts ends the chance for good" {
   with_satellite(() => {
-    (first, second) = (upload(), upload())
+    (first, second) = (upload_still("00:00", "06:00"), upload_still("00:00", "06:00"))
     discard(second)
     discard(first)
     expect_refused(second, "not_restorable")
@@ -90,7 +78,8 @@ test "discarding another of the satellite's drafts ends the chance for good" {
 
     discard(first)
     _ = register("G08")
-    other = path_of(analyst().post("/satellites/G08/drafts", still())).replace("G07", "G08")
+    other = path_of(analyst().post("/satellites/G08/drafts", upload_body(six_hours())))
+      .replace("G07", "G08")
     discard(other)
     expect post_restore(first).status() == 200 and post_restore(other).status() == 200
     expect status_of(second) == "discarded" and status_of(first) == "open"
@@ -100,21 +89,25 @@ test "discarding another of the satellite's drafts ends the chance for good" {
 
 test "a restored draft isn't blended into a neighbor that was released meanwhile" {
   with_satellite(() => {
-    draft = upload("06:00", "12:00")
+    draft = upload_still("06:00", "12:00")
     discard(draft)
-    expect approve(upload_resting(clock("00:00"), clock("06:00"), 26_000_000.02)).status() == 200
+    expect approve(upload_still("00:00", "06:00", 26_000_000.02)).status() == 200
     expect post_restore(draft).status() == 200
     expect officer().get("{draft}/preview").int_at("revision") == 2
     expect problems_of(draft) == [Problem { kind: :join_out_of_tolerance, time: clock("06:00") }]
     expect refusal_of(approve(draft)) == "409 join_out_of_tolerance"
-    expect problems_of(upload("06:00", "12:00")) == []
+    expect problems_of(upload_still("06:00", "12:00")) == []
   })
 }
 
 test "an open, released or voided draft can't be restored" {
   with_satellite(() => {
-    (open, released, voided) = (upload(), upload(), upload("06:00", "12:00"))
-    discarded = upload()
+    (open, released, voided) = (
+      upload_still("00:00", "06:00"),
+      upload_still("00:00", "06:00"),
+      upload_still("06:00", "12:00"),
+    )
+    discarded = upload_still("00:00", "06:00")
     discard(discarded)
     expect approve(released).status() == 200
     expect post_maneuver(clock("07:00")).status() == 201 and status_of(voided) == "voided"
@@ -129,7 +122,7 @@ test "an open, released or voided draft can't be restored" {
 
 test "restoring takes a token, and a draft of that satellite" {
   with_satellite(() => {
-    draft = upload()
+    draft = upload_still("00:00", "06:00")
     discard(draft)
     _ = register("G08")
     expect post_restore("/satellites/G07/drafts/unknown").status() == 404
@@ -144,10 +137,10 @@ test "restoring takes a token, and a draft of that satellite" {
 
 test "a discarded draft doesn't count among the fifty, and needs room to be restored" {
   with_satellite(() => {
-    drafts = List.filled_by(50, _ => upload())
+    drafts = List.filled_by(50, _ => upload_still("00:00", "06:00"))
     discard(drafts[0])
-    expect post_draft(still()).status() == 201
-    expect refusal_of(post_draft(still())) == "409 too_many_drafts"
+    expect post_samples(six_hours()).status() == 201
+    expect refusal_of(post_samples(six_hours())) == "409 too_many_drafts"
     expect_refused(drafts[0], "too_many_drafts")
     expect_refused(drafts[1], "not_restorable")
     expect post_restore("/satellites/G07/drafts/unknown").status() == 404
@@ -155,13 +148,13 @@ test "a discarded draft doesn't count among the fifty, and needs room to be rest
 
     expect approve(drafts[1]).status() == 200
     expect post_restore(drafts[0]).status() == 200
-    expect refusal_of(post_draft(still())) == "409 too_many_drafts"
+    expect refusal_of(post_samples(six_hours())) == "409 too_many_drafts"
   })
 }
 
 test "a draft can't be restored past the start of a maneuver that was announced since" {
   with_satellite(() => {
-    draft = upload("02:00", "06:00")
+    draft = upload_still("02:00", "06:00")
     discard(draft)
     shown = officer().get(draft).body
     (start, end) = each(("03:00", none), ("05:59:59.999", none), ("00:00", some(clock("01:00"))))
@@ -174,7 +167,7 @@ test "a draft can't be restored past the start of a maneuver that was announced 
 test "other maneuvers leave a draft restorable, and once it's restored one can void it" {
   with_satellite(() => {
     expect post_maneuver(clock("03:00")).status() == 201
-    draft = upload()
+    draft = upload_still("00:00", "06:00")
     discard(draft)
     expect post_maneuver(clock("06:00")).status() == 201
     _ = register("G08")
@@ -188,7 +181,7 @@ test "other maneuvers leave a draft restorable, and once it's restored one can v
 
 test "there's no time limit, but a restored draft that has begun can't be released" {
   with_satellite(() => {
-    draft = upload()
+    draft = upload_still("00:00", "06:00")
     discard(draft)
     set_clock(clock("12:00"))
     expect post_restore(draft).status() == 200
@@ -198,7 +191,7 @@ test "there's no time limit, but a restored draft that has begun can't be releas
 
 test "a restore that races a maneuver never leaves the draft open" {
   with_satellite(() => {
-    draft = upload()
+    draft = upload_still("00:00", "06:00")
     discard(draft)
     (restored, announced) = simulate(only: [], () => {
       tasks.all(() => post_restore(draft, analyst()), () => post_maneuver(clock("03:00")))
@@ -212,7 +205,7 @@ test "a restore that races a maneuver never leaves the draft open" {
 
 test "of two restores and an upload that race for the last place, only one gets it" {
   with_satellite(() => {
-    body = still("00:00", "00:20", `"degree":3,`)
+    body = upload_body(still(during("00:00", "00:20")), `"degree":3,`)
     drafts = List.filled_by(50, _ => path_of(post_draft(body)))
     discard(drafts[0])
     statuses = simulate(only: [], () => {
@@ -230,7 +223,7 @@ test "of two restores and an upload that race for the last place, only one gets 
 test "whatever fails, a discard or a restore loses no draft, and a retry doesn't repeat it" {
   set_time_limit(120s)
   with_satellite(() => {
-    uploaded = post_draft(still("00:00", "02:00"))
+    uploaded = post_samples(still(during("00:00", "02:00")))
     draft = path_of(uploaded)
     preview = officer().get("{draft}/preview").body
     discarder = officer().with_header("idempotency-key", "discard")

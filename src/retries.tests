@@ -1,20 +1,20 @@
 // Writes that are repeated with their idempotency key.
 import server/scenarios { power_loss, wait }
-import ./fixtures { clock, hours, orbit_samples }
+import ./fixtures { clock, during, hours, orbit_samples }
 import ./scenes {
   Accepted, accepted_requests, all_shown, analyst, approve, officer, position_at, refusal_of,
-  upload_body, upload_circle, upload_resting, with_satellite,
+  upload_body, upload_circle, upload_still, with_satellite,
 }
 
 with scenarios
 
 test "a maneuver that's repeated within seven days doesn't withdraw its replacement" {
   with_satellite(() => {
-    expect approve(upload_circle(clock("00:00"), clock("06:00"))).status() == 200
+    expect approve(upload_circle(during("00:00", "06:00"))).status() == 200
     careful = officer().with_header("idempotency-key", "burn")
     (path, plan) = ("/satellites/G07/maneuvers", `{"start":"2040-01-01T04:00:00Z"}`)
     first = careful.post(path, plan)
-    expect approve(upload_circle(clock("04:00"), clock("06:00"))).status() == 200
+    expect approve(upload_circle(during("04:00", "06:00"))).status() == 200
 
     wait(25h)
     expect careful.post(path, plan).body == first.body
@@ -80,7 +80,7 @@ test "after that, a repeat is a new request" {
 
 test "a key that's used for another maneuver is refused, and withdraws nothing" {
   with_satellite(() => {
-    expect approve(upload_resting(clock("00:00"), clock("06:00"))).status() == 200
+    expect approve(upload_still("00:00", "06:00")).status() == 200
     (careless, path) =
       (officer().with_header("idempotency-key", "burn"), "/satellites/G07/maneuvers")
     expect careless.post(path, `{"start":"2040-01-01T04:00:00Z"}`).status() == 201

@@ -1,8 +1,9 @@
 // Helpers for the tests that run the real server on a simulated network, disk and clock.
 import json
 import server/scenarios { Reply, TestClient, anonymous, as_user, move_clock }
-import ./fixtures { circle, hour, hours, on_x, orbit_samples, path_between }
+import ./fixtures { circle, during, hour, hours, orbit_samples, rounded, sampled, still }
 import ./main
+import ./period { Period }
 import ./timeline { Problem }
 import ./tolerance { Sample }
 
@@ -51,23 +52,25 @@ pub fn upload_body(samples: [Sample], options: Str = "") -> Text {
 
 pub fn post_draft(body: Str) -> Reply { analyst().post("/satellites/G07/drafts", body) }
 
-// Uploads the orbit between two hours, and returns the draft's path.
+pub fn post_samples(samples: [Sample], options: Str = "") -> Reply {
+  post_draft(upload_body(samples, options))
+}
+
+// This returns the draft's path, as do the next three.
+pub fn upload_samples(samples: [Sample], options: Str = "") -> Text {
+  path_of(post_samples(samples, options))
+}
+
 pub fn upload_orbit(start: Int, end: Int, shift_m: F64 = 0.0) -> Text {
-  path_of(post_draft(upload_body(orbit_samples(hours(start, end), shift_m))))
+  upload_samples(orbit_samples(hours(start, end), shift_m))
 }
 
-pub fn upload_circle(start: Moment, end: Moment, step: Duration = 5m, options: Str = "") -> Text {
-  path_of(post_draft(upload_body(path_between(start, end, step, circle), options)))
+pub fn upload_circle(period: Period, step: Duration = 5m, options: Str = "") -> Text {
+  upload_samples(rounded(sampled(period, step, circle)), options)
 }
 
-// Uploads a satellite that stands still at x, with positions every five minutes and at the end.
-pub fn upload_resting(start: Moment, end: Moment, x: F64 = 26_000_000.0) -> Text {
-  samples = List.filled_by((end - start - 1us) / 5m + 2, i => Sample {
-    time: min(start + 5m * i, end),
-    position: on_x(x),
-  })
-
-  path_of(post_draft(upload_body(samples)))
+pub fn upload_still(start: Str, end: Str, x: F64 = 26_000_000.0) -> Text {
+  upload_samples(still(during(start, end), x: x))
 }
 
 pub fn path_of(uploaded: Reply) -> Text { "/satellites/G07/drafts/{uploaded.text_at("id")}" }

@@ -1,4 +1,4 @@
-import ./fixtures { hour, hours, on_x, orbit, orbit_samples, rounded, rounded_samples }
+import ./fixtures { hour, hours, on_x, orbit, orbit_samples, rounded, sampled }
 import ./timeline { Timeline }
 import ./tolerance { Join }
 
@@ -48,10 +48,10 @@ test "a smooth orbit is released wherever it ends, and so is its sequel" (
   step = 1s * seconds
   end = hour(2) + step * left_over
   var timeline = Timeline()
-  first = rounded_samples(Period { start: hour(0), end }, step)
+  first = rounded(sampled(Period { start: hour(0), end }, step, orbit))
   timeline.publish(first, 2h, 10)
   start = first[first.size - 1].time
-  timeline.publish(rounded_samples(Period { start, end: start + 2h }, 5m), 2h, 10)
+  timeline.publish(rounded(sampled(Period { start, end: start + 2h }, 5m, orbit)), 2h, 10)
 }
 
 // The fit of as few of the first samples as are accepted.
@@ -72,12 +72,12 @@ test "the fewest positions that are accepted settle the path between them" (
   start_minute: u16,
 ) {
   // Even a cubic follows the orbit for this minute, so any error comes from the rounding.
-  samples = List.filled_by(60, i => {
+  exact = List.filled_by(60, i => {
     time = hour(0) + 1m * Int(start_minute) + 1s * i + 200ms * (jitters else [0; 60])[i]
-    Sample { time, position: rounded(orbit(time)) }
+    Sample { time, position: orbit(time) }
   })
 
-  [curve] = thinnest_fit(samples, degree).spans else panic("it's one span")
+  [curve] = thinnest_fit(rounded(exact), degree).spans else panic("it's one span")
   for i in 0..=500 {
     time = curve.period.start + curve.period.length() * i / 500
     expect (curve.motion_at(time).position - orbit(time)).length() <= limits.position_m

@@ -1,9 +1,10 @@
 import server/scenarios { Reply, anonymous }
-import ./fixtures { circle, clock, hours, on_x, orbit_samples, path_between, rounded }
-import ./period { Period }
+import ./fixtures {
+  circle, clock, during, from_midnight, hours, orbit_samples, rounded, sampled, still,
+}
 import ./scenes {
-  analyst, approve, fetch_spans, officer, path_of, position_at, post_draft, refusal_of, upload_body,
-  with_satellite,
+  analyst, approve, fetch_spans, officer, path_of, position_at, post_draft, post_samples,
+  refusal_of, upload_body, with_satellite,
 }
 
 with scenarios
@@ -11,26 +12,22 @@ with scenarios
 test "positions that can't be fitted are refused, and nothing is saved" {
   with_satellite(() => {
     var samples = orbit_samples(hours(10, 12))
-    expect refusal_of(post_draft(upload_body([]))) == "422 too_few_positions"
-    expect refusal_of(post_draft(upload_body(samples.reversed()))) == "422 out_of_order"
-    expect refusal_of(post_draft(upload_body(samples, `"span_seconds":600,`))) == "422 too_sparse"
+    expect refusal_of(post_samples([])) == "422 too_few_positions"
+    expect refusal_of(post_samples(samples.reversed())) == "422 out_of_order"
+    expect refusal_of(post_samples(samples, `"span_seconds":600,`)) == "422 too_sparse"
     for options in [`"degree":2,`, `"degree":21,`, `"span_seconds":0,`] {
-      expect post_draft(upload_body(samples, options)).status() == 400
+      expect post_samples(samples, options).status() == 400
     }
 
     samples[3].position.y = 1e300
-    expect post_draft(upload_body(samples)).text_at("field") == "positions[3].y"
+    expect post_samples(samples).text_at("field") == "positions[3].y"
     expect analyst().get("/satellites/G07/drafts").int_at("drafts.size") == 0
   })
 }
 
 fn post_circle(count: Size, step: Duration, degree: Degree) -> Reply {
-  samples = List.filled_by(count, i => {
-    time = clock("00:00") + step * i
-    Sample { time, position: rounded(circle(time)) }
-  })
-
-  post_draft(upload_body(samples, "\"degree\":{degree},"))
+  samples = rounded(sampled(from_midnight(step * (count - 1)), step, circle))
+  post_samples(samples, "\"degree\":{degree},")
 }
 
 test "at degree 20, it takes 41 positions to settle what lies between them" {
@@ -73,16 +70,14 @@ test "an end with too few positions for its degree joins the span before it" {
   with_satellite(() => {
     expect approve(path_of(post_circle(71, 3m, 20))).status() == 200
     expect fetch_spans().int_at("spans.size") == 1
-    expect fetch_spans().json_at("spans.0.period")
-      == json.encode(Period { start: clock("00:00"), end: clock("03:30") })
+    expect fetch_spans().json_at("spans.0.period") == json.encode(during("00:00", "03:30"))
   })
 }
 
 test "an upload can't have over 50,000 positions" {
   with_satellite(() => {
-    start = clock("00:00")
-    samples = path_between(start, start + 5m * 50_000, 5m, _ => on_x(26_000_000.0))
-    refused = post_draft(upload_body(samples))
+    samples = still(from_midnight(5m * 50_000))
+    refused = post_samples(samples)
     expect samples.size == 50_001 and refusal_of(refused) == "400 bad_request"
     expect refused.text_at("field") == "positions"
   })
@@ -90,7 +85,7 @@ test "an upload can't have over 50,000 positions" {
 
 // The circle from 00:00 to 06:00, with its position for 00:05 at another time.
 fn post_with_time(written: Str, options: Str = "") -> Reply {
-  body = upload_body(path_between(clock("00:00"), clock("06:00"), 5m, circle), options)
+  body = upload_body(rounded(sampled(during("00:00", "06:00"), 5m, circle)), options)
   post_draft(body.replace("00:05:00.000Z", written))
 }
 
