@@ -4,8 +4,8 @@ import server/scenarios
 import ./fixtures { clock, during, ellipse, rounded, sampled, still }
 import ./period { Period }
 import ./scenes {
-  approve, officer, position_at, post_restore, problems_of, refusal_of, status_of, upload_circle,
-  upload_samples, usual_settings, with_satellite, with_server,
+  approve, expect_only_problem, officer, position_at, post_restore, problems_of, upload_circle,
+  upload_samples, usual_settings, with_old_store, with_satellite,
 }
 import ./timeline { Problem }
 
@@ -26,10 +26,7 @@ fn expect_last_figure(draft: Str, name: Str, meters: F64) {
 }
 
 fn expect_between_m_refused(draft: Str, start: Moment) {
-  expect problems_of(draft).map(problem => "{problem.kind} {problem.time}")
-    == ["between_out_of_tolerance {start}"]
-  expect refusal_of(approve(draft)) == "409 between_out_of_tolerance"
-  expect status_of(draft) == "open"
+  expect_only_problem(draft, :between_out_of_tolerance, start)
   expect position_at(start + 4m).text_at("reason") == "not_released"
 }
 
@@ -98,23 +95,16 @@ test "of two such spans it names the first, and it's listed before a jump" {
   })
 }
 
-// A store that was written before there was an estimate, less its journal's padding. G07 has the
-// ellipse every 15 minutes from 00:00 to 02:45 in two drafts, of which the newer is discarded.
-const old_start: [u8] = embed "../test/before_estimating/state.0"
-const old_journal: [u8] = embed "../test/before_estimating/state.1"
-const old_end: [u8] = embed "../test/before_estimating/state.end"
+// G07 has the ellipse every 15 minutes from 00:00 to 02:45 in two drafts, of which the newer is
+// discarded.
+const before_estimating = embed "../test/before_estimating/"
 
 test "open and restorable drafts in old data are held to the estimate" {
-  with_server(
-    [("data/state.0", old_start), ("data/state.1", old_journal), ("data/state.end", old_end)],
-    () => {
-      listed = officer().get("/satellites/G07/drafts")
-      drafts = [0, 1].map(i => "/satellites/G07/drafts/{listed.text_at("drafts.{i}.id")}")
-      expect post_restore(drafts[0]).status() == 200
-      for draft in drafts {
-        expect_between_m_refused(draft, clock("00:00"))
-        expect_last_figure(draft, "between_m", 0.880)
-      }
-    },
-  )
+  with_old_store(before_estimating, drafts => {
+    expect drafts.size == 2 and post_restore(drafts[0]).status() == 200
+    for draft in drafts {
+      expect_between_m_refused(draft, clock("00:00"))
+      expect_last_figure(draft, "between_m", 0.880)
+    }
+  })
 }

@@ -2,7 +2,7 @@ import json
 import server/scenarios
 import ./fixtures { clock, hour, hours, resting, still, tick, ticks }
 import ./scenes {
-  approve, fetch_spans, maneuvers_of, officer, position_at, post_maneuver, problems_of, refusal_of,
+  approve, expect_only_problem, fetch_spans, maneuvers_of, position_at, post_maneuver, problems_of,
   set_clock, upload_samples, upload_still, with_satellite,
 }
 import ./tolerance { Tolerance }
@@ -12,11 +12,7 @@ with scenarios
 const far_x = 26_005_000.0  // 5 km from where `upload_still` has it by default
 
 fn expect_short_break(draft: Str, start: Str) {
-  feed = fetch_spans().body
-  expect problems_of(draft).map(problem => "{problem.kind} {problem.time}")
-    == ["break_too_short {clock(start)}"]
-  expect refusal_of(approve(draft)) == "409 break_too_short"
-  expect officer().get(draft).text_at("status") == "open" and fetch_spans().body == feed
+  expect_only_problem(draft, :break_too_short, clock(start))
 }
 
 test "a draft can't jump away after a gap of a millisecond" {

@@ -7,7 +7,7 @@ import ./period { Period }
 import ./scenes {
   analyst, approve, discard, fetch_spans, officer, path_of, position_at, post_draft, post_maneuver,
   post_restore, post_samples, problems_of, refusal_of, register, set_clock, status_of, upload_body,
-  upload_samples, upload_still, with_satellite, with_server,
+  upload_samples, upload_still, with_old_store, with_satellite,
 }
 import ./splicing { Splice }
 import ./timeline { Problem }
@@ -240,26 +240,19 @@ test "whatever fails, a discard or a restore loses no draft, and a retry doesn't
   })
 }
 
-// A store that was written before drafts could be restored, less its journal's padding. G07 has two
-// drafts from 00:00 to 06:00, of which the older is discarded.
-const old_start: [u8] = embed "../test/before_restoring/state.0"
-const old_journal: [u8] = embed "../test/before_restoring/state.1"
-const old_end: [u8] = embed "../test/before_restoring/state.end"
+// G07 has two drafts from 00:00 to 06:00, of which the older is discarded.
+const before_restoring = embed "../test/before_restoring/"
 
 test "in old data, only a draft that was still open can be discarded and restored" {
-  with_server(
-    [("data/state.0", old_start), ("data/state.1", old_journal), ("data/state.end", old_end)],
-    () => {
-      listed = officer().get("/satellites/G07/drafts")
-      open = "/satellites/G07/drafts/{listed.text_at("drafts.0.id")}"
-      discarded = "/satellites/G07/drafts/{listed.text_at("drafts.1.id")}"
-      expect status_of(discarded) == "discarded"
-      expect_refused(discarded, "not_restorable")
+  with_old_store(before_restoring, drafts => {
+    (open, discarded) = (drafts[0], drafts[1])
+    listed = officer().get("/satellites/G07/drafts")
+    expect status_of(discarded) == "discarded"
+    expect_refused(discarded, "not_restorable")
 
-      discard(open)
-      expect post_restore(open).body == listed.json_at("drafts.0")
-      expect approve(open).status() == 200
-      expect position_at(clock("03:00")).text_at("status") == "available"
-    },
-  )
+    discard(open)
+    expect post_restore(open).body == listed.json_at("drafts.0")
+    expect approve(open).status() == 200
+    expect position_at(clock("03:00")).text_at("status") == "available"
+  })
 }

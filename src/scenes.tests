@@ -4,7 +4,7 @@ import server/scenarios { Reply, TestClient, anonymous, as_user, move_clock }
 import ./fixtures { circle, during, hour, hours, orbit_samples, rounded, sampled, still }
 import ./main
 import ./period { Period }
-import ./timeline { Problem }
+import ./timeline { Problem, ProblemKind }
 import ./tolerance { Sample }
 
 pub fn with_server(files: [(Str, [u8])] = [], scene: fn()) {
@@ -37,6 +37,16 @@ pub fn with_satellite(scene: fn()) {
   with_server(() => {
     expect register("G07").status() == 201
     scene()
+  })
+}
+
+// A server on the files of a store that an earlier version wrote, less its journal's padding. The
+// scene is given the paths of G07's drafts, newest first.
+pub fn with_old_store(files: [(Str, [u8])], scene: fn([Text])) {
+  paths = files.map(((name, _)) => "data/{name}")
+  with_server(List.filled_by(files.size, i => (paths[i][..], files[i].1)), () => {
+    listed = json.parse(officer().get("/satellites/G07/drafts").body).at("drafts")
+    scene(listed.items().map(draft => "/satellites/G07/drafts/{draft.at("id").text()}"))
   })
 }
 
@@ -90,6 +100,14 @@ pub fn approval_of(draft: Str) -> Text {
 }
 
 pub fn approve(draft: Str) -> Reply { officer().post("{draft}/release", approval_of(draft)) }
+
+// The preview lists just this problem, and the release is refused for it and changes nothing.
+pub fn expect_only_problem(draft: Str, kind: ProblemKind, time: Moment) {
+  feed = fetch_spans().body
+  expect problems_of(draft) == [Problem { kind, time }]
+  expect refusal_of(approve(draft)) == "409 {kind}"
+  expect status_of(draft) == "open" and fetch_spans().body == feed
+}
 
 pub fn discard(draft: Str, by: TestClient = officer()) { expect by.delete(draft).status() == 204 }
 
