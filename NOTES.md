@@ -3,45 +3,6 @@
 ## Open questions about the spec
 None.
 
-## Decided by the owner
-- **What if a maneuver starts inside a span that has begun?** That span can't be rewritten, yet it
-  will be wrong. Its curve is kept as it is, and it's unavailable from the maneuver's start to its own
-  end. Nothing can replace that part.
-- **Which spans does a maneuver affect?** A burn changes the orbit for good, so every span from its
-  start on, unless the officer gives an end to the affected period.
-- **When is a draft refused?** At release. One that's out of tolerance can still be uploaded, so that
-  the officer can see its errors.
-- **What is the tolerance?** An officer sets three for each satellite: a position's error, and the
-  jumps in position and in velocity at a join.
-- **May a draft leave a gap beside the released spans?** Yes, as around a burn. A gap isn't a join, so
-  no jump is measured across it. The preview lists it, and it's unavailable. It needs no maneuver,
-  but the break has to last a minute.
-- **Must a curve be right between the supplied positions?** They can't settle its true error, so it's
-  held to one estimate, `between_m`. An upload is also refused if they're too sparse for its degree.
-- **Does a draft that's uploaded after a maneuver's announcement allow for it?** That's left to the
-  officer. The preview lists the maneuvers that bear on it, but they never refuse a release.
-- **How much notice do subscribers need?** A span counts as begun one minute before its start, so that
-  a change is saved before then.
-- **What if the server's clock is set back?** It only remembers the time of each satellite's last
-  release or withdrawal. If it goes back by over a minute, a span that began after that lies ahead
-  again, and can be replaced. And after a release or withdrawal on a clock that's wrongly ahead,
-  nothing can be released for the time before that date.
-- **Is a span's own start or end inside it?** No. "Inside a released span" means strictly inside.
-- **May a maneuver leave a break of under a minute?** Yes, and it may stay.
-- **Who may subscribe?** Anyone who can reach the service. Only staff sign in.
-- **Which frame and time scale?** Meters in any one Cartesian frame, and UTC with every day 86,400
-  seconds long. Nothing is converted, and leap seconds aren't allowed for.
-- **Should a splice wait for a better join if only a borrowed position spoils its fit?** No. The
-  earliest draft is kept, with `position_out_of_tolerance`, and the analyst can try a later `not_before`.
-- **May a splice end at the start of a span that a maneuver has cut short?** Only if a position was
-  supplied for that time, since none is borrowed from such a span.
-- **What's the time of an upload that takes seconds to fit?** For a splice, it's when it's placed, just
-  before the fit. Its `uploaded.at`, rule 9 and the default `not_before` go by that, so it may have
-  begun by the time it's saved. Other drafts are stamped when they're saved.
-- **May a discarded draft be restored after a maneuver that it reaches past?** No, by rule 6. A maneuver
-  that would have voided it, had it been open, ends its chance, and it's still shown as `discarded`.
-- **Must a restored draft show who discarded or restored it?** No.
-
 ## Rules that must always hold
 The code's comments cite these by number.
 1. I'm never given two spans of one satellite for the same moment.
@@ -65,36 +26,52 @@ The code's comments cite these by number.
 13. A maneuver never withdraws time that was already past when it was announced.
 
 ## Other rules
-- A draft that starts within a minute can't be released, even into time that has no span.
-- A position on a join has to be within tolerance of both curves. A value that equals the tolerance is
-  within it.
-- A new tolerance applies to later releases. Released spans aren't measured again.
-- A draft's curves are fixed at its upload. If a neighbor is released after that, upload it again to
-  blend into it.
+These are the ones that neither SPEC.md nor README.md gives.
+
+**Requests**
+- A caller who may not use a route gets 401 or 403, whatever the query.
+- An empty `cursor` asks for the first page. A null `splice`, `not_before` or maneuver's `end` counts as
+  left out.
+- A caller can have 700,000 idempotency keys at a time, and gets 429 for another.
+- An upload without `splice` that can't be fitted gets its 422 even if its key was used for another
+  request. A splice gets `key_reused` first.
+
+**Tolerances**
+- A value that equals the tolerance is within it. A position on a join has to be within tolerance of
+  both curves.
+- A new tolerance applies to later releases, and released spans aren't measured again. Every `PUT` raises
+  the revision, even if the tolerance is the same.
+
+**Uploads**
 - A draft's spans are blended into each other and its neighbors only if that keeps every curve within
   the position tolerance of the one fitted alone, plus that one's own error. Otherwise each is fitted
-  alone, and the preview shows the jumps. This goes by the tolerance at the upload.
+  alone, and the preview shows the jumps. This goes by the tolerance and the neighbors at the upload, so
+  to blend into a neighbor that's released later, upload the draft again.
 - An upload gets 409 if its satellite changes while it's being fitted, and has to be sent again.
-- A span needn't meet the one before it if at least the last minute before it is unavailable.
-- Breaks of under a minute that are already in the data stay, and a maneuver can still leave one. A
-  draft that starts or ends at one is refused, even if it only replaces the span that's there. The
-  break has to be filled, or lengthened by another maneuver.
 - An upload of fewer than degree + 2 positions gets `too_few_positions`, and not `too_sparse`. Its
   message gives the number that one span really needs, such as 41 at degree 20.
-- A caller who may not use a route gets 401 or 403, whatever the query. An empty `cursor` asks for the
-  first page.
-- A caller can have 700,000 idempotency keys at a time, and gets 429 for another. If memory was half
-  full, a reply of over 2,000 bytes isn't kept, and its repeat gets 409 `already_done`.
-- A `splice` or a `not_before` that's null counts as left out, as a maneuver's `end` does.
-- A borrowed position counts among a span's `positions` in the preview's errors.
+- A splice's time of upload is when it's placed, just before the fit. Its `uploaded.at`, rule 9 and the
+  default `not_before` go by that, so it may have begun by the time it's saved. Other drafts are stamped
+  when they're saved.
 - A later start that can't be fitted still counts as one of a splice's 12.
+
+**Drafts**
+- A borrowed position counts among a span's `positions` in the preview's errors.
+- A preview's `gaps` are incomplete for a draft that starts before the end of an archived span, and so
+  can't be released. It lists none before the draft, and the one after it runs to the next span that isn't
+  archived. A span is archived by the satellite's first release or withdrawal after its end.
+- A closed draft keeps who uploaded and closed it, and has no preview. Its positions are kept only
+  while it can be restored. One that has lost that chance is still shown as `discarded`.
+- A restored draft doesn't show who discarded or restored it. It can be restored even if it has begun,
+  though it then can't be released.
+
+**Maneuvers**
 - A maneuver can't be canceled. To undo one, upload and release the old prediction again.
+- If several maneuvers withdraw a time, `/position` gives the one that was announced last.
 - Withdrawn time that's never replaced stays withdrawn, even once it's past. Ended spans are kept for
   good.
-- A closed draft keeps who uploaded and closed it, and has no preview. Its positions are kept only
-  while it can be restored.
-- A draft can be restored even if it has begun, though it then can't be released.
-- A maneuver keeps a span that starts within a minute, as it does one that has begun.
-- If the clock is set back, time up to a satellite's last release or withdrawal still counts as begun.
-  A maneuver withdraws the spans in that time too, though nothing can replace them. Rule 13 goes by the
-  clock alone.
+- A maneuver can leave a break of under a minute, and older data may have one. It may stay, but a draft
+  that starts or ends at it is refused, even if it only replaces the span that's there. The break has to
+  be filled, or lengthened by another maneuver.
+- If the clock is set back, a maneuver also withdraws the spans that lie ahead again but still count as
+  begun, though nothing can replace them. Rule 13 goes by the clock alone.
