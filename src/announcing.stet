@@ -133,7 +133,6 @@ fn affected_period(state: State, name: Str, timeline: Timeline, plan: Plan) -> P
     }
   }
 
-  proof spans_never_overlap(timeline)
   var end = plan.end else timeline.spans.last()?.period.end else plan.start
 
   // If the clock has been set back, spans that were archived can lie ahead again.

@@ -1,6 +1,6 @@
 // What a maneuver does to the drafts that were uploaded before it.
 import ./rules
-import ./state { Stamp, State }
+import ./state { Draft, Stamp, State }
 
 // An open draft may have been predicted without the maneuver, so it can't cover the time after it.
 // Nor can one that's restored later (rule 6).
@@ -57,8 +57,7 @@ pub spec fn only_voids(before: State, after: State, name: Str, start: Moment) ->
         and if rules.can_restore(before, name, key.1) {
           draft == was
         } else {
-          was.status is :open
-            and draft == state.Draft { ..was, status: :voided, closed: draft.closed }
+          was.status is :open and draft == Draft { ..was, status: :voided, closed: draft.closed }
         })
   }
 }
